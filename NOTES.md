@@ -1,0 +1,23 @@
+# Notes
+
+## Open questions about the spec
+- **Two lenses have one gap too few.** Once the object distance and the magnification are given, a
+  pair's length is nearly always fixed, so it meets a required length only by luck. A pair is
+  offered only if it does, unless `--pair-slack` lets it miss by a stated amount.
+- **Which light has to clear the rims?** The spec gives no object size and no aperture. By default
+  it's the light from the object's center that fills the first lens. `--field` and `--beam` change
+  that.
+- **Is a clipped arrangement feasible?** It still forms the image, only dimmer, so it's offered,
+  marked as clipped, after those that clear.
+- **How much room does a mount take?** The spec doesn't say. A lens sits in the middle of a mount
+  that's 5 mm thick, unless the user gives a thickness.
+- **Where does the overall length run?** From the object to the image.
+
+## Rules that must always hold
+1. Every arrangement that I'm offered focuses exactly, at my object distance, magnification and
+   length. Square roots are never rounded on the way.
+2. I'm never offered an upside-down image when I asked for an upright one, nor the reverse.
+3. No gap is smaller than the mounts allow, and the image is never inside or before the last mount.
+4. If my lenses can do the job, I'm told how, and no arrangement uses a lens that I don't have.
+5. When I'm told that the light clears every rim, no ray of it hits one.
+6. The lens that's said to limit the light is the first whose rim a widening beam would reach.
