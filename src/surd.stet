@@ -1,0 +1,185 @@
+// Exact numbers of the form (whole + roots × √radicand) / denominator.
+//
+// The roots of one quadratic share a radicand, and so does everything that's worked out from them.
+// Arithmetic doesn't cancel common factors, since its chains are short. So compare numbers with
+// `equals`, and not with `==`.
+import big { Integer }
+import ./value { Value, conjugate_inverts, sign_by_terms }
+
+pub type Surd {
+  pub readonly whole: Integer,
+  pub readonly roots: Integer,
+  pub readonly radicand: Integer,  // This is 0 in a number that was made without a square root.
+  pub readonly denominator: Integer,
+}
+  claim @value().is_valid()
+
+pub type Rational = Surd where it.is_rational()
+pub type Positive = Surd where it.is_rational() and it.sign() > 0
+
+pub spec fn Surd.value(self) -> Value {
+  Value {
+    whole: @whole.value(),
+    roots: @roots.value(),
+    radicand: @radicand.value(),
+    denominator: @denominator.value(),
+  }
+}
+
+pub fn Surd.of(n: Int) -> Surd {
+  claim result.value() == Value.of(n)
+
+  Surd.fraction(Integer.from_int(n), Integer.from_int(1))
+}
+
+pub fn Surd.fraction(numerator: Integer, denominator: Integer) -> Surd {
+  require denominator.sign() > 0
+  claim result.value() == Value.fraction(numerator.value(), denominator.value())
+
+  zero = Integer.from_int(0)
+  Surd { whole: numerator, roots: zero, radicand: zero, denominator }
+}
+
+// A perfect square gives a whole number, so a radicand is never one. `is_zero` and `reciprocal`
+// rely on that.
+pub fn Surd.square_root(n: Integer) -> Surd {
+  require n.sign() >= 0
+  claim result.value().times(result.value()).equals(Value.of(n.value()))
+  claim result.value().sign() >= 0
+
+  if n.is_zero() { return Surd.of(0) }
+
+  one = Integer.from_int(1)
+  root = n.magnitude.sqrt().to_integer()
+  if root.mul(root).compare(n) == 0 { return Surd.fraction(root, one) }
+
+  Surd { whole: Integer.from_int(0), roots: one, radicand: n, denominator: one }
+}
+
+pub fn Surd.is_rational(self) -> Bool {
+  claim result == (@value().roots == 0)
+
+  @roots.is_zero()
+}
+
+pub fn Surd.is_zero(self) -> Bool {
+  claim result == @value().is_zero()
+
+  @whole.is_zero() and @roots.is_zero()
+}
+
+// Returns -1, 0 or 1.
+pub fn Surd.sign(self) -> Int {
+  claim result == @value().sign()
+
+  proof sign_by_terms(@value())
+  whole_sign = @whole.sign()
+  root_sign = @roots.sign()
+  if root_sign == 0 or root_sign == whole_sign { return whole_sign }
+  if whole_sign == 0 { return root_sign }
+
+  // The terms pull in opposite directions, and the one with the larger square wins.
+  if whole_sign > 0 { @norm().sign() } else { -@norm().sign() }
+}
+
+// The numerator times its conjugate, which has no square root.
+fn Surd.norm(self) -> Integer {
+  claim result.value() == @value().norm()
+
+  @whole.mul(@whole).sub(@roots.mul(@roots).mul(@radicand))
+}
+
+fn shared_radicand(a: Surd, b: Surd) -> Integer {
+  claim result.value() == a.value().radicand_with(b.value())
+  claim a.value().can_combine(b.value())
+
+  if a.radicand.is_zero() { return b.radicand }
+  if not b.radicand.is_zero() and a.radicand.compare(b.radicand) != 0 {
+    panic("numbers from two different quadratics were combined")
+  }
+
+  a.radicand
+}
+
+pub fn Surd.negated(self) -> Surd {
+  claim result.value() == @value().negated()
+
+  Surd { ..self, whole: @whole.neg(), roots: @roots.neg() }
+}
+
+pub fn Surd.abs(self) -> Surd {
+  claim result.value() == @value().abs()
+
+  if @sign() < 0 { @negated() } else { self }
+}
+
+pub fn Surd.plus(self, other: Surd) -> Surd {
+  claim result.value() == @value().plus(other.value())
+
+  Surd {
+    whole: @whole.mul(other.denominator).add(other.whole.mul(@denominator)),
+    roots: @roots.mul(other.denominator).add(other.roots.mul(@denominator)),
+    radicand: shared_radicand(self, other),
+    denominator: @denominator.mul(other.denominator),
+  }
+}
+
+pub fn Surd.minus(self, other: Surd) -> Surd {
+  claim result.value() == @value().minus(other.value())
+
+  @plus(other.negated())
+}
+
+pub fn Surd.times(self, other: Surd) -> Surd {
+  claim result.value() == @value().times(other.value())
+
+  radicand = shared_radicand(self, other)
+  Surd {
+    whole: @whole.mul(other.whole).add(@roots.mul(other.roots).mul(radicand)),
+    roots: @whole.mul(other.roots).add(@roots.mul(other.whole)),
+    radicand,
+    denominator: @denominator.mul(other.denominator),
+  }
+}
+
+pub fn Surd.half(self) -> Surd {
+  claim result.value() == @value().half()
+
+  Surd { ..self, denominator: @denominator.mul_int(2) }
+}
+
+pub fn Surd.reciprocal(self) -> Surd {
+  require not @is_zero()
+  claim result.value().times(@value()).equals(Value.of(1))
+
+  if @is_rational() {
+    return Surd.fraction(@denominator.mul_int(@whole.sign()), @whole.abs())
+  }
+
+  norm = @norm()
+  if norm.is_zero() { panic("a radicand is a perfect square") }
+  scale = if norm.sign() < 0 { @denominator.neg() } else { @denominator }
+  inverse = Surd {
+    whole: @whole.mul(scale),
+    roots: @roots.mul(scale).neg(),
+    radicand: @radicand,
+    denominator: norm.abs(),
+  }
+
+  proof conjugate_inverts(@value(), inverse.value(), scale.value())
+  inverse
+}
+
+pub fn Surd.over(self, divisor: Surd) -> Surd { @times(divisor.reciprocal()) }
+
+pub fn Surd.equals(self, other: Surd) -> Bool {
+  claim result == @value().equals(other.value())
+
+  @minus(other).is_zero()
+}
+
+pub fn Surd.at_most(self, other: Surd) -> Bool {
+  claim result == @value().at_most(other.value())
+
+  @minus(other).sign() <= 0
+}

@@ -1,0 +1,114 @@
+// What an exact number means, in the arithmetic of unlimited integers. Only claims use this module.
+
+// The number (whole + roots × √radicand) / denominator.
+pub spec data Value { whole: Int, roots: Int, radicand: Int, denominator: Int }
+
+pub spec fn Value.of(n: Int) -> Value { Value.fraction(n, 1) }
+
+pub spec fn Value.fraction(numerator: Int, denominator: Int) -> Value {
+  Value { whole: numerator, roots: 0, radicand: 0, denominator }
+}
+
+pub spec fn Value.is_valid(self) -> Bool {
+  @denominator > 0 and @radicand >= 0 and (@radicand > 0 or @roots == 0)
+}
+
+// A sum or a product has this form only if there's at most one square root between the two.
+pub spec fn Value.can_combine(self, other: Value) -> Bool {
+  @radicand == 0 or other.radicand == 0 or @radicand == other.radicand
+}
+
+pub spec fn Value.radicand_with(self, other: Value) -> Int { max(@radicand, other.radicand) }
+
+pub spec fn Value.negated(self) -> Value { Value { ..self, whole: -@whole, roots: -@roots } }
+
+pub spec fn Value.abs(self) -> Value {
+  if @sign() < 0 { @negated() } else { self }
+}
+
+pub spec fn Value.half(self) -> Value { Value { ..self, denominator: 2 * @denominator } }
+
+pub spec fn Value.plus(self, other: Value) -> Value {
+  Value {
+    whole: @whole * other.denominator + other.whole * @denominator,
+    roots: @roots * other.denominator + other.roots * @denominator,
+    radicand: @radicand_with(other),
+    denominator: @denominator * other.denominator,
+  }
+}
+
+pub spec fn Value.minus(self, other: Value) -> Value { @plus(other.negated()) }
+
+pub spec fn Value.times(self, other: Value) -> Value {
+  Value {
+    whole: @whole * other.whole + @roots * other.roots * @radicand_with(other),
+    roots: @whole * other.roots + @roots * other.whole,
+    radicand: @radicand_with(other),
+    denominator: @denominator * other.denominator,
+  }
+}
+
+pub spec fn Value.norm(self) -> Int { @whole * @whole - @roots * @roots * @radicand }
+
+// Squaring a number and keeping its sign preserves order, so this compares the two terms that way.
+pub spec fn Value.sign(self) -> Int {
+  balance = signed_square(@whole) + signed_square(@roots) * @radicand
+  if balance > 0 { 1 } else if balance < 0 { -1 } else { 0 }
+}
+
+spec fn signed_square(n: Int) -> Int {
+  if n < 0 { -(n * n) } else { n * n }
+}
+
+pub spec fn Value.is_zero(self) -> Bool { @whole == 0 and @roots == 0 }
+pub spec fn Value.equals(self, other: Value) -> Bool { @minus(other).is_zero() }
+pub spec fn Value.at_most(self, other: Value) -> Bool { @minus(other).sign() <= 0 }
+
+pub proof fn sign_by_terms(x: Value) {
+  require x.is_valid()
+  claim if x.whole == 0 and x.roots == 0 { x.sign() == 0 }
+  claim if x.whole >= 0 and x.roots >= 0 and not x.is_zero() { x.sign() == 1 }
+  claim if x.whole <= 0 and x.roots <= 0 and not x.is_zero() { x.sign() == -1 }
+  claim if x.whole > 0 and x.roots < 0 { x.sign() == x.norm().sign() }
+  claim if x.whole < 0 and x.roots > 0 { x.sign() == -x.norm().sign() }
+
+  prove if x.whole != 0 { x.whole * x.whole > 0 }
+  prove if x.roots != 0 { x.roots * x.roots > 0 }
+  prove if x.roots != 0 { x.roots * x.roots * x.radicand > 0 }
+}
+
+pub proof fn conjugate_inverts(x: Value, inverse: Value, scale: Int) {
+  require inverse.whole == x.whole * scale, inverse.roots == -(x.roots * scale)
+  require inverse.radicand == x.radicand
+  require inverse.denominator * x.denominator == x.norm() * scale
+  claim inverse.times(x).equals(Value.of(1))
+
+  prove inverse.times(x).whole == x.norm() * scale
+  prove inverse.times(x).roots == 0
+}
+
+// This checks `sign` against what a square root is. If a number is above zero with a fraction on
+// each side of √radicand in the root's place, then `sign` says so, and likewise for its negation.
+pub proof fn sign_agrees_with_estimates(x: Value, low: Int, high: Int, unit: Int) {
+  require x.is_valid(), unit > 0, low >= 0, high >= 0
+  require low * low <= x.radicand * unit * unit <= high * high
+  require x.whole * unit + x.roots * low > 0, x.whole * unit + x.roots * high > 0
+  claim x.sign() == 1 and x.negated().sign() == -1
+
+  sign_by_terms(x)
+  if x.whole <= 0 {
+    prove x.roots > 0
+    squares_keep_order(-x.whole * unit, x.roots * low)
+    mul_monotonic(low * low, x.radicand * unit * unit, x.roots * x.roots)
+    prove x.norm() * (unit * unit) < 0
+  } else if x.roots < 0 {
+    squares_keep_order(-x.roots * high, x.whole * unit)
+    mul_monotonic(x.radicand * unit * unit, high * high, x.roots * x.roots)
+    prove x.norm() * (unit * unit) > 0
+  }
+}
+
+proof fn squares_keep_order(a: Int, b: Int) {
+  require 0 <= a < b
+  claim a * a < b * b
+}
