@@ -53,7 +53,50 @@ pub fn Surd.square_root(n: Integer) -> Surd {
   root = n.magnitude.sqrt().to_integer()
   if root.mul(root).compare(n) == 0 { return Surd.fraction(root, one) }
 
-  Surd { whole: Integer.from_int(0), roots: one, radicand: n, denominator: one }
+  (outside, inside) = split_square(n)
+  Surd { whole: Integer.from_int(0), roots: outside, radicand: inside, denominator: one }
+}
+
+// Turns √12 into 2√3. That's only for looks, so it doesn't search for large factors.
+fn split_square(n: Integer) -> (Integer, Integer) {
+  require n.sign() > 0
+  claim result.0.value() > 0 and result.1.value() > 0
+  claim result.0.value() * result.0.value() * result.1.value() == n.value()
+
+  var outside = Integer.from_int(1), inside = n, factor = 2
+  while factor < 100 {
+    invariant factor >= 2 and outside.value() > 0 and inside.value() > 0
+    invariant outside.value() * outside.value() * inside.value() == n.value()
+
+    if exact_quotient(inside, Integer.from_int(factor * factor)) is some(rest) {
+      outside = outside.mul_int(factor)
+      inside = rest
+    } else {
+      factor += 1
+    }
+  }
+
+  (outside, inside)
+}
+
+pub fn exact_quotient(n: Integer, divisor: Integer) -> Integer? {
+  claim if result is some(quotient) { quotient.value() * divisor.value() == n.value() }
+
+  division = try n.div_rem_floor(divisor)
+  if division.remainder.is_zero() { division.quotient } else { none }
+}
+
+// The same number in its lowest terms.
+pub fn Surd.reduced(self) -> Surd {
+  claim result.value().equals(@value())
+
+  common = @whole.magnitude.gcd(@roots.magnitude).gcd(@denominator.magnitude).to_integer()
+  whole = exact_quotient(@whole, common) else panic("a gcd divides each number")
+  roots = exact_quotient(@roots, common) else panic("a gcd divides each number")
+  denominator = exact_quotient(@denominator, common) else panic("a gcd divides each number")
+  if roots.is_zero() { return Surd.fraction(whole, denominator) }
+
+  Surd { whole, roots, radicand: @radicand, denominator }
 }
 
 pub fn Surd.is_rational(self) -> Bool {

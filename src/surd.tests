@@ -16,6 +16,7 @@ test "a square root is exact" {
   expect not root(2).is_rational()
   expect root(49).equals(Surd.of(7))
   expect root(0).is_zero()
+  expect root(72) == Surd.of(6).times(root(2))
 }
 
 test "numbers are ordered where floats see a tie" {
@@ -38,6 +39,7 @@ test "arithmetic follows the usual laws" (p: Parts, q: Parts, r: Parts, radicand
   expect a.plus(b).minus(b).equals(a)
   expect a.times(b.plus(c)).equals(a.times(b).plus(a.times(c)))
   expect a.times(b).sign() == a.sign() * b.sign()
+  expect a.plus(b).minus(b).reduced() == a.reduced()
   expect a.half().plus(a.half()).equals(a)
   expect a.abs().sign() == a.sign().abs()
   if not b.is_zero() { expect a.over(b).times(b).equals(a) }
