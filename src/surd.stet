@@ -15,6 +15,7 @@ pub type Surd {
   claim @value().is_valid()
 
 pub type Rational = Surd where it.is_rational()
+pub type NonZero = Surd where it.is_rational() and not it.is_zero()
 pub type Positive = Surd where it.is_rational() and it.sign() > 0
 
 pub spec fn Surd.value(self) -> Value {
