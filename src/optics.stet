@@ -1,5 +1,5 @@
 // Thin lenses, and the rays that pass through them. Lengths are in millimeters.
-import ./surd { NonZero, Positive, Surd }
+import ./surd { NonNegative, NonZero, Positive, Surd }
 import ./value { Value }
 
 pub type Lens {
@@ -13,6 +13,14 @@ pub type Lens {
 
 pub fn Lens.new(name: Str, focal_length: NonZero, diameter: Positive, mount: Positive) -> Lens {
   Lens { name, focal_length, power: focal_length.reciprocal(), diameter, mount }
+}
+
+// What the lenses have to do.
+pub data Target {
+  object_distance: Positive,
+  magnification: NonZero,  // This is negative for an upside-down image.
+  length: Positive,
+  pair_slack: NonNegative,  // How far from `length` two lenses may be. Three always meet it.
 }
 
 // Lenses in the order that light meets them. The first gap starts at the object, and the last one

@@ -1,6 +1,6 @@
 // Short ways for tests to write numbers and lenses.
 import ./numerals
-import ./optics { Layout, Lens }
+import ./optics { Layout, Lens, Target }
 import ./surd { Surd }
 
 pub fn number(text: Str) -> Surd { numerals.parse(text) else panic("not a number") }
@@ -14,6 +14,15 @@ pub fn stock(focal_lengths: [Int]) -> List<Lens> {
 
 pub fn layout_of(focal_lengths: [Int], gaps: [Int]) -> Layout {
   Layout { lenses: stock(focal_lengths), gaps: gaps.map(gap => Surd.of(gap)) }
+}
+
+pub fn target_of(object_distance: Int, magnification: Str, length: Int) -> Target {
+  Target {
+    object_distance: Surd.of(object_distance),
+    magnification: number(magnification),
+    length: Surd.of(length),
+    pair_slack: Surd.of(0),
+  }
 }
 
 pub fn written(numbers: [Surd]) -> Text { numbers.map(n => numerals.exact(n)).join(", ") }

@@ -16,6 +16,7 @@ pub type Surd {
 
 pub type Rational = Surd where it.is_rational()
 pub type NonZero = Surd where it.is_rational() and not it.is_zero()
+pub type NonNegative = Surd where it.is_rational() and it.sign() >= 0
 pub type Positive = Surd where it.is_rational() and it.sign() > 0
 
 pub spec fn Surd.value(self) -> Value {
