@@ -43,6 +43,10 @@ pub spec fn Ray.value(self) -> RayValue {
 
 // The thin-lens model: what a ray from the object has become at the far end of a gap.
 pub spec fn Layout.model_ray(self, start: RayValue, gap: Int) -> RayValue {
+  claim if start.height.is_valid() and start.slope.is_valid() {
+    result.height.is_valid() and result.slope.is_valid()
+  }
+
   if gap < 0 or gap > @lenses.size { return start }
   before = if gap == 0 { start } else { @model_ray(start, gap - 1) }
   slope = if gap == 0 {

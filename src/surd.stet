@@ -101,10 +101,11 @@ pub fn Surd.reduced(self) -> Surd {
   Surd { whole, roots, radicand: @radicand, denominator }
 }
 
+// A number whose square roots have canceled counts as rational once it's `reduced`.
 pub fn Surd.is_rational(self) -> Bool {
-  claim result == (@value().roots == 0)
+  claim result == (@value().radicand == 0)
 
-  @roots.is_zero()
+  @radicand.is_zero()
 }
 
 pub fn Surd.is_zero(self) -> Bool {

@@ -29,6 +29,8 @@ pub spec fn Value.abs(self) -> Value {
 pub spec fn Value.half(self) -> Value { Value { ..self, denominator: 2 * @denominator } }
 
 pub spec fn Value.plus(self, other: Value) -> Value {
+  claim if @is_valid() and other.is_valid() { result.is_valid() }
+
   Value {
     whole: @whole * other.denominator + other.whole * @denominator,
     roots: @roots * other.denominator + other.roots * @denominator,
@@ -40,6 +42,8 @@ pub spec fn Value.plus(self, other: Value) -> Value {
 pub spec fn Value.minus(self, other: Value) -> Value { @plus(other.negated()) }
 
 pub spec fn Value.times(self, other: Value) -> Value {
+  claim if @is_valid() and other.is_valid() { result.is_valid() }
+
   Value {
     whole: @whole * other.whole + @roots * other.roots * @radicand_with(other),
     roots: @whole * other.roots + @roots * other.whole,
@@ -111,4 +115,45 @@ pub proof fn sign_agrees_with_estimates(x: Value, low: Int, high: Int, unit: Int
 proof fn squares_keep_order(a: Int, b: Int) {
   require 0 <= a < b
   claim a * a < b * b
+}
+
+pub proof fn sign_of_equal(x: Value, fraction: Value) {
+  require x.is_valid(), fraction.is_valid(), fraction.roots == 0, x.equals(fraction)
+  claim x.sign() == fraction.sign()
+
+  prove x.roots * fraction.denominator == 0
+  prove x.roots == 0
+  prove x.whole * fraction.denominator == fraction.whole * x.denominator
+  prove x.whole.sign() == fraction.whole.sign()
+
+  sign_by_terms(x)
+  sign_by_terms(fraction)
+}
+
+pub proof fn above_a_positive(fraction: Value, x: Value) {
+  require x.is_valid(), fraction.denominator > 0, fraction.whole > 0, fraction.roots == 0
+  require fraction.radicand == 0, fraction.at_most(x)
+  claim x.sign() == 1
+
+  q = fraction.denominator
+  difference = fraction.minus(x)
+  prove difference.roots == -x.roots * q
+  prove difference.whole > -x.whole * q
+  prove x.roots == 0 or difference.radicand == x.radicand
+  signed_square_grows(-x.whole * q, difference.whole)
+  signed_square_scales(x.whole, q)
+  signed_square_scales(x.roots, q)
+  prove signed_square(difference.roots) * difference.radicand
+    == -(signed_square(x.roots) * x.radicand * (q * q))
+  prove (signed_square(x.whole) + signed_square(x.roots) * x.radicand) * (q * q) > 0
+}
+
+proof fn signed_square_grows(a: Int, b: Int) {
+  require a < b
+  claim signed_square(a) < signed_square(b)
+}
+
+proof fn signed_square_scales(n: Int, factor: Int) {
+  require factor > 0
+  claim signed_square(-n * factor) == -(signed_square(n) * (factor * factor))
 }
