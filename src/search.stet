@@ -1,0 +1,123 @@
+// Tries every order of two or three lenses from the stock.
+import big { Integer }
+import ./arrangement { Arrangement, judge }
+import ./light { Beam, Light }
+import ./numerals
+import ./optics { Layout, Lens, Target, room_needed }
+import ./sliding { Travel }
+import ./solver
+import ./surd { Surd }
+
+pub data Offer { arrangement: Arrangement, light: Light, travel: Travel? }
+
+pub type Reason =
+  | no_spacing
+  | too_tight(gap: Size, distance: Surd, needed: Surd)
+  | never_fits  // The lenses can slide, but some gap is too tight wherever they are.
+  | wrong_length(Surd)
+
+pub data Rejection { names: List<Text>, reason: Reason }
+pub data Findings { offers: List<Offer> = [], rejections: List<Rejection> = [] }
+
+// The offers come best first.
+pub fn search(stock: [Lens], target: Target, beam: Beam) -> Findings {
+  var findings = Findings {}
+  for order in orders(stock.size) {
+    if not is_repeat(stock, order) { findings.try_order(order.map(at => stock[at]), target, beam) }
+  }
+
+  findings.offers = ranked(take findings.offers)
+  findings
+}
+
+// Each order is a list of positions in the stock. The pairs come first.
+fn orders(count: Size) -> List<List<Size>> {
+  claim every order in result { is_order(order, count) }
+
+  var pairs = List<List<Size>>(), triples = List<List<Size>>()
+  for first in 0..count {
+    for second in 0..count {
+      if second == first { continue }
+      pairs.push([first, second])
+      for third in 0..count {
+        if third != first and third != second { triples.push([first, second, third]) }
+      }
+    }
+  }
+
+  pairs + triples
+}
+
+// Two or three lenses from the stock, with none used twice.
+spec fn is_order(order: [Size], count: Int) -> Bool {
+  2 <= order.size <= 3 and every i, at in order {
+    at < count and every j in 0..i { order[j] != at }
+  }
+}
+
+// Identical lenses are used in the order that they're listed, or each result would appear twice.
+fn is_repeat(stock: [Lens], order: [Size]) -> Bool {
+  for place, at in order {
+    for earlier in 0..at {
+      if is_same_kind(stock[earlier], stock[at]) and not order[..place].has(earlier) { return true }
+    }
+  }
+
+  false
+}
+
+fn is_same_kind(a: Lens, b: Lens) -> Bool {
+  a.focal_length.equals(b.focal_length)
+    and a.diameter.equals(b.diameter)
+    and a.mount.equals(b.mount)
+}
+
+fn Findings.try_order(edit self, lenses: [Lens], target: Target, beam: Beam) {
+  match solver.solve(target, lenses) {
+    :fixed(layouts) => {
+      if layouts.is_empty() { @reject(lenses, :no_spacing) }
+      for layout in layouts { @try_layout(layout, target, beam, none) }
+    }
+    :sliding(family) => {
+      travel = Travel.of(target, beam, family) else return @reject(lenses, :never_fits)
+      @try_layout(family.at(travel.best_position()), target, beam, travel)
+    }
+  }
+}
+
+fn Findings.try_layout(edit self, layout: Layout, target: Target, beam: Beam, travel: Travel?) {
+  match judge(target, layout) {
+    :accepted(arrangement) => {
+      @offers.push(Offer { arrangement, light: Light.through(layout, beam), travel })
+    }
+    :too_tight(gap) => {
+      @reject(layout.lenses, :too_tight(gap, layout.gaps[gap], room_needed(layout.lenses, gap)))
+    }
+    :wrong_length => @reject(layout.lenses, :wrong_length(layout.length()))
+  }
+}
+
+fn Findings.reject(edit self, lenses: [Lens], reason: Reason) {
+  @rejections.push(Rejection { names: lenses.map(lens => lens.name), reason })
+}
+
+data Ranked { offer: Offer, clears: Bool, micrometers: Integer }
+
+// Those that clear come first, and then those that pass a wider beam. Two offers have different
+// square roots, so their beams are compared to the micrometer.
+fn ranked(take offers: List<Offer>) -> List<Offer> {
+  var entries = List<Ranked>()
+  for offer in take offers {
+    clears = offer.light.clears()
+    micrometers = numerals.rounded_units(offer.light.widest_beam, 3)
+    entries.push(Ranked { offer, clears, micrometers })
+  }
+
+  entries.sort_with((a, b) => {
+    if a.clears != b.clears { a.clears } else { a.micrometers.compare(b.micrometers) > 0 }
+  })
+
+  var sorted = List<Offer>()
+  for entry in take entries { sorted.push(entry.offer) }
+  sorted
+}
