@@ -1,0 +1,89 @@
+// The command line, and the checks on each number in it.
+import cli
+import ./light { Beam }
+import ./numerals
+import ./optics { Lens, Target }
+import ./surd { NonNegative, NonZero, Positive, Rational }
+
+// Finds the gaps at which two or three stock lenses relay an image, and checks every rim.
+// Write each LENS as FOCAL:DIAMETER or FOCAL:DIAMETER:MOUNT, such as 50:25.4 or -75:25:8.
+// Lengths are in millimeters. A number may be a decimal, or a fraction such as 1/3.
+pub data Options {
+  lenses: List<Text>,
+  object: Text,            // from the object to the first lens
+  magnification: Text,     // positive for an upright image, negative for an upside-down one
+  length: Text,            // from the object to the image
+  pair_slack: Text = "0",  // how far two lenses may miss that length
+  mount: Text = "5",       // the thickness of a mount, where a LENS doesn't give one
+  field: Text = "0",       // the object's diameter
+  beam: Text?,             // the light's diameter at the first lens, if it doesn't just fill it
+}
+
+pub Options is cli.Cli {
+  lenses as "LENS",
+  object as "-o --object MM",
+  magnification as "-m --magnification M",
+  length as "-l --length MM",
+  pair_slack as "--pair-slack MM",
+  mount as "--mount MM",
+  field as "--field MM",
+  beam as "--beam MM"
+}
+
+pub data Request { stock: List<Lens>, target: Target, beam: Beam }
+pub data Mistake { message: Text }
+
+pub fn Request.of(options: Options) -> Request {
+  if options.lenses.size < 2 {
+    fail Mistake { message: "give at least two lenses, each as FOCAL:DIAMETER" }
+  }
+
+  mount = positive("--mount", options.mount)
+  var stock = List<Lens>()
+  for at, text in options.lenses { stock.push(lens("L{at + 1}", text, mount)) }
+
+  target = Target {
+    object_distance: positive("--object", options.object),
+    magnification: non_zero("--magnification", options.magnification),
+    length: positive("--length", options.length),
+    pair_slack: non_negative("--pair-slack", options.pair_slack),
+  }
+
+  if target.length.at_most(target.object_distance) {
+    fail Mistake { message: "--length runs from the object, so it has to be more than --object" }
+  }
+
+  width: Positive? = if options.beam is some(text) { positive("--beam", text) } else { none }
+  Request { stock, target, beam: Beam { field: non_negative("--field", options.field), width } }
+}
+
+fn lens(name: Str, text: Str, usual_mount: Positive) -> Lens {
+  parts = text.split(':').list()
+  if not (2 <= parts.size <= 3) {
+    fail Mistake {
+      message: "{name} has to be FOCAL:DIAMETER or FOCAL:DIAMETER:MOUNT, not \"{text}\"",
+    }
+  }
+
+  focal_length = non_zero("{name}'s focal length", parts[0])
+  diameter = positive("{name}'s diameter", parts[1])
+  mount = if parts.size == 3 { positive("{name}'s mount", parts[2]) } else { usual_mount }
+  Lens(name, focal_length, diameter, mount)
+}
+
+fn number(what: Str, text: Str) -> Rational {
+  numerals.parse(text)
+    else fail Mistake { message: "{what} has to be a number such as 12.5 or 1/3, not \"{text}\"" }
+}
+
+fn positive(what: Str, text: Str) -> Positive {
+  Positive.of(number(what, text)) else fail Mistake { message: "{what} has to be more than 0" }
+}
+
+fn non_negative(what: Str, text: Str) -> NonNegative {
+  NonNegative.of(number(what, text)) else fail Mistake { message: "{what} can't be negative" }
+}
+
+fn non_zero(what: Str, text: Str) -> NonZero {
+  NonZero.of(number(what, text)) else fail Mistake { message: "{what} can't be 0" }
+}
