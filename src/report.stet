@@ -1,0 +1,110 @@
+// Words what the search found.
+import unicode
+import ./light { Light }
+import ./numerals { exact, rounded }
+import ./optics { Layout, Lens, Target }
+import ./request { Request }
+import ./search { Findings, Offer }
+import ./sliding { Travel }
+import ./surd { Surd }
+
+// Passes the report to `add` a piece at a time, since a large stock makes it long.
+pub fn write<E>(request: Request, findings: Findings, add: fn([u8]) fails E) {
+  add(heading(request))
+  add("\n{summary(findings.offers)}\n")
+  for at, offer in findings.offers { add("\n{describe_offer(at + 1, offer)}") }
+}
+
+fn heading(request: Request) -> Text {
+  target = request.target
+  way_up = if target.magnification.sign() > 0 { "upright" } else { "upside down" }
+  field = request.beam.field
+  source = if field.is_zero() { "the object's center" } else { "an object {exact(field)} mm wide" }
+  width = if request.beam.width is some(given) { "{exact(given)} mm wide at" } else { "filling" }
+  var rows: List<List<Text>> = [["lens", "focal length", "diameter", "mount"]]
+  for lens in request.stock {
+    rows.push([lens.name, exact(lens.focal_length), exact(lens.diameter), exact(lens.mount)])
+  }
+
+  "Object: {exact(target.object_distance)} mm before the first lens\n"
+    + "Image:  {exact(target.length)} mm from the object, "
+    + "magnification {exact(target.magnification)} ({way_up})\n"
+    + "Light:  from {source}, {width} the first lens\n\n"
+    + indented_table(rows, [:left, :right, :right, :right])
+}
+
+fn summary(offers: [Offer]) -> Text {
+  if offers.is_empty() { return "No arrangement fits." }
+
+  clear_count = offers.count(offer => offer.light.clears())
+  "Found {offers.size.with_noun("arrangement", "arrangements")}: "
+    + "{clear_count} clear of every rim, {offers.size - clear_count} clipped."
+}
+
+fn describe_offer(number: Int, offer: Offer) -> Text {
+  layout = offer.arrangement.layout
+  order = names(layout.lenses).join(" ")
+  verdict = if offer.light.clears() { "the light clears every rim" } else { "the light is CLIPPED" }
+  var gaps = gap_table(layout) + length_note(offer.arrangement.target, layout)
+  if offer.travel is some(travel) { gaps.add(travel_note(layout, travel)) }
+
+  "Arrangement {number}: {order}, {verdict}\n\n{gaps}\n{light_table(layout, offer.light)}"
+}
+
+fn gap_table(layout: Layout) -> Text {
+  var rows: List<List<Text>> = [["gap", "mm", "exactly"]]
+  for gap, distance in layout.gaps {
+    rows.push([gap_name(names(layout.lenses), gap), millimeters(distance), exact(distance)])
+  }
+
+  rows.push(["overall", millimeters(layout.length()), exact(layout.length())])
+  indented_table(rows, [:left, :right])
+}
+
+fn length_note(target: Target, layout: Layout) -> Text {
+  excess = layout.length().minus(target.length)
+  if excess.is_zero() { return "" }
+
+  way = if excess.sign() > 0 { "longer" } else { "shorter" }
+  "  That's {exact(excess.abs())} mm {way} than was asked for, within the slack.\n"
+}
+
+fn travel_note(layout: Layout, travel: Travel) -> Text {
+  [first, second, third] = names(layout.lenses) else panic("it takes three lenses to slide")
+  clears = match travel.clears {
+    some(span) => "The light clears from {exact(span.low)} to {exact(span.high)} mm."
+    none => "The light is clipped wherever they are."
+  }
+
+  "  {second} and {third} can slide together: {first} to {second} may be "
+    + "{exact(travel.fits.low)} to {exact(travel.fits.high)} mm.\n  {clears}\n"
+}
+
+fn light_table(layout: Layout, lit: Light) -> Text {
+  var rows: List<List<Text>> = [["lens", "light", "diameter", "rim"]], stops = List<Text>()
+  for at, lens in layout.lenses {
+    passage = lit.passages[at]
+    verdict = if passage.clears { "clear" } else { "CLIPS" }
+    rows.push([lens.name, millimeters(passage.width), exact(lens.diameter), verdict])
+    if lit.is_stop[at] { stops.push(lens.name) }
+  }
+
+  verb = if stops.size == 1 { "limits" } else { "limit" }
+  indented_table(rows, [:left, :right, :right])
+    + "  {stops.join(" and ")} {verb} the light from the object's center "
+    + "to {millimeters(lit.widest_beam)} mm at {layout.lenses[0].name}.\n"
+}
+
+fn names(lenses: [Lens]) -> List<Text> { lenses.map(lens => lens.name) }
+
+fn gap_name(lens_names: [Text], gap: Size) -> Text {
+  start = if gap == 0 { "object" } else { lens_names[gap - 1] }
+  end = if gap == lens_names.size { "image" } else { lens_names[gap] }
+  "{start} to {end}"
+}
+
+fn millimeters(length: Surd) -> Text { rounded(length, 3) }
+
+fn indented_table(rows: [List<Text>], alignments: [unicode.Align]) -> Text {
+  unicode.format_table(rows, alignments).lines().map(line => "  {line}\n").join("")
+}
