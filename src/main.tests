@@ -33,6 +33,14 @@ test "a whole report" with scenarios {
       L2     7.779        25  clear
       L1 limits the light from the object's center to 25.000 mm at L1.
 
+      spacing error    mm  focus moves, mm  size changes, %
+      object to L1   +0.1          -0.4010          +0.2623
+      object to L1   -0.1          +0.3990          -0.2609
+      L1 to L3       +0.1          -0.1443          +0.2146
+      L1 to L3       -0.1          +0.1437          -0.2137
+      L3 to L2       +0.1          -0.0113          +0.0448
+      L3 to L2       -0.1          +0.0113          -0.0448
+
     """
 
   with_tool(() => {
@@ -86,6 +94,17 @@ test "a pair that uses its slack says so" with scenarios {
     expect run_command("{pair} -l 400").stdout.contains("That's 25 mm longer than was asked for")
     expect run_command("{pair} -l 426").stdout.contains("That's 1 mm shorter than was asked for")
     expect run_command("{pair} -l 399").exit_code == 1
+  })
+}
+
+test "the spacing error can be chosen" with scenarios {
+  with_tool(() => {
+    pair = "50:25 50:25 -o 100 -m 1 -l 400"
+    expect run_command("{pair} --error 1").stdout
+      .contains("L1 to L2       +1          -0.9804          -1.9608\n")
+    expect run_command("{pair} --error 50").stdout.contains("L1 to L2       -50      to infinity\n")
+    expect run_command("{pair} --error 100").stdout
+      .contains("object to L1   -100   the gap closes\n")
   })
 }
 

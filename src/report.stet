@@ -1,18 +1,20 @@
 // Words what the search found.
 import unicode
+import ./arrangement { Arrangement }
 import ./light { Light }
-import ./numerals { exact, rounded }
+import ./numerals { exact, rounded, signed }
 import ./optics { Layout, Lens, Target }
 import ./request { Request }
 import ./search { Findings, Offer }
 import ./sliding { Travel }
-import ./surd { Surd }
+import ./surd { Positive, Surd }
+import ./tolerance
 
 // Passes the report to `add` a piece at a time, since a large stock makes it long.
 pub fn write<E>(request: Request, findings: Findings, add: fn([u8]) fails E) {
   add(heading(request))
   add("\n{summary(findings.offers)}\n")
-  for at, offer in findings.offers { add("\n{describe_offer(at + 1, offer)}") }
+  for at, offer in findings.offers { add("\n{describe_offer(at + 1, offer, request.error)}") }
 }
 
 fn heading(request: Request) -> Text {
@@ -41,14 +43,15 @@ fn summary(offers: [Offer]) -> Text {
     + "{clear_count} clear of every rim, {offers.size - clear_count} clipped."
 }
 
-fn describe_offer(number: Int, offer: Offer) -> Text {
+fn describe_offer(number: Int, offer: Offer, error: Positive) -> Text {
   layout = offer.arrangement.layout
   order = names(layout.lenses).join(" ")
   verdict = if offer.light.clears() { "the light clears every rim" } else { "the light is CLIPPED" }
   var gaps = gap_table(layout) + length_note(offer.arrangement.target, layout)
   if offer.travel is some(travel) { gaps.add(travel_note(layout, travel)) }
 
-  "Arrangement {number}: {order}, {verdict}\n\n{gaps}\n{light_table(layout, offer.light)}"
+  "Arrangement {number}: {order}, {verdict}\n\n{gaps}\n{light_table(layout, offer.light)}\n"
+    + error_table(offer.arrangement, error)
 }
 
 fn gap_table(layout: Layout) -> Text {
@@ -93,6 +96,26 @@ fn light_table(layout: Layout, lit: Light) -> Text {
   indented_table(rows, [:left, :right, :right])
     + "  {stops.join(" and ")} {verb} the light from the object's center "
     + "to {millimeters(lit.widest_beam)} mm at {layout.lenses[0].name}.\n"
+}
+
+fn error_table(built: Arrangement, error: Positive) -> Text {
+  lens_names = names(built.layout.lenses)
+  var rows: List<List<Text>> = [["spacing error", "mm", "focus moves, mm", "size changes, %"]]
+  changes = [error, error.negated()]
+  for gap in 0..lens_names.size {
+    for change in changes {
+      amount = if change.sign() > 0 { "+{exact(change)}" } else { exact(change) }
+      effect: List<Text> = match tolerance.effect_of(built, gap, change) {
+        :moves(shift, growth) => [signed(shift, 4), signed(growth.times(Surd.of(100)), 4)]
+        :gap_closes => ["the gap closes"]
+        :no_focus => ["to infinity"]
+      }
+
+      rows.push([gap_name(lens_names, gap), amount] + effect)
+    }
+  }
+
+  indented_table(rows, [:left, :right, :right, :right])
 }
 
 fn names(lenses: [Lens]) -> List<Text> { lenses.map(lens => lens.name) }

@@ -17,6 +17,7 @@ pub data Options {
   mount: Text = "5",       // the thickness of a mount, where a LENS doesn't give one
   field: Text = "0",       // the object's diameter
   beam: Text?,             // the light's diameter at the first lens, if it doesn't just fill it
+  error: Text = "0.1",     // the spacing error whose effect is shown
 }
 
 pub Options is cli.Cli {
@@ -27,10 +28,11 @@ pub Options is cli.Cli {
   pair_slack as "--pair-slack MM",
   mount as "--mount MM",
   field as "--field MM",
-  beam as "--beam MM"
+  beam as "--beam MM",
+  error as "--error MM"
 }
 
-pub data Request { stock: List<Lens>, target: Target, beam: Beam }
+pub data Request { stock: List<Lens>, target: Target, beam: Beam, error: Positive }
 pub data Mistake { message: Text }
 
 pub fn Request.of(options: Options) -> Request {
@@ -54,7 +56,8 @@ pub fn Request.of(options: Options) -> Request {
   }
 
   width: Positive? = if options.beam is some(text) { positive("--beam", text) } else { none }
-  Request { stock, target, beam: Beam { field: non_negative("--field", options.field), width } }
+  beam = Beam { field: non_negative("--field", options.field), width }
+  Request { stock, target, beam, error: positive("--error", options.error) }
 }
 
 fn lens(name: Str, text: Str, usual_mount: Positive) -> Lens {

@@ -43,5 +43,6 @@ test "a mistake in an option names the option" {
   expect mistake("{job} --pair-slack -1") == "--pair-slack can't be negative"
   expect mistake("{job} --mount 0") == "--mount has to be more than 0"
   expect mistake("{job} --field -1") == "--field can't be negative"
+  expect mistake("{job} --error 0") == "--error has to be more than 0"
   expect mistake("{job} --beam 0") == "--beam has to be more than 0"
 }
