@@ -41,6 +41,8 @@ test "a whole report" with scenarios {
       L3 to L2       +0.1          -0.0113          +0.0448
       L3 to L2       -0.1          +0.0113          -0.0448
 
+    17 candidates were rejected. Add --rejected to see why.
+
     """
 
   with_tool(() => {
@@ -105,6 +107,36 @@ test "the spacing error can be chosen" with scenarios {
     expect run_command("{pair} --error 50").stdout.contains("L1 to L2       -50      to infinity\n")
     expect run_command("{pair} --error 100").stdout
       .contains("object to L1   -100   the gap closes\n")
+  })
+}
+
+test "each kind of rejection is explained" with scenarios {
+  (job, line) = each(
+    ("50:25 100:25 -o 50 -m 2 -l 200", "L1 L2: no spacing forms this image"),
+    ("50:25 100:25 -o 50 -m -2 -l 153", "L1 L2: L1 to L2 would be 3.000 mm, and the mounts need 5"),
+    (
+      "50:25 -50:25 -o 50 -m 1 -l 99",
+      "L1 L2: the image would be virtual, 50.000 mm before the last lens",
+    ),
+    (
+      "50:25 50:25 -o 100 -m 3 -l 400",
+      "L1 L2: it fits, but at a length of 466.667 mm (exactly 1400/3)",
+    ),
+    (
+      "50:25 -50:25 -50:25 -o 60 -m 5 -l 160",
+      "L1 L2 L3: the last two can slide, but the mounts don't fit anywhere",
+    ),
+  )
+
+  with_tool(() => {
+    expect run_command("{job} --rejected").stdout.contains("\n  {line}\n")
+    expect run_command(job).stdout.ends_with(" rejected. Add --rejected to see why.\n")
+  })
+}
+
+test "the length that a pair needs can be typed back in" with scenarios {
+  with_tool(() => {
+    expect run_command("50:25 50:25 -o 100 -m 3 -l 1400/3").exit_code == 0
   })
 }
 

@@ -5,7 +5,7 @@ import ./light { Light }
 import ./numerals { exact, rounded, signed }
 import ./optics { Layout, Lens, Target }
 import ./request { Request }
-import ./search { Findings, Offer }
+import ./search { Findings, Offer, Rejection }
 import ./sliding { Travel }
 import ./surd { Positive, Surd }
 import ./tolerance
@@ -15,6 +15,17 @@ pub fn write<E>(request: Request, findings: Findings, add: fn([u8]) fails E) {
   add(heading(request))
   add("\n{summary(findings.offers)}\n")
   for at, offer in findings.offers { add("\n{describe_offer(at + 1, offer, request.error)}") }
+  if findings.rejections.is_empty() { return }
+
+  count = findings.rejections.size.with_noun("candidate was", "candidates were")
+  if request.lists_rejected {
+    add("\n{count} rejected:\n")
+    for rejection in findings.rejections {
+      add("  {rejection.names.join(" ")}: {explanation(rejection)}\n")
+    }
+  } else {
+    add("\n{count} rejected. Add --rejected to see why.\n")
+  }
 }
 
 fn heading(request: Request) -> Text {
@@ -116,6 +127,22 @@ fn error_table(built: Arrangement, error: Positive) -> Text {
   }
 
   indented_table(rows, [:left, :right, :right, :right])
+}
+
+fn explanation(rejection: Rejection) -> Text {
+  match rejection.reason {
+    :no_spacing => "no spacing forms this image"
+    :too_tight(gap, distance, _) if gap == rejection.names.size and distance.sign() < 0 => {
+      "the image would be virtual, {millimeters(distance.abs())} mm before the last lens"
+    }
+    :too_tight(gap, distance, needed) => {
+      "{gap_name(rejection.names, gap)} would be {millimeters(distance)} mm, "
+        + "and the mounts need {exact(needed)}"
+    }
+    :never_fits => "the last two can slide, but the mounts don't fit anywhere"
+    :wrong_length(length) =>
+      "it fits, but at a length of {millimeters(length)} mm (exactly {exact(length)})"
+  }
 }
 
 fn names(lenses: [Lens]) -> List<Text> { lenses.map(lens => lens.name) }

@@ -18,6 +18,7 @@ pub data Options {
   field: Text = "0",       // the object's diameter
   beam: Text?,             // the light's diameter at the first lens, if it doesn't just fill it
   error: Text = "0.1",     // the spacing error whose effect is shown
+  rejected: Bool,          // list what was rejected, and why
 }
 
 pub Options is cli.Cli {
@@ -32,7 +33,14 @@ pub Options is cli.Cli {
   error as "--error MM"
 }
 
-pub data Request { stock: List<Lens>, target: Target, beam: Beam, error: Positive }
+pub data Request {
+  stock: List<Lens>,
+  target: Target,
+  beam: Beam,
+  error: Positive,
+  lists_rejected: Bool,
+}
+
 pub data Mistake { message: Text }
 
 pub fn Request.of(options: Options) -> Request {
@@ -57,7 +65,8 @@ pub fn Request.of(options: Options) -> Request {
 
   width: Positive? = if options.beam is some(text) { positive("--beam", text) } else { none }
   beam = Beam { field: non_negative("--field", options.field), width }
-  Request { stock, target, beam, error: positive("--error", options.error) }
+  error = positive("--error", options.error)
+  Request { stock, target, beam, error, lists_rejected: options.rejected }
 }
 
 fn lens(name: Str, text: Str, usual_mount: Positive) -> Lens {
