@@ -50,8 +50,9 @@ fn summary(offers: [Offer]) -> Text {
   if offers.is_empty() { return "No arrangement fits." }
 
   clear_count = offers.count(offer => offer.light.clears())
+  clipped_count = offers.size - clear_count
   "Found {offers.size.with_noun("arrangement", "arrangements")}: "
-    + "{clear_count} clear of every rim, {offers.size - clear_count} clipped."
+    + "{clear_count.with_commas()} clear of every rim, {clipped_count.with_commas()} clipped."
 }
 
 fn describe_offer(number: Int, offer: Offer, error: Positive) -> Text {
