@@ -1,0 +1,17 @@
+#!/bin/sh
+# Runs the built program on a large stock, and on numbers far longer than a float holds.
+set -eu
+
+"$PROGRAM" $(seq -f '%g.3:25.4' 20 7 293) --object 80.5 --magnification 2.5 --length 900 > out
+found=$(sed -n 's/^Found \([0-9,]*\) .*/\1/p' out | tr -d ,)
+[ "$found" -gt 10000 ]
+[ "$found" = "$(grep -c '^Arrangement ' out)" ]
+
+# A change in the 500th decimal place decides whether the mounts fit.
+zeros=$(printf '%0499d' 0)
+"$PROGRAM" 50:25 "100:25:5.${zeros}2" -o 50 -m -2 -l "155.${zeros}1" > out
+"$PROGRAM" 50:25 "100:25:5.${zeros}3" -o 50 -m -2 -l "155.${zeros}1" > out || [ $? = 1 ]
+grep -q 'No arrangement fits' out
+
+"$PROGRAM" "50.${zeros}1:25" "75.${zeros}3:25" 100:25 -o "80.${zeros}7" -m 2 -l 600 > out
+grep -q 'L2 to L3  *222.651 .*√' out
