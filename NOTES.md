@@ -21,3 +21,20 @@
 4. If my lenses can do the job, I'm told how, and no arrangement uses a lens that I don't have.
 5. When I'm told that the light clears every rim, no ray of it hits one.
 6. The lens that's said to limit the light is the first whose rim a widening beam would reach.
+
+## Other rules that a user would notice
+- A mount's thickness has to be more than 0, and mounts may touch.
+- The object, like the image, has to be outside the nearest mount.
+- `--length` has to be more than `--object`.
+- A ray that exactly grazes a rim counts as clear, and lenses that tie for limiting the light are
+  all named.
+- The light's width at a lens is what it would be if no earlier rim had clipped it.
+- Lenses with the same focal length, diameter and mount are used in the order that they're listed,
+  so swapping them doesn't make another arrangement.
+- Beams that are equal to the micrometer tie in the ranking. Pairs then come first, in the stock's
+  order.
+- A pair in parallel light meets the length exactly if it can. It uses `--pair-slack` only to make
+  room for its mounts.
+- A rejected candidate gets one reason: its first gap that's too tight, or else its length.
+- Rounding is to the nearest, with ties away from zero. A change that rounds to nothing keeps its
+  sign, as in `+0.0000`, and a bare `0` means no change at all.
