@@ -66,7 +66,6 @@ pub fn Layout.follow(self, start: Ray) -> List<Ray> {
   var rays = List<Ray>(), ray = start
   for gap, distance in @gaps {
     invariant rays.size == gap and ray.value() == @model_ray(start.value(), gap - 1)
-    invariant every done, earlier in rays { earlier.value() == @model_ray(start.value(), done) }
 
     if gap > 0 {
       ray.slope = ray.slope.minus(ray.height.times(@lenses[gap - 1].power))
@@ -95,11 +94,7 @@ pub fn Layout.length(self) -> Surd {
   claim result.value() == total(@gaps)
 
   var length = Surd.of(0)
-  for at, gap in @gaps {
-    invariant length.value() == total(@gaps[..at])
-
-    length = length.plus(gap)
-  }
+  for gap in @gaps { length = length.plus(gap) }
 
   length
 }

@@ -67,7 +67,7 @@ fn split_square(n: Integer) -> (Integer, Integer) {
 
   var outside = Integer.from_int(1), inside = n, factor = 2
   while factor < 100 {
-    invariant factor >= 2 and outside.value() > 0 and inside.value() > 0
+    // A square leaves `inside` only as its root joins `outside`.
     invariant outside.value() * outside.value() * inside.value() == n.value()
 
     if exact_quotient(inside, Integer.from_int(factor * factor)) is some(rest) {

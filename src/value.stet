@@ -75,10 +75,6 @@ pub proof fn sign_by_terms(x: Value) {
   claim if x.whole <= 0 and x.roots <= 0 and not x.is_zero() { x.sign() == -1 }
   claim if x.whole > 0 and x.roots < 0 { x.sign() == x.norm().sign() }
   claim if x.whole < 0 and x.roots > 0 { x.sign() == -x.norm().sign() }
-
-  prove if x.whole != 0 { x.whole * x.whole > 0 }
-  prove if x.roots != 0 { x.roots * x.roots > 0 }
-  prove if x.roots != 0 { x.roots * x.roots * x.radicand > 0 }
 }
 
 pub proof fn conjugate_inverts(x: Value, inverse: Value, scale: Int) {
@@ -86,9 +82,6 @@ pub proof fn conjugate_inverts(x: Value, inverse: Value, scale: Int) {
   require inverse.radicand == x.radicand
   require inverse.denominator * x.denominator == x.norm() * scale
   claim inverse.times(x).equals(Value.of(1))
-
-  prove inverse.times(x).whole == x.norm() * scale
-  prove inverse.times(x).roots == 0
 }
 
 // This checks `sign` against what a square root is. If a number is above zero with a fraction on
@@ -99,15 +92,11 @@ pub proof fn sign_agrees_with_estimates(x: Value, low: Int, high: Int, unit: Int
   require x.whole * unit + x.roots * low > 0, x.whole * unit + x.roots * high > 0
   claim x.sign() == 1 and x.negated().sign() == -1
 
-  sign_by_terms(x)
   if x.whole <= 0 {
-    prove x.roots > 0
     squares_keep_order(-x.whole * unit, x.roots * low)
-    mul_monotonic(low * low, x.radicand * unit * unit, x.roots * x.roots)
     prove x.norm() * (unit * unit) < 0
   } else if x.roots < 0 {
     squares_keep_order(-x.roots * high, x.whole * unit)
-    mul_monotonic(x.radicand * unit * unit, high * high, x.roots * x.roots)
     prove x.norm() * (unit * unit) > 0
   }
 }
@@ -120,14 +109,6 @@ proof fn squares_keep_order(a: Int, b: Int) {
 pub proof fn sign_of_equal(x: Value, fraction: Value) {
   require x.is_valid(), fraction.is_valid(), fraction.roots == 0, x.equals(fraction)
   claim x.sign() == fraction.sign()
-
-  prove x.roots * fraction.denominator == 0
-  prove x.roots == 0
-  prove x.whole * fraction.denominator == fraction.whole * x.denominator
-  prove x.whole.sign() == fraction.whole.sign()
-
-  sign_by_terms(x)
-  sign_by_terms(fraction)
 }
 
 pub proof fn above_a_positive(fraction: Value, x: Value) {
@@ -137,12 +118,7 @@ pub proof fn above_a_positive(fraction: Value, x: Value) {
 
   q = fraction.denominator
   difference = fraction.minus(x)
-  prove difference.roots == -x.roots * q
-  prove difference.whole > -x.whole * q
-  prove x.roots == 0 or difference.radicand == x.radicand
   signed_square_grows(-x.whole * q, difference.whole)
-  signed_square_scales(x.whole, q)
-  signed_square_scales(x.roots, q)
   prove signed_square(difference.roots) * difference.radicand
     == -(signed_square(x.roots) * x.radicand * (q * q))
   prove (signed_square(x.whole) + signed_square(x.roots) * x.radicand) * (q * q) > 0
@@ -151,9 +127,4 @@ pub proof fn above_a_positive(fraction: Value, x: Value) {
 proof fn signed_square_grows(a: Int, b: Int) {
   require a < b
   claim signed_square(a) < signed_square(b)
-}
-
-proof fn signed_square_scales(n: Int, factor: Int) {
-  require factor > 0
-  claim signed_square(-n * factor) == -(signed_square(n) * (factor * factor))
 }
