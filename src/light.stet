@@ -82,6 +82,10 @@ pub data Light {
 }
 
 pub fn Light.through(layout: Layout, beam: Beam) -> Light {
+  claim result.passages == passages(layout, beam.edge_rays(layout))
+  claim result.is_stop.size == layout.lenses.size
+  claim every at, is_named in result.is_stop { is_named == is_fullest(layout, at) }
+
   is_stop = List.filled_by(layout.lenses.size, at => limits_light(layout, at))
   stop = is_stop.find(true) else panic("some lens is the fullest")
   height = layout.follow(Ray.axial())[stop].height.abs()
