@@ -18,6 +18,10 @@ pub spec fn Value.can_combine(self, other: Value) -> Bool {
   @radicand == 0 or other.radicand == 0 or @radicand == other.radicand
 }
 
+pub spec fn Value.is_in(self, radicand: Int) -> Bool {
+  @is_valid() and (@radicand == 0 or @radicand == radicand)
+}
+
 pub spec fn Value.radicand_with(self, other: Value) -> Int { max(@radicand, other.radicand) }
 
 pub spec fn Value.negated(self) -> Value { Value { ..self, whole: -@whole, roots: -@roots } }
@@ -55,8 +59,10 @@ pub spec fn Value.times(self, other: Value) -> Value {
 pub spec fn Value.norm(self) -> Int { @whole * @whole - @roots * @roots * @radicand }
 
 // Squaring a number and keeping its sign preserves order, so this compares the two terms that way.
-pub spec fn Value.sign(self) -> Int {
-  balance = signed_square(@whole) + signed_square(@roots) * @radicand
+pub spec fn Value.sign(self) -> Int { sign_of(@whole, @roots, @radicand) }
+
+pub spec fn sign_of(whole: Int, roots: Int, radicand: Int) -> Int {
+  balance = signed_square(whole) + signed_square(roots) * radicand
   if balance > 0 { 1 } else if balance < 0 { -1 } else { 0 }
 }
 
@@ -127,4 +133,18 @@ pub proof fn above_a_positive(fraction: Value, x: Value) {
 proof fn signed_square_grows(a: Int, b: Int) {
   require a < b
   claim signed_square(a) < signed_square(b)
+}
+
+pub proof fn sign_of_multiple(x: Value, factor: Int, radicand: Int) {
+  require x.is_in(radicand), factor > 0
+  claim sign_of(x.whole * factor, x.roots * factor, radicand) == x.sign()
+
+  prove signed_square(x.whole * factor) == signed_square(x.whole) * (factor * factor)
+  prove signed_square(x.roots * factor) == signed_square(x.roots) * (factor * factor)
+  prove signed_square(x.roots) * x.radicand == signed_square(x.roots) * radicand
+
+  balance = signed_square(x.whole) + signed_square(x.roots) * radicand
+  prove signed_square(x.whole * factor) + signed_square(x.roots * factor) * radicand
+    == balance * (factor * factor)
+  scaling_keeps_order(balance, 0, factor * factor)
 }

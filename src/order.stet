@@ -1,0 +1,156 @@
+// The laws of order, for Numbers. Only proofs use this module.
+part proofs/signs
+
+import ./algebra {
+  can_combine, commute, distribute, halves, move_term, negate, regroup_sum, swap_middle_terms,
+  zero_and_one,
+}
+import ./number {
+  Number, negation_of_value, own_terms, product_of_values, sign_of_value, sum_of_values,
+}
+import ./value { Value, sign_of, sign_of_multiple }
+
+pub proof fn sign_of_negation(a: Number) {
+  claim a.negated().sign() == -a.sign()
+
+  own_terms(a)
+  negation_of_value(a.terms)
+  sign_of_value(a.terms)
+  sign_of_value(a.terms.negated())
+}
+
+pub proof fn sign_of_zero() {
+  claim Number.of(0).sign() == 0
+
+  sign_of_value(Value.of(0))
+}
+
+pub proof fn sign_of_sum(a: Number, b: Number) {
+  require a.can_combine(b), a.sign() >= 0, b.sign() >= 0
+  claim a.plus(b).sign() == max(a.sign(), b.sign())
+
+  sum_is_not_negative(a, b)
+  move_term(a, b)
+  negate(a, b)
+  sign_of_negation(a)
+  sign_of_negation(b)
+  sign_of_negation(a.plus(b))
+  if a.plus(b).sign() == 0 {
+    sum_is_not_negative(a.plus(b).negated(), a)
+    sum_is_not_negative(a.plus(b).negated(), b)
+    negate(a.plus(b), a.negated())
+    negate(a.plus(b), b.negated())
+    negate(b, a)
+  } else if a.sign() == 0 and b.sign() == 0 {
+    sum_is_not_negative(a.negated(), b.negated())
+  }
+}
+
+proof fn sum_is_not_negative(a: Number, b: Number) {
+  require a.can_combine(b), a.sign() >= 0, b.sign() >= 0
+  claim a.plus(b).sign() >= 0
+
+  own_terms(a)
+  own_terms(b)
+  sign_of_value(a.terms)
+  sign_of_value(b.terms)
+  sum_of_values(a.terms, b.terms)
+  sign_of_value(a.terms.plus(b.terms))
+  sum_of_signs(a.terms, b.terms)
+}
+
+pub proof fn sign_of_product(a: Number, b: Number) {
+  require a.can_combine(b), a.sign() >= 0, b.sign() >= 0
+  claim a.times(b).sign() >= 0
+
+  own_terms(a)
+  own_terms(b)
+  sign_of_value(a.terms)
+  sign_of_value(b.terms)
+  product_of_values(a.terms, b.terms)
+  sign_of_value(a.terms.times(b.terms))
+  product_of_signs(a.terms, b.terms)
+}
+
+// The other ways to say that a is at most b.
+pub proof fn compare(a: Number, b: Number) {
+  require a.can_combine(b)
+  claim b.minus(a).sign() == -a.minus(b).sign()
+  claim a.at_most(b) == b.negated().at_most(a.negated())
+
+  negate(a, b.negated())
+  negate(b, a)
+  negate(a, b)
+  commute(a.negated(), b)
+  commute(a, b.negated())
+  sign_of_negation(a.minus(b))
+}
+
+pub proof fn at_most_itself(a: Number) {
+  claim a.at_most(a)
+  claim Number.of(0).at_most(a) == (a.sign() >= 0) and a.at_most(Number.of(0)) == (a.sign() <= 0)
+
+  zero_and_one(a)
+  sign_of_zero()
+  sign_of_negation(a)
+  compare(a, Number.of(0))
+}
+
+pub proof fn chain(a: Number, b: Number, c: Number) {
+  require can_combine(a, b, c), a.at_most(b), b.at_most(c)
+  claim a.at_most(c)
+
+  compare(a, b)
+  compare(b, c)
+  compare(a, c)
+  sign_of_sum(c.minus(b), b.minus(a))
+  regroup_sum(c.minus(b), b, a.negated())
+  move_term(c, b)
+}
+
+pub proof fn add_sides(a: Number, b: Number, c: Number, d: Number, k: Int) {
+  require a.is_in(k), b.is_in(k), c.is_in(k), d.is_in(k), a.at_most(b), c.at_most(d)
+  claim a.plus(c).at_most(b.plus(d))
+
+  compare(a, b)
+  compare(c, d)
+  compare(a.plus(c), b.plus(d))
+  sign_of_sum(b.minus(a), d.minus(c))
+  swap_middle_terms(b, a.negated(), d, c.negated(), k)
+  negate(a, c)
+}
+
+pub proof fn scale_sides(factor: Number, a: Number, b: Number) {
+  require can_combine(factor, a, b), factor.sign() >= 0, a.at_most(b)
+  claim factor.times(a).at_most(factor.times(b))
+
+  compare(a, b)
+  compare(factor.times(a), factor.times(b))
+  sign_of_product(factor, b.minus(a))
+  distribute(factor, b, a.negated())
+  negate(factor, a)
+}
+
+// A number is within a limit just when it and its negation are both under it.
+pub proof fn within(a: Number, limit: Number) {
+  require a.can_combine(limit)
+  claim a.abs().at_most(limit) == (a.at_most(limit) and a.negated().at_most(limit))
+
+  sign_of_negation(a)
+  at_most_itself(a)
+  at_most_itself(a.negated())
+  spec smaller = if a.sign() < 0 { a } else { a.negated() }
+  chain(smaller, Number.of(0), a.abs())
+  if a.abs().at_most(limit) { chain(smaller, a.abs(), limit) }
+}
+
+pub proof fn sign_of_half(a: Number) {
+  claim a.half().sign() == a.sign()
+
+  halves(a)
+  sign_of_negation(a.half())
+  sign_of_negation(a)
+  negate(a.half(), a.half())
+  spec size = a.half().abs()
+  sign_of_sum(size, size)
+}
