@@ -1,8 +1,9 @@
 // Decides whether a layout may be offered. The solver only proposes: nothing here trusts it, or
 // shares its matrices.
-import ./optics { Layout, Lens, Ray, RayValue, Target, room_needed, total }
+import ./number { Number }
+import ./optics { Layout, Lens, ModelRay, Ray, Target, room_needed, total }
+import ./order
 import ./surd { Surd }
-import ./value { Value, above_a_positive, sign_by_terms, sign_of_equal }
 
 // A layout that does the job and can be built. Only `judge` makes one.
 pub type Arrangement { pub readonly target: Target, pub readonly layout: Layout }
@@ -10,33 +11,33 @@ pub type Arrangement { pub readonly target: Target, pub readonly layout: Layout 
   claim has_length(@target, @layout)
   claim every gap in 0..@layout.gaps.size { has_room(@layout, gap) }
 
-// What a ray with this height and slope at the object has become at the image.
-pub spec fn imaged(layout: Layout, height: Int, slope: Int) -> Value {
-  start = RayValue { height: Value.of(height), slope: Value.of(slope) }
+// How far above the axis a ray from the object meets the image.
+pub spec fn imaged(layout: Layout, start: ModelRay) -> Number {
   layout.model_ray(start, layout.lenses.size).height
 }
 
 // The imaging equations, for the ray matrix from the object to the image: b = 0 and a = m.
 pub spec fn forms_image(target: Target, layout: Layout) -> Bool {
-  layout.gaps[0].value().equals(target.object_distance.value())
-    and imaged(layout, 0, 1).is_zero()
-    and imaged(layout, 1, 0).equals(target.magnification.value())
+  layout.gaps[0].number() == target.object_distance.number()
+    and imaged(layout, ModelRay.axial()) == Number.of(0)
+    and imaged(layout, ModelRay.parallel()) == target.magnification.number()
 }
 
 pub spec fn has_length(target: Target, layout: Layout) -> Bool {
-  miss = total(layout.gaps).minus(target.length.value())
-  miss.is_zero() or (layout.lenses.size == 2 and miss.abs().at_most(target.pair_slack.value()))
+  miss = total(layout.gaps).minus(target.length.number())
+  miss == Number.of(0)
+    or (layout.lenses.size == 2 and miss.abs().at_most(target.pair_slack.number()))
 }
 
 pub spec fn has_room(layout: Layout, gap: Int) -> Bool {
   if gap < 0 or gap >= layout.gaps.size { return false }
   mounts = mount_at(layout.lenses, gap - 1).plus(mount_at(layout.lenses, gap))
-  mounts.half().at_most(layout.gaps[gap].value())
+  mounts.half().at_most(layout.gaps[gap].number())
 }
 
 // The object and the image have no mount.
-spec fn mount_at(lenses: [Lens], at: Int) -> Value {
-  if 0 <= at < lenses.size { lenses[at].mount.value() } else { Value.of(0) }
+spec fn mount_at(lenses: [Lens], at: Int) -> Number {
+  if 0 <= at < lenses.size { lenses[at].mount.number() } else { Number.of(0) }
 }
 
 pub type Verdict = accepted(Arrangement) | too_tight(gap: Size) | wrong_length
@@ -74,22 +75,25 @@ fn is_imaging(target: Target, layout: Layout) -> Bool {
 
 // A point above the axis is imaged above it if an upright image was asked for, and below it if not.
 pub proof fn is_the_right_way_up(arrangement: Arrangement) {
-  claim imaged(arrangement.layout, 1, 0).sign() == arrangement.target.magnification.value().sign()
-
-  sign_of_equal(imaged(arrangement.layout, 1, 0), arrangement.target.magnification.value())
+  claim imaged(arrangement.layout, ModelRay.parallel()).sign()
+    == arrangement.target.magnification.number().sign()
 }
 
 // Whatever the mounts are, the lenses stand in order between the object and a real image.
 pub proof fn every_gap_is_positive(arrangement: Arrangement, gap: Size) {
   require arrangement.layout.lenses.size > 0, gap < arrangement.layout.gaps.size
-  claim arrangement.layout.gaps[gap].value().sign() == 1
+  claim arrangement.layout.gaps[gap].number().sign() == 1
 
   layout = arrangement.layout
   before = mount_at(layout.lenses, gap - 1)
   after = mount_at(layout.lenses, gap)
-  sign_by_terms(before)
-  sign_by_terms(after)
+  room = before.plus(after).half()
+  distance = layout.gaps[gap].number()
+  order.sign_of_zero()
+  order.sign_of_sum(before, after)
+  order.sign_of_half(before.plus(after))
+  order.at_most_itself(room)
+  order.at_most_itself(distance)
   prove has_room(layout, gap)
-  prove before.whole >= 0 and after.whole >= 0 and before.whole + after.whole > 0
-  above_a_positive(before.plus(after).half(), layout.gaps[gap].value())
+  if distance.sign() <= 0 { order.chain(room, distance, Number.of(0)) }
 }

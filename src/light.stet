@@ -1,7 +1,7 @@
 // Works out whether the light gets past the rims, and which lens limits it.
-import ./optics { Layout, Ray }
+import ./number { Number }
+import ./optics { Layout, ModelRay, Ray }
 import ./surd { NonNegative, Positive, Surd }
-import ./value { Value }
 
 // The light is every ray from a disk on the object to a disk on the first lens. Both are given by
 // their diameters. With no `width`, the light fills the first lens.
@@ -21,8 +21,8 @@ pub fn Beam.edge_rays(self, layout: Layout) -> [Ray; 2] {
 }
 
 // How far from the axis a ray meets a lens.
-spec fn reach(layout: Layout, ray: Ray, at: Int) -> Value {
-  layout.model_ray(ray.value(), at).height.abs()
+spec fn reach(layout: Layout, ray: ModelRay, at: Int) -> Number {
+  layout.model_ray(ray, at).height.abs()
 }
 
 pub data Passage {
@@ -35,7 +35,7 @@ pub fn passages(layout: Layout, edge_rays: [Ray; 2]) -> List<Passage> {
   claim result.size == layout.lenses.size
   claim every at, passage in result {
     passage.clears == every ray in edge_rays {
-      reach(layout, ray, at).at_most(layout.lenses[at].diameter.value().half())
+      reach(layout, ray.model(), at).at_most(layout.lenses[at].diameter.number().half())
     }
   }
 
@@ -55,9 +55,9 @@ fn passage_through(diameter: Surd, upper: Surd, lower: Surd) -> Passage {
 // Light from the object's center fills at least as large a share of this lens as of any other.
 spec fn is_fullest(layout: Layout, at: Int) -> Bool {
   0 <= at < layout.lenses.size and every other, lens in layout.lenses {
-    reach(layout, Ray.axial(), other)
-      .times(layout.lenses[at].diameter.value())
-      .at_most(reach(layout, Ray.axial(), at).times(lens.diameter.value()))
+    reach(layout, ModelRay.axial(), other)
+      .times(layout.lenses[at].diameter.number())
+      .at_most(reach(layout, ModelRay.axial(), at).times(lens.diameter.number()))
   }
 }
 

@@ -55,7 +55,9 @@ pub spec fn Number.times(self, other: Number) -> Number {
 pub spec fn Number.negated(self) -> Number {
   opaque
 
-  claim result.is_in(@radicand())
+  claim result.radicand() == @radicand()
+
+  proof own_terms(self)
 
   Number.of_value(@terms.negated())
 }

@@ -1,6 +1,6 @@
 // Thin lenses, and the rays that pass through them. Lengths are in millimeters.
+import ./number { Number }
 import ./surd { NonNegative, NonZero, Positive, Surd }
-import ./value { Value }
 
 pub type Lens {
   pub readonly name: Text,
@@ -9,7 +9,8 @@ pub type Lens {
   pub readonly diameter: Positive,
   pub readonly mount: Positive,  // The mount's thickness. The lens sits in its middle.
 }
-  claim @power.value().times(@focal_length.value()).equals(Value.of(1))
+  claim @power.number().times(@focal_length.number()) == Number.of(1)
+  claim @power.number().is_in(0)
 
 pub fn Lens.new(name: Str, focal_length: NonZero, diameter: Positive, mount: Positive) -> Lens {
   Lens { name, focal_length, power: focal_length.reciprocal(), diameter, mount }
@@ -25,7 +26,26 @@ pub data Target {
 
 // Lenses in the order that light meets them. The first gap starts at the object, and the last one
 // ends at the image.
-pub data Layout { lenses: List<Lens>, gaps: List<Surd> } where gaps.size == lenses.size + 1
+pub data Layout { lenses: List<Lens>, gaps: List<Surd> }
+  where gaps.size == lenses.size + 1 and has_one_root(gaps)
+
+// What's under the square root that these gaps share, or 0 if they're all fractions.
+spec fn radicand_of(gaps: [Surd]) -> Int {
+  opaque
+
+  gaps.first_where(gap => gap.value().radicand != 0)?.value().radicand else 0
+}
+
+pub spec fn Layout.radicand(self) -> Int { radicand_of(@gaps) }
+
+fn has_one_root(gaps: [Surd]) -> Bool {
+  claim if result {
+    every gap in gaps { gap.number().is_in(radicand_of(gaps)) }
+  }
+
+  first = gaps.first_where(gap => not gap.is_rational()) else return true
+  gaps.all(gap => gap.is_rational() or gap.radicand == first.radicand)
+}
 
 pub data Ray { height: Surd, slope: Surd }
 
@@ -35,37 +55,47 @@ pub fn Ray.axial() -> Ray { Ray { height: Surd.of(0), slope: Surd.of(1) } }
 // A ray that leaves the object parallel to the axis.
 pub fn Ray.parallel() -> Ray { Ray { height: Surd.of(1), slope: Surd.of(0) } }
 
-pub spec data RayValue { height: Value, slope: Value }
+pub spec data ModelRay { height: Number, slope: Number }
 
-pub spec fn Ray.value(self) -> RayValue {
-  RayValue { height: @height.value(), slope: @slope.value() }
+pub spec fn Ray.model(self) -> ModelRay {
+  ModelRay { height: @height.number(), slope: @slope.number() }
+}
+
+pub spec fn ModelRay.axial() -> ModelRay { ModelRay { height: Number.of(0), slope: Number.of(1) } }
+
+pub spec fn ModelRay.parallel() -> ModelRay {
+  ModelRay { height: Number.of(1), slope: Number.of(0) }
+}
+
+pub spec fn ModelRay.is_in(self, radicand: Int) -> Bool {
+  @height.is_in(radicand) and @slope.is_in(radicand)
+}
+
+pub spec fn ModelRay.after_gap(self, distance: Number) -> ModelRay {
+  ModelRay { height: @height.plus(@slope.times(distance)), slope: @slope }
+}
+
+pub spec fn ModelRay.after_lens(self, lens: Lens) -> ModelRay {
+  ModelRay { height: @height, slope: @slope.minus(@height.times(lens.power.number())) }
 }
 
 // The thin-lens model: what a ray from the object has become at the far end of a gap.
-pub spec fn Layout.model_ray(self, start: RayValue, gap: Int) -> RayValue {
-  claim if start.height.is_valid() and start.slope.is_valid() {
-    result.height.is_valid() and result.slope.is_valid()
-  }
+pub spec fn Layout.model_ray(self, start: ModelRay, gap: Int) -> ModelRay {
+  claim if start.is_in(@radicand()) { result.is_in(@radicand()) }
 
   if gap < 0 or gap > @lenses.size { return start }
-  before = if gap == 0 { start } else { @model_ray(start, gap - 1) }
-  slope = if gap == 0 {
-    start.slope
-  } else {
-    before.slope.minus(before.height.times(@lenses[gap - 1].power.value()))
-  }
-
-  RayValue { height: before.height.plus(slope.times(@gaps[gap].value())), slope }
+  leaving = if gap == 0 { start } else { @model_ray(start, gap - 1).after_lens(@lenses[gap - 1]) }
+  leaving.after_gap(@gaps[gap].number())
 }
 
 // Returns the ray as it arrives at each lens, and last at the image.
 pub fn Layout.follow(self, start: Ray) -> List<Ray> {
   claim result.size == @gaps.size
-  claim every gap, ray in result { ray.value() == @model_ray(start.value(), gap) }
+  claim every gap, ray in result { ray.model() == @model_ray(start.model(), gap) }
 
   var rays = List<Ray>(), ray = start
   for gap, distance in @gaps {
-    invariant rays.size == gap and ray.value() == @model_ray(start.value(), gap - 1)
+    invariant rays.size == gap and ray.model() == @model_ray(start.model(), gap - 1)
 
     if gap > 0 {
       ray.slope = ray.slope.minus(ray.height.times(@lenses[gap - 1].power))
@@ -79,19 +109,19 @@ pub fn Layout.follow(self, start: Ray) -> List<Ray> {
 }
 
 pub fn Layout.at_image(self, start: Ray) -> Ray {
-  claim result.value() == @model_ray(start.value(), @lenses.size)
+  claim result.model() == @model_ray(start.model(), @lenses.size)
 
   @follow(start)[@lenses.size]
 }
 
-pub spec fn total(gaps: [Surd]) -> Value {
-  last = gaps.last() else return Value.of(0)
-  total(gaps[..gaps.size - 1]).plus(last.value())
+pub spec fn total(gaps: [Surd]) -> Number {
+  last = gaps.last() else return Number.of(0)
+  total(gaps[..gaps.size - 1]).plus(last.number())
 }
 
 // The distance from the object to the image.
 pub fn Layout.length(self) -> Surd {
-  claim result.value() == total(@gaps)
+  claim result.number() == total(@gaps)
 
   var length = Surd.of(0)
   for gap in @gaps { length = length.plus(gap) }

@@ -4,6 +4,8 @@
 // Arithmetic doesn't cancel common factors, since its chains are short. So compare numbers with
 // `equals`, and not with `==`.
 import big { Integer }
+import ./algebra
+import ./number { Number }
 import ./value { Value, conjugate_inverts, sign_by_terms }
 
 pub type Surd {
@@ -28,6 +30,8 @@ pub spec fn Surd.value(self) -> Value {
   }
 }
 
+pub spec fn Surd.number(self) -> Number { Number.of_value(@value()) }
+
 pub fn Surd.of(n: Int) -> Surd {
   claim result.value() == Value.of(n)
 
@@ -46,8 +50,12 @@ pub fn Surd.fraction(numerator: Integer, denominator: Integer) -> Surd {
 // rely on that.
 pub fn Surd.square_root(n: Integer) -> Surd {
   require n.sign() >= 0
-  claim result.value().times(result.value()).equals(Value.of(n.value()))
-  claim result.value().sign() >= 0
+  claim result.number().times(result.number()) == Number.of(n.value()) by {
+    number.product_of_values(result.value(), result.value())
+    number.equal_values(result.value().times(result.value()), Value.of(n.value()))
+  }
+
+  claim result.number().sign() >= 0 by { number.sign_of_value(result.value()) }
 
   if n.is_zero() { return Surd.of(0) }
 
@@ -90,7 +98,7 @@ pub fn exact_quotient(n: Integer, divisor: Integer) -> Integer? {
 
 // The same number in its lowest terms.
 pub fn Surd.reduced(self) -> Surd {
-  claim result.value().equals(@value())
+  claim result.number() == @number() by { number.equal_values(result.value(), @value()) }
 
   common = @whole.magnitude.gcd(@roots.magnitude).gcd(@denominator.magnitude).to_integer()
   whole = exact_quotient(@whole, common) else panic("a gcd divides each number")
@@ -104,19 +112,20 @@ pub fn Surd.reduced(self) -> Surd {
 // A number whose square roots have canceled counts as rational once it's `reduced`.
 pub fn Surd.is_rational(self) -> Bool {
   claim result == (@value().radicand == 0)
+  claim if result { @number().is_in(0) }
 
   @radicand.is_zero()
 }
 
 pub fn Surd.is_zero(self) -> Bool {
-  claim result == @value().is_zero()
+  claim result == (@number() == Number.of(0)) by { number.equal_values(@value(), Value.of(0)) }
 
   @whole.is_zero() and @roots.is_zero()
 }
 
 // Returns -1, 0 or 1.
 pub fn Surd.sign(self) -> Int {
-  claim result == @value().sign()
+  claim result == @number().sign() by { number.sign_of_value(@value()) }
 
   proof sign_by_terms(@value())
   whole_sign = @whole.sign()
@@ -148,19 +157,23 @@ fn shared_radicand(a: Surd, b: Surd) -> Integer {
 }
 
 pub fn Surd.negated(self) -> Surd {
-  claim result.value() == @value().negated()
+  claim result.number() == @number().negated() by { number.negation_of_value(@value()) }
 
   Surd { ..self, whole: @whole.neg(), roots: @roots.neg() }
 }
 
 pub fn Surd.abs(self) -> Surd {
-  claim result.value() == @value().abs()
+  claim result.number() == @number().abs()
 
   if @sign() < 0 { @negated() } else { self }
 }
 
 pub fn Surd.plus(self, other: Surd) -> Surd {
-  claim result.value() == @value().plus(other.value())
+  claim result.number() == @number().plus(other.number()) by {
+    number.sum_of_values(@value(), other.value())
+  }
+
+  claim @number().can_combine(other.number())
 
   Surd {
     whole: @whole.mul(other.denominator).add(other.whole.mul(@denominator)),
@@ -171,13 +184,18 @@ pub fn Surd.plus(self, other: Surd) -> Surd {
 }
 
 pub fn Surd.minus(self, other: Surd) -> Surd {
-  claim result.value() == @value().minus(other.value())
+  claim result.number() == @number().minus(other.number())
+  claim @number().can_combine(other.number())
 
   @plus(other.negated())
 }
 
 pub fn Surd.times(self, other: Surd) -> Surd {
-  claim result.value() == @value().times(other.value())
+  claim result.number() == @number().times(other.number()) by {
+    number.product_of_values(@value(), other.value())
+  }
+
+  claim @number().can_combine(other.number())
 
   radicand = shared_radicand(self, other)
   Surd {
@@ -189,14 +207,19 @@ pub fn Surd.times(self, other: Surd) -> Surd {
 }
 
 pub fn Surd.half(self) -> Surd {
-  claim result.value() == @value().half()
+  claim result.number() == @number().half() by { number.half_of_value(@value()) }
 
   Surd { ..self, denominator: @denominator.mul_int(2) }
 }
 
 pub fn Surd.reciprocal(self) -> Surd {
   require not @is_zero()
-  claim result.value().times(@value()).equals(Value.of(1))
+  claim result.number().times(@number()) == Number.of(1) by {
+    number.product_of_values(result.value(), @value())
+    number.equal_values(result.value().times(@value()), Value.of(1))
+  }
+
+  claim result.number().is_in(@number().radicand())
 
   if @is_rational() {
     return Surd.fraction(@denominator.mul_int(@whole.sign()), @whole.abs())
@@ -219,13 +242,16 @@ pub fn Surd.reciprocal(self) -> Surd {
 pub fn Surd.over(self, divisor: Surd) -> Surd { @times(divisor.reciprocal()) }
 
 pub fn Surd.equals(self, other: Surd) -> Bool {
-  claim result == @value().equals(other.value())
+  claim result == (@number() == other.number()) by {
+    algebra.move_term(@number(), other.number())
+    algebra.zero_and_one(other.number())
+  }
 
   @minus(other).is_zero()
 }
 
 pub fn Surd.at_most(self, other: Surd) -> Bool {
-  claim result == @value().at_most(other.value())
+  claim result == @number().at_most(other.number())
 
   @minus(other).sign() <= 0
 }

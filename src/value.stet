@@ -1,4 +1,5 @@
-// What an exact number means, in the arithmetic of unlimited integers. Only claims use this module.
+// The terms of an exact number, in the arithmetic of unlimited integers. Only claims use this
+// module.
 
 // The number (whole + roots × √radicand) / denominator.
 pub spec data Value { whole: Int, roots: Int, radicand: Int, denominator: Int }
@@ -25,10 +26,6 @@ pub spec fn Value.is_in(self, radicand: Int) -> Bool {
 pub spec fn Value.radicand_with(self, other: Value) -> Int { max(@radicand, other.radicand) }
 
 pub spec fn Value.negated(self) -> Value { Value { ..self, whole: -@whole, roots: -@roots } }
-
-pub spec fn Value.abs(self) -> Value {
-  if @sign() < 0 { @negated() } else { self }
-}
 
 pub spec fn Value.half(self) -> Value { Value { ..self, denominator: 2 * @denominator } }
 
@@ -72,7 +69,6 @@ spec fn signed_square(n: Int) -> Int {
 
 pub spec fn Value.is_zero(self) -> Bool { @whole == 0 and @roots == 0 }
 pub spec fn Value.equals(self, other: Value) -> Bool { @minus(other).is_zero() }
-pub spec fn Value.at_most(self, other: Value) -> Bool { @minus(other).sign() <= 0 }
 
 pub proof fn sign_by_terms(x: Value) {
   require x.is_valid()
@@ -110,29 +106,6 @@ pub proof fn sign_agrees_with_estimates(x: Value, low: Int, high: Int, unit: Int
 proof fn squares_keep_order(a: Int, b: Int) {
   require 0 <= a < b
   claim a * a < b * b
-}
-
-pub proof fn sign_of_equal(x: Value, fraction: Value) {
-  require x.is_valid(), fraction.is_valid(), fraction.roots == 0, x.equals(fraction)
-  claim x.sign() == fraction.sign()
-}
-
-pub proof fn above_a_positive(fraction: Value, x: Value) {
-  require x.is_valid(), fraction.denominator > 0, fraction.whole > 0, fraction.roots == 0
-  require fraction.radicand == 0, fraction.at_most(x)
-  claim x.sign() == 1
-
-  q = fraction.denominator
-  difference = fraction.minus(x)
-  signed_square_grows(-x.whole * q, difference.whole)
-  prove signed_square(difference.roots) * difference.radicand
-    == -(signed_square(x.roots) * x.radicand * (q * q))
-  prove (signed_square(x.whole) + signed_square(x.roots) * x.radicand) * (q * q) > 0
-}
-
-proof fn signed_square_grows(a: Int, b: Int) {
-  require a < b
-  claim signed_square(a) < signed_square(b)
 }
 
 pub proof fn sign_of_multiple(x: Value, factor: Int, radicand: Int) {
