@@ -212,3 +212,46 @@ pub proof fn swap_middle_terms(a: Number, b: Number, c: Number, d: Number, k: In
   regroup_sum(c, b, d)
   regroup_sum(a, c, b.plus(d))
 }
+
+// p of a, and q of b.
+pub spec fn mix(p: Number, a: Number, q: Number, b: Number) -> Number {
+  p.times(a).plus(q.times(b))
+}
+
+pub proof fn mix_of_sums(p: Number, a: Number, c: Number, q: Number, b: Number, d: Number, k: Int) {
+  require every n in [p, a, c, q, b, d] { n.is_in(k) }
+  claim mix(p, a.plus(c), q, b.plus(d)) == mix(p, a, q, b).plus(mix(p, c, q, d))
+
+  distribute(p, a, c)
+  distribute(q, b, d)
+  swap_middle_terms(p.times(a), p.times(c), q.times(b), q.times(d), k)
+}
+
+pub proof fn mix_of_multiples(p: Number, a: Number, q: Number, b: Number, factor: Number, k: Int) {
+  require every n in [p, a, q, b, factor] { n.is_in(k) }
+  claim mix(p, a.times(factor), q, b.times(factor)) == mix(p, a, q, b).times(factor)
+
+  distribute(factor, p.times(a), q.times(b))
+  regroup_product(p, a, factor)
+  regroup_product(q, b, factor)
+}
+
+pub proof fn mix_of_negations(p: Number, a: Number, q: Number, b: Number, k: Int) {
+  require every n in [p, a, q, b] { n.is_in(k) }
+  claim mix(p, a.negated(), q, b.negated()) == mix(p, a, q, b).negated()
+
+  negate(p, a)
+  negate(q, b)
+  negate(p.times(a), q.times(b))
+}
+
+// Dividing by a, which is multiplying by its inverse, undoes multiplying by it, and the reverse.
+pub proof fn divide(n: Number, a: Number, inverse: Number) {
+  require can_combine(n, a, inverse), inverse.times(a) == Number.of(1)
+  claim n.times(a).times(inverse) == n and n.times(inverse).times(a) == n
+
+  regroup_product(n, a, inverse)
+  regroup_product(n, inverse, a)
+  commute(a, inverse)
+  zero_and_one(n)
+}

@@ -81,7 +81,7 @@ pub proof fn is_the_right_way_up(arrangement: Arrangement) {
 
 // Whatever the mounts are, the lenses stand in order between the object and a real image.
 pub proof fn every_gap_is_positive(arrangement: Arrangement, gap: Size) {
-  require arrangement.layout.lenses.size > 0, gap < arrangement.layout.gaps.size
+  require gap < arrangement.layout.gaps.size
   claim arrangement.layout.gaps[gap].number().sign() == 1
 
   layout = arrangement.layout

@@ -75,3 +75,19 @@ test "the widest beam touches the limiting rims, and no other" (stages: [Stage; 
     expect height.equals(layout.lenses[at].diameter.half()) == light.is_stop[at]
   }
 }
+
+// The claims are about rays in a plane through the axis. A skew ray has a shadow in two such
+// planes.
+test "a skew ray stays inside the light's width" (stages: [Stage; 3], field: u8, width: u8) {
+  layout = layout_from(stages)
+  beam = Beam { field: Surd.of(field), width: Surd.of(Int(width) + 1) }
+  (across, up) = each(("0", "1/2"), ("3/10", "2/5"), ("-2/5", "3/10"))
+  sideways = shoot(layout, beam.field.half(), beam.width_in(layout).times(number(across)))
+  upward = shoot(layout, Surd.of(0), beam.width_in(layout).times(number(up)))
+  for at, passage in Light.through(layout, beam).passages {
+    radius = passage.width.half()
+    expect sideways[at].times(sideways[at])
+      .plus(upward[at].times(upward[at]))
+      .at_most(radius.times(radius))
+  }
+}

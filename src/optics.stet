@@ -1,4 +1,5 @@
 // Thin lenses, and the rays that pass through them. Lengths are in millimeters.
+import ./algebra { mix, mix_of_multiples, mix_of_negations, mix_of_sums }
 import ./number { Number }
 import ./surd { NonNegative, NonZero, Positive, Surd }
 
@@ -27,7 +28,7 @@ pub data Target {
 // Lenses in the order that light meets them. The first gap starts at the object, and the last one
 // ends at the image.
 pub data Layout { lenses: List<Lens>, gaps: List<Surd> }
-  where gaps.size == lenses.size + 1 and has_one_root(gaps)
+  where lenses.size > 0 and gaps.size == lenses.size + 1 and has_one_root(gaps)
 
 // What's under the square root that these gaps share, or 0 if they're all fractions.
 spec fn radicand_of(gaps: [Surd]) -> Int {
@@ -86,6 +87,52 @@ pub spec fn Layout.model_ray(self, start: ModelRay, gap: Int) -> ModelRay {
   if gap < 0 or gap > @lenses.size { return start }
   leaving = if gap == 0 { start } else { @model_ray(start, gap - 1).after_lens(@lenses[gap - 1]) }
   leaving.after_gap(@gaps[gap].number())
+}
+
+pub spec fn mix_rays(p: Number, a: ModelRay, q: Number, b: ModelRay) -> ModelRay {
+  ModelRay { height: mix(p, a.height, q, b.height), slope: mix(p, a.slope, q, b.slope) }
+}
+
+// A ray that starts as a mix of two others stays the same mix of them.
+pub proof fn stays_mixed(layout: Layout, p: Number, a: ModelRay, q: Number, b: ModelRay, gap: Int) {
+  spec k = layout.radicand()
+
+  require p.is_in(k), a.is_in(k), q.is_in(k), b.is_in(k), 0 <= gap <= layout.lenses.size
+  decreases gap
+
+  claim layout.model_ray(mix_rays(p, a, q, b), gap)
+    == mix_rays(p, layout.model_ray(a, gap), q, layout.model_ray(b, gap))
+
+  distance = layout.gaps[gap].number()
+  if gap == 0 {
+    mixed_after_gap(p, a, q, b, distance, k)
+  } else {
+    lens = layout.lenses[gap - 1]
+    spec (first, second) = (layout.model_ray(a, gap - 1), layout.model_ray(b, gap - 1))
+    stays_mixed(layout, p, a, q, b, gap - 1)
+    mixed_after_lens(p, first, q, second, lens, k)
+    mixed_after_gap(p, first.after_lens(lens), q, second.after_lens(lens), distance, k)
+  }
+}
+
+pub proof fn mixed_after_gap(p: Number, a: ModelRay, q: Number, b: ModelRay, gap: Number, k: Int) {
+  require p.is_in(k), a.is_in(k), q.is_in(k), b.is_in(k), gap.is_in(k)
+  claim mix_rays(p, a, q, b).after_gap(gap) == mix_rays(p, a.after_gap(gap), q, b.after_gap(gap))
+
+  mix_of_multiples(p, a.slope, q, b.slope, gap, k)
+  mix_of_sums(p, a.height, a.slope.times(gap), q, b.height, b.slope.times(gap), k)
+}
+
+pub proof fn mixed_after_lens(p: Number, a: ModelRay, q: Number, b: ModelRay, lens: Lens, k: Int) {
+  require p.is_in(k), a.is_in(k), q.is_in(k), b.is_in(k)
+  claim mix_rays(p, a, q, b).after_lens(lens)
+    == mix_rays(p, a.after_lens(lens), q, b.after_lens(lens))
+
+  power = lens.power.number()
+  spec (first, second) = (a.height.times(power), b.height.times(power))
+  mix_of_multiples(p, a.height, q, b.height, power, k)
+  mix_of_negations(p, first, q, second, k)
+  mix_of_sums(p, a.slope, first.negated(), q, b.slope, second.negated(), k)
 }
 
 // Returns the ray as it arrives at each lens, and last at the image.

@@ -219,7 +219,7 @@ pub fn Surd.reciprocal(self) -> Surd {
     number.equal_values(result.value().times(@value()), Value.of(1))
   }
 
-  claim result.number().is_in(@number().radicand())
+  claim result.number().radicand() == @number().radicand()
 
   if @is_rational() {
     return Surd.fraction(@denominator.mul_int(@whole.sign()), @whole.abs())
@@ -239,7 +239,16 @@ pub fn Surd.reciprocal(self) -> Surd {
   inverse
 }
 
-pub fn Surd.over(self, divisor: Surd) -> Surd { @times(divisor.reciprocal()) }
+pub fn Surd.over(self, divisor: Surd) -> Surd {
+  claim result.number().times(divisor.number()) == @number()
+  claim result.number().is_in(@number().radicand())
+    or result.number().is_in(divisor.number().radicand())
+
+  inverse = divisor.reciprocal()
+  quotient = @times(inverse)
+  proof algebra.divide(@number(), divisor.number(), inverse.number())
+  quotient
+}
 
 pub fn Surd.equals(self, other: Surd) -> Bool {
   claim result == (@number() == other.number()) by {
