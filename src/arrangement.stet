@@ -7,9 +7,13 @@ import ./surd { Surd }
 
 // A layout that does the job and can be built. Only `judge` makes one.
 pub type Arrangement { pub readonly target: Target, pub readonly layout: Layout }
-  claim forms_image(@target, @layout)
-  claim has_length(@target, @layout)
-  claim every gap in 0..@layout.gaps.size { has_room(@layout, gap) }
+  claim does_job(@target, @layout)
+
+pub spec fn does_job(target: Target, layout: Layout) -> Bool {
+  forms_image(target, layout)
+    and has_length(target, layout)
+    and every gap in 0..layout.gaps.size { has_room(layout, gap) }
+}
 
 // How far above the axis a ray from the object meets the image.
 pub spec fn imaged(layout: Layout, start: ModelRay) -> Number {
@@ -30,9 +34,11 @@ pub spec fn has_length(target: Target, layout: Layout) -> Bool {
 }
 
 pub spec fn has_room(layout: Layout, gap: Int) -> Bool {
-  if gap < 0 or gap >= layout.gaps.size { return false }
-  mounts = mount_at(layout.lenses, gap - 1).plus(mount_at(layout.lenses, gap))
-  mounts.half().at_most(layout.gaps[gap].number())
+  0 <= gap < layout.gaps.size and room_at(layout.lenses, gap).at_most(layout.gaps[gap].number())
+}
+
+pub spec fn room_at(lenses: [Lens], gap: Int) -> Number {
+  mount_at(lenses, gap - 1).plus(mount_at(lenses, gap)).half()
 }
 
 // The object and the image have no mount.

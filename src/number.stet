@@ -70,6 +70,15 @@ pub spec fn Number.half(self) -> Number {
   Number.of_value(@terms.half())
 }
 
+// One over a fraction that's above zero.
+pub spec fn Number.inverse(self) -> Number {
+  opaque
+
+  claim result.is_in(0)
+
+  Number.of_value(Value.fraction(@terms.denominator, @terms.whole))
+}
+
 pub spec fn Number.sign(self) -> Int {
   opaque
 

@@ -39,6 +39,12 @@ spec fn radicand_of(gaps: [Surd]) -> Int {
 
 pub spec fn Layout.radicand(self) -> Int { radicand_of(@gaps) }
 
+pub fn Layout.is_rational(self) -> Bool {
+  claim result == (@radicand() == 0) by { unfold radicand_of(@gaps) }
+
+  @gaps.all(gap => gap.is_rational())
+}
+
 fn has_one_root(gaps: [Surd]) -> Bool {
   claim if result {
     every gap in gaps { gap.number().is_in(radicand_of(gaps)) }

@@ -25,6 +25,36 @@ pub proof fn sign_of_zero() {
   sign_of_value(Value.of(0))
 }
 
+pub proof fn sign_of_one() {
+  claim Number.of(1).sign() == 1
+
+  sign_of_value(Value.of(1))
+}
+
+pub proof fn fraction_with_no_sign(a: Number) {
+  require a.is_in(0), a.sign() == 0
+  claim a == Number.of(0)
+
+  own_terms(a)
+  sign_of_value(a.terms)
+  value.sign_by_terms(a.terms)
+  number.equal_values(a.terms, Value.of(0))
+}
+
+pub proof fn inverse_of_positive(a: Number) {
+  require a.is_in(0), a.sign() > 0
+  claim a.inverse().times(a) == Number.of(1) and a.inverse().sign() > 0
+
+  inverse = Value.fraction(a.terms.denominator, a.terms.whole)
+  unfold a.inverse()
+  own_terms(a)
+  sign_of_value(a.terms)
+  value.sign_by_terms(a.terms)
+  sign_of_value(inverse)
+  product_of_values(inverse, a.terms)
+  number.equal_values(inverse.times(a.terms), Value.of(1))
+}
+
 pub proof fn sign_of_sum(a: Number, b: Number) {
   require a.can_combine(b), a.sign() >= 0, b.sign() >= 0
   claim a.plus(b).sign() == max(a.sign(), b.sign())

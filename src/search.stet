@@ -4,6 +4,7 @@ import ./arrangement { Arrangement, judge }
 import ./light { Beam, Light }
 import ./numerals
 import ./optics { Layout, Lens, Target, room_needed }
+import ./slide_check
 import ./sliding { Travel }
 import ./solver
 import ./surd { Surd }
@@ -80,7 +81,12 @@ fn Findings.try_order(edit self, lenses: [Lens], target: Target, beam: Beam) {
     }
     :sliding(family) => {
       travel = Travel.of(target, beam, family) else return @reject(lenses, :never_fits)
-      @try_layout(family.at(travel.best_position()), target, beam, travel)
+      layout = family.at(travel.best_position())
+      if not slide_check.passes(travel, target, beam, layout) {
+        panic("the lenses can't slide as far as was worked out")
+      }
+
+      @try_layout(layout, target, beam, travel)
     }
   }
 }

@@ -1,0 +1,131 @@
+// Checks the ranges that a sliding telescope is offered with. Like `judge`, it doesn't trust the
+// code that found them. It only tries the ends of a range, and it's proved that the rest follows.
+part proofs/between_ends
+
+import ./algebra {
+  commute, distribute, divide, mix, mix_of_multiples, mix_of_negations, mix_of_sums, move_term,
+  regroup_sum, zero_and_one,
+}
+import ./arrangement { Arrangement, does_job, forms_image, has_length, has_room, judge }
+import ./light { Beam, Light, reach }
+import ./number { Number }
+import ./optics {
+  Layout, ModelRay, Ray, Target, mix_rays, mixed_after_gap, mixed_after_lens, total,
+}
+import ./order { add_sides, compare, scale_sides, sign_of_product, within }
+import ./sliding { Span, Travel }
+import ./surd { Surd }
+
+// Whether `moved` is these three lenses with the last two slid together, by any fraction, and with
+// the object, the first lens and the image left where they are.
+pub spec fn is_slid(moved: Layout, layout: Layout) -> Bool {
+  layout.lenses.size == 3
+    and moved.lenses == layout.lenses
+    and moved.radicand() == 0
+    and moved.gaps[0].number() == layout.gaps[0].number()
+    and moved.gaps[2].number() == layout.gaps[2].number()
+    and total(moved.gaps) == total(layout.gaps)
+}
+
+spec fn is_slid_within(moved: Layout, layout: Layout, span: Span) -> Bool {
+  is_slid(moved, layout)
+    and span.low.number().at_most(moved.gaps[1].number())
+    and moved.gaps[1].number().at_most(span.high.number())
+}
+
+// Everywhere in the span, the lenses form the image and their mounts fit.
+pub spec fn works_throughout(span: Span, target: Target, layout: Layout) -> Bool {
+  opaque
+
+  every moved: Layout {
+    if is_slid_within(moved, layout, span) { does_job(target, moved) }
+  }
+}
+
+pub spec fn clears_throughout(span: Span, beam: Beam, layout: Layout) -> Bool {
+  opaque
+
+  every moved: Layout {
+    if is_slid_within(moved, layout, span) { beam.clears_every_rim(moved) }
+  }
+}
+
+pub spec fn is_safe(travel: Travel, target: Target, beam: Beam, layout: Layout) -> Bool {
+  works_throughout(travel.fits, target, layout)
+    and if travel.clears is some(span) {
+      works_throughout(span, target, layout) and clears_throughout(span, beam, layout)
+    } else {
+      true
+    }
+}
+
+pub fn passes(travel: Travel, target: Target, beam: Beam, layout: Layout) -> Bool {
+  require layout.lenses.size == 3
+  claim if result { is_safe(travel, target, beam, layout) }
+
+  if not works_at_ends(travel.fits, target, layout) { return false }
+  span = travel.clears else return true
+  works_at_ends(span, target, layout) and clears_at_ends(span, beam, layout)
+}
+
+fn works_at_ends(span: Span, target: Target, layout: Layout) -> Bool {
+  require layout.lenses.size == 3
+  claim if result { works_throughout(span, target, layout) }
+
+  first = slid_to(span.low, layout) else return false
+  last = slid_to(span.high, layout) else return false
+  if judge(target, first) is not :accepted(_) or judge(target, last) is not :accepted(_) {
+    return false
+  }
+
+  // It's this that keeps the image in focus between the ends, though the last gap changes.
+  if not leaves_alike(first, last, Ray.axial()) or not leaves_alike(first, last, Ray.parallel()) {
+    return false
+  }
+
+  proof works_between(span, target, layout, first, last)
+  true
+}
+
+fn leaves_alike(first: Layout, last: Layout, ray: Ray) -> Bool {
+  claim result == (exit_slope(first, ray.model()) == exit_slope(last, ray.model()))
+
+  first.at_image(ray).slope.equals(last.at_image(ray).slope)
+}
+
+spec fn exit_slope(layout: Layout, ray: ModelRay) -> Number {
+  layout.model_ray(ray, layout.lenses.size).slope
+}
+
+fn clears_at_ends(span: Span, beam: Beam, layout: Layout) -> Bool {
+  require layout.lenses.size == 3
+  claim if result { clears_throughout(span, beam, layout) }
+
+  first = slid_to(span.low, layout) else return false
+  last = slid_to(span.high, layout) else return false
+  if not Light.through(first, beam).clears() or not Light.through(last, beam).clears() {
+    return false
+  }
+
+  proof clears_between(span, beam, layout, first, last)
+  true
+}
+
+// Returns none if a gap isn't a fraction.
+fn slid_to(first_gap: Surd, layout: Layout) -> Layout? {
+  require layout.lenses.size == 3
+  claim if result is some(moved) { is_end(moved, layout, first_gap) }
+
+  var gaps: List<Surd> = [layout.gaps[0], first_gap, layout.gaps[2]]
+  ahead = Surd.of(0).plus(gaps[0]).plus(gaps[1]).plus(gaps[2])
+  length = layout.length()
+  gaps.push(length.minus(ahead))
+  moved = Layout { lenses: layout.lenses, gaps }
+  proof {
+    total_of_four(moved.gaps)
+    commute(ahead.number(), moved.gaps[3].number())
+    move_term(length.number(), ahead.number())
+  }
+
+  if moved.is_rational() { moved } else { none }
+}
