@@ -12,6 +12,10 @@ import ./tolerance
 
 // Passes the report to `add` a piece at a time, since a large stock makes it long.
 pub fn write<E>(request: Request, findings: Findings, add: fn([u8]) fails E) {
+  proved require every offer in findings.offers {
+    offer.answers(request.stock, request.target, request.beam)
+  }
+
   add(heading(request))
   add("\n{summary(findings.offers)}\n")
   for at, offer in findings.offers { add("\n{describe_offer(at + 1, offer, request.error)}") }

@@ -11,6 +11,33 @@ import ./surd { Surd }
 
 pub data Offer { arrangement: Arrangement, light: Light, travel: Travel? }
 
+// Whether an offer uses this user's lenses, and is true of her job and her light.
+pub spec fn Offer.answers(self, stock: [Lens], target: Target, beam: Beam) -> Bool {
+  is_from_stock(@arrangement.layout.lenses, stock) and @is_true(target, beam)
+}
+
+spec fn Offer.is_true(self, target: Target, beam: Beam) -> Bool {
+  opaque
+
+  layout = @arrangement.layout
+  @arrangement.target == target
+    and @light.describes(layout, beam)
+    and slide_check.is_safe(@travel, target, beam, layout)
+}
+
+spec fn is_from_stock(lenses: [Lens], stock: [Lens]) -> Bool {
+  opaque
+
+  any order: List<Size> {
+    is_order(order, stock.size) and is_picked(lenses, stock, order)
+  }
+}
+
+spec fn is_picked(lenses: [Lens], stock: [Lens], order: [Size]) -> Bool {
+  lenses.size == order.size
+    and every place, at in order { at < stock.size and lenses[place] == stock[at] }
+}
+
 pub type Reason =
   | no_spacing
   | too_tight(gap: Size, distance: Surd, needed: Surd)
@@ -22,9 +49,17 @@ pub data Findings { offers: List<Offer> = [], rejections: List<Rejection> = [] }
 
 // The offers come best first.
 pub fn search(stock: [Lens], target: Target, beam: Beam) -> Findings {
+  claim every offer in result.offers { offer.answers(stock, target, beam) }
+
   var findings = Findings {}
   for order in orders(stock.size) {
-    if not is_repeat(stock, order) { findings.try_order(order.map(at => stock[at]), target, beam) }
+    invariant every offer in findings.offers { offer.answers(stock, target, beam) }
+
+    if is_repeat(stock, order) { continue }
+    lenses = order.map(at => stock[at])
+    prove is_order(order, stock.size) and is_picked(lenses, stock, order)
+    prove is_from_stock(lenses, stock) by { unfold is_from_stock(lenses, stock) }
+    findings.try_order(lenses, target, beam)
   }
 
   findings.offers = ranked(take findings.offers)
@@ -73,11 +108,30 @@ fn is_same_kind(a: Lens, b: Lens) -> Bool {
     and a.mount.equals(b.mount)
 }
 
+// The earlier offers are kept, and any new ones are true of these lenses.
+spec fn Findings.adds_to(
+  self,
+  earlier: Findings,
+  lenses: [Lens],
+  target: Target,
+  beam: Beam,
+) -> Bool {
+  earlier.offers.is_prefix_of(@offers) and every at in earlier.offers.size..@offers.size {
+    @offers[at].arrangement.layout.lenses == lenses and @offers[at].is_true(target, beam)
+  }
+}
+
 fn Findings.try_order(edit self, lenses: [Lens], target: Target, beam: Beam) {
+  claim @adds_to(old self, lenses, target, beam)
+
   match solver.solve(target, lenses) {
     :fixed(layouts) => {
       if layouts.is_empty() { @reject(lenses, :no_spacing) }
-      for layout in layouts { @try_layout(layout, target, beam, none) }
+      for layout in layouts {
+        invariant @adds_to(old self, lenses, target, beam)
+
+        @try_layout(layout, target, beam, none)
+      }
     }
     :sliding(family) => {
       travel = Travel.of(target, beam, family) else return @reject(lenses, :never_fits)
@@ -92,9 +146,14 @@ fn Findings.try_order(edit self, lenses: [Lens], target: Target, beam: Beam) {
 }
 
 fn Findings.try_layout(edit self, layout: Layout, target: Target, beam: Beam, travel: Travel?) {
+  proved require slide_check.is_safe(travel, target, beam, layout)
+  claim @adds_to(old self, layout.lenses, target, beam)
+
   match judge(target, layout) {
     :accepted(arrangement) => {
-      @offers.push(Offer { arrangement, light: Light.through(layout, beam), travel })
+      offer = Offer { arrangement, light: Light.through(layout, beam), travel }
+      proof unfold offer.is_true(target, beam)
+      @offers.push(offer)
     }
     :too_tight(gap) => {
       @reject(layout.lenses, :too_tight(gap, layout.gaps[gap], room_needed(layout.lenses, gap)))
@@ -112,8 +171,12 @@ data Ranked { offer: Offer, clears: Bool, micrometers: Integer }
 // Those that clear come first, and then those that pass a wider beam. Two offers have different
 // square roots, so their beams are compared to the micrometer.
 fn ranked(take offers: List<Offer>) -> List<Offer> {
+  claim is_permutation(result, old offers)
+
   var entries = List<Ranked>()
-  for offer in take offers {
+  for at, offer in take offers {
+    invariant entries.map(entry => entry.offer) == (old offers)[..at]
+
     clears = offer.light.clears()
     micrometers = numerals.rounded_units(offer.light.widest_beam, 3)
     entries.push(Ranked { offer, clears, micrometers })
@@ -124,6 +187,12 @@ fn ranked(take offers: List<Offer>) -> List<Offer> {
   })
 
   var sorted = List<Offer>()
-  for entry in take entries { sorted.push(entry.offer) }
+  spec in_order = entries
+  for at, entry in take entries {
+    invariant sorted == in_order[..at].map(each => each.offer)
+
+    sorted.push(entry.offer)
+  }
+
   sorted
 }

@@ -50,13 +50,11 @@ pub spec fn clears_throughout(span: Span, beam: Beam, layout: Layout) -> Bool {
   }
 }
 
-pub spec fn is_safe(travel: Travel, target: Target, beam: Beam, layout: Layout) -> Bool {
-  works_throughout(travel.fits, target, layout)
-    and if travel.clears is some(span) {
-      works_throughout(span, target, layout) and clears_throughout(span, beam, layout)
-    } else {
-      true
-    }
+pub spec fn is_safe(offered: Travel?, target: Target, beam: Beam, layout: Layout) -> Bool {
+  travel = offered else return true
+  if not works_throughout(travel.fits, target, layout) { return false }
+  span = travel.clears else return true
+  works_throughout(span, target, layout) and clears_throughout(span, beam, layout)
 }
 
 pub fn passes(travel: Travel, target: Target, beam: Beam, layout: Layout) -> Bool {

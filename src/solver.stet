@@ -13,6 +13,8 @@ import ./surd { Surd }
 pub data Family { lenses: List<Lens>, gaps: List<Polynomial> } where gaps.size == lenses.size + 1
 
 pub fn Family.at(self, x: Surd) -> Layout {
+  claim result.lenses == @lenses
+
   Layout { lenses: @lenses, gaps: @gaps.map(gap => gap.at(x)) }
 }
 
@@ -22,6 +24,10 @@ pub type Solutions = fixed(List<Layout>) | sliding(Family)
 
 pub fn solve(target: Target, lenses: [Lens]) -> Solutions {
   require lenses.size == 2 or lenses.size == 3
+  claim match result {
+    :fixed(layouts) => every layout in layouts { layout.lenses == lenses }
+    :sliding(family) => family.lenses == lenses
+  }
 
   object_gap = Polynomial.constant(target.object_distance)
   through_second = Matrix.gap(object_gap)
