@@ -5,6 +5,7 @@ import ./light { Beam, Light }
 import ./numerals
 import ./optics { Layout, Lens, Target, room_needed }
 import ./slide_check
+import ./orders { all_orders, is_from_stock, is_order, is_picked, is_repeat }
 import ./sliding { Travel }
 import ./solver
 import ./surd { Surd }
@@ -25,19 +26,6 @@ spec fn Offer.is_true(self, target: Target, beam: Beam) -> Bool {
     and slide_check.is_safe(@travel, target, beam, layout)
 }
 
-spec fn is_from_stock(lenses: [Lens], stock: [Lens]) -> Bool {
-  opaque
-
-  any order: List<Size> {
-    is_order(order, stock.size) and is_picked(lenses, stock, order)
-  }
-}
-
-spec fn is_picked(lenses: [Lens], stock: [Lens], order: [Size]) -> Bool {
-  lenses.size == order.size
-    and every place, at in order { at < stock.size and lenses[place] == stock[at] }
-}
-
 pub type Reason =
   | no_spacing
   | too_tight(gap: Size, distance: Surd, needed: Surd)
@@ -52,7 +40,7 @@ pub fn search(stock: [Lens], target: Target, beam: Beam) -> Findings {
   claim every offer in result.offers { offer.answers(stock, target, beam) }
 
   var findings = Findings {}
-  for order in orders(stock.size) {
+  for order in all_orders(stock.size) {
     invariant every offer in findings.offers { offer.answers(stock, target, beam) }
 
     if is_repeat(stock, order) { continue }
@@ -64,48 +52,6 @@ pub fn search(stock: [Lens], target: Target, beam: Beam) -> Findings {
 
   findings.offers = ranked(take findings.offers)
   findings
-}
-
-// Each order is a list of positions in the stock. The pairs come first.
-fn orders(count: Size) -> List<List<Size>> {
-  claim every order in result { is_order(order, count) }
-
-  var pairs = List<List<Size>>(), triples = List<List<Size>>()
-  for first in 0..count {
-    for second in 0..count {
-      if second == first { continue }
-      pairs.push([first, second])
-      for third in 0..count {
-        if third != first and third != second { triples.push([first, second, third]) }
-      }
-    }
-  }
-
-  pairs + triples
-}
-
-// Two or three lenses from the stock, with none used twice.
-spec fn is_order(order: [Size], count: Int) -> Bool {
-  2 <= order.size <= 3 and every i, at in order {
-    at < count and every j in 0..i { order[j] != at }
-  }
-}
-
-// Identical lenses are used in the order that they're listed, or each result would appear twice.
-fn is_repeat(stock: [Lens], order: [Size]) -> Bool {
-  for place, at in order {
-    for earlier in 0..at {
-      if is_same_kind(stock[earlier], stock[at]) and not order[..place].has(earlier) { return true }
-    }
-  }
-
-  false
-}
-
-fn is_same_kind(a: Lens, b: Lens) -> Bool {
-  a.focal_length.equals(b.focal_length)
-    and a.diameter.equals(b.diameter)
-    and a.mount.equals(b.mount)
 }
 
 // The earlier offers are kept, and any new ones are true of these lenses.
