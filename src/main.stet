@@ -15,6 +15,11 @@ fn report_error(exit_code: u8, message: Str) -> u8 {
 }
 
 fn main() -> u8 {
+  // The report is about the numbers that were typed.
+  claim before report.write(shown, _, _) {
+    any cli.read<Options>(_, _, _, _, _) returned typed { shown.is_as_typed(typed) }
+  }
+
   options = cli.read<Options>("spacing") catch e { return cli.report(e) }
   job = Request.of(options) catch mistake { return report_error(2, mistake.message) }
   findings = search.search(job.stock, job.target, job.beam)

@@ -1,31 +1,77 @@
 // Reads and writes exact numbers.
 import big { Integer, Nat }
 import system
+import ./algebra
+import ./notation { decimal_meaning, meaning, unsigned_meaning }
+import ./number { Number }
+import ./order
 import ./surd { Rational, Surd, exact_quotient }
 
 // Reads a decimal such as -12.5, or a fraction such as 1/3.
 pub fn parse(text: Str) -> Rational? {
-  if text.strip_prefix("-") is some(rest) { return (try parse_unsigned(rest)).negated() }
+  claim if result is some(found) { found.number() == meaning(text) } by { unfold meaning(text) }
+
+  // A minus sign is never lost, and never made up.
+  claim if result is some(found) {
+    if text.starts_with("-") { found.number().sign() <= 0 } else { found.number().sign() >= 0 }
+  }
+
+  if text.strip_prefix("-") is some(rest) {
+    size = try parse_unsigned(rest)
+    proof order.sign_of_negation(size.number())
+    return size.negated()
+  }
+
   parse_unsigned(text.trim_prefix("+"))
 }
 
 fn parse_unsigned(text: Str) -> Rational? {
-  (top, bottom) = text.cut('/')
+  claim if result is some(found) {
+    found.number() == unsigned_meaning(text) and found.number().sign() >= 0
+  } by {
+    unfold unsigned_meaning(text)
+  }
+
+  (top, under_bar) = text.cut('/')
   numerator = try parse_decimal(top)
-  denominator = try parse_decimal(bottom else "1")
+  bottom = under_bar else return numerator.reduced()
+  denominator = try parse_decimal(bottom)
   if denominator.is_zero() { return none }
 
-  numerator.over(denominator).reduced()
+  quotient = numerator.over(denominator)
+  proof {
+    divisor = denominator.number()
+    if divisor.sign() == 0 { order.fraction_with_no_sign(divisor) }
+    order.inverse_of_positive(divisor)
+    algebra.divide(quotient.number(), divisor, divisor.inverse())
+    order.sign_of_product(numerator.number(), divisor.inverse())
+  }
+
+  quotient.reduced()
 }
 
 fn parse_decimal(text: Str) -> Rational? {
+  claim if result is some(found) { found.number() == decimal_meaning(text) } by {
+    unfold decimal_meaning(text)
+  }
+
+  claim if result is some(found) { found.number().sign() >= 0 } by {
+    if result is some(size) { number.sign_of_value(size.value()) }
+  }
+
   (whole, after_point) = text.cut('.')
   fraction = after_point else ""
   digits = try Nat.parse_decimal("{whole}{fraction}", system.no_limit)
-  Surd.fraction(digits.to_integer(), power_of_ten(fraction.size))
+  read = Surd.fraction(digits.to_integer(), power_of_ten(fraction.size))
+  prove read.value() == notation.decimal_terms(text)
+  read
 }
 
-fn power_of_ten(exponent: Size) -> Integer { Integer.from_int(10).pow(exponent) }
+fn power_of_ten(exponent: Size) -> Integer {
+  claim result.value() == big.power(10, exponent)
+
+  Integer.from_int(10).pow(exponent)
+}
 
 // Writes a number with no rounding, as 12.5, 1/3 or (5 - 2√3)/7.
 pub fn exact(number: Surd) -> Text {

@@ -1,6 +1,8 @@
 // The command line, and the checks on each number in it.
 import cli
 import ./light { Beam }
+import ./notation { meaning }
+import ./number as numbers { Number }
 import ./numerals
 import ./optics { Lens, Target }
 import ./surd { NonNegative, NonZero, Positive, Rational }
@@ -43,14 +45,48 @@ pub data Request {
 
 pub data Mistake { message: Text }
 
+// Whether each number is the one that was typed for it.
+pub spec fn Request.is_as_typed(self, options: Options) -> Bool {
+  @target.object_distance.number() == meaning(options.object)
+    and @target.magnification.number() == meaning(options.magnification)
+    and @target.length.number() == meaning(options.length)
+    and @target.pair_slack.number() == meaning(options.pair_slack)
+    and @beam.field.number() == meaning(options.field)
+    and @beam.width?.number() == options.beam.map(text => meaning(text))
+    and @error.number() == meaning(options.error)
+    and @stock.size == options.lenses.size
+    and every at, each in @stock {
+      is_typed_lens(each, options.lenses[at], meaning(options.mount))
+    }
+}
+
+spec fn is_typed_lens(found: Lens, text: [u8], usual_mount: Number) -> Bool {
+  opaque
+
+  parts = text.parts(':')
+  2 <= parts.size <= 3
+    and found.focal_length.number() == meaning(parts[0])
+    and found.diameter.number() == meaning(parts[1])
+    and found.mount.number() == if parts.size == 3 { meaning(parts[2]) } else { usual_mount }
+}
+
 pub fn Request.of(options: Options) -> Request {
+  claim if succeeds { result.is_as_typed(options) }
+
   if options.lenses.size < 2 {
     fail Mistake { message: "give at least two lenses, each as FOCAL:DIAMETER" }
   }
 
   mount = positive("--mount", options.mount)
   var stock = List<Lens>()
-  for at, text in options.lenses { stock.push(lens("L{at + 1}", text, mount)) }
+  for at, text in options.lenses {
+    invariant stock.size == at
+    invariant every done, each in stock {
+      is_typed_lens(each, options.lenses[done], mount.number())
+    }
+
+    stock.push(lens("L{at + 1}", text, mount))
+  }
 
   target = Target {
     object_distance: positive("--object", options.object),
@@ -70,6 +106,8 @@ pub fn Request.of(options: Options) -> Request {
 }
 
 fn lens(name: Str, text: Str, usual_mount: Positive) -> Lens {
+  claim if succeeds { is_typed_lens(result, text, usual_mount.number()) }
+
   parts = text.split(':').list()
   if not (2 <= parts.size <= 3) {
     fail Mistake {
@@ -89,13 +127,19 @@ fn number(what: Str, text: Str) -> Rational {
 }
 
 fn positive(what: Str, text: Str) -> Positive {
+  claim if succeeds { result.number() == meaning(text) }
+
   Positive.of(number(what, text)) else fail Mistake { message: "{what} has to be more than 0" }
 }
 
 fn non_negative(what: Str, text: Str) -> NonNegative {
+  claim if succeeds { result.number() == meaning(text) }
+
   NonNegative.of(number(what, text)) else fail Mistake { message: "{what} can't be negative" }
 }
 
 fn non_zero(what: Str, text: Str) -> NonZero {
+  claim if succeeds { result.number() == meaning(text) }
+
   NonZero.of(number(what, text)) else fail Mistake { message: "{what} can't be 0" }
 }
