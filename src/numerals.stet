@@ -1,11 +1,17 @@
 // Reads and writes exact numbers.
+part proofs/reading_back
+
 import big { Integer, Nat }
 import system
 import ./algebra
-import ./notation { decimal_meaning, meaning, unsigned_meaning }
+import ./notation {
+  decimal_meaning, decimal_terms, meaning, printed_meaning, root_byte, root_terms, sum_terms,
+  unsigned_meaning,
+}
 import ./number { Number }
 import ./order
 import ./surd { Rational, Surd, exact_quotient }
+import ./value { Value }
 
 // Reads a decimal such as -12.5, or a fraction such as 1/3.
 pub fn parse(text: Str) -> Rational? {
@@ -63,7 +69,7 @@ fn parse_decimal(text: Str) -> Rational? {
   fraction = after_point else ""
   digits = try Nat.parse_decimal("{whole}{fraction}", system.no_limit)
   read = Surd.fraction(digits.to_integer(), power_of_ten(fraction.size))
-  prove read.value() == notation.decimal_terms(text)
+  prove read.value() == decimal_terms(text)
   read
 }
 
@@ -75,27 +81,95 @@ fn power_of_ten(exponent: Size) -> Integer {
 
 // Writes a number with no rounding, as 12.5, 1/3 or (5 - 2√3)/7.
 pub fn exact(number: Surd) -> Text {
+  claim printed_meaning(result) == number.number()
+
   lowest = number.reduced()
-  if lowest.is_rational() {
-    // A denominator of n bits has fewer than n factors of 2 or 5.
-    places = lowest.denominator.magnitude.bit_length()
-    if exact_quotient(power_of_ten(places), lowest.denominator) is none {
-      return "{lowest.whole}/{lowest.denominator}"
+  if lowest.is_rational() { exact_fraction(lowest) } else { exact_with_root(lowest) }
+}
+
+fn exact_fraction(number: Rational) -> Text {
+  claim printed_meaning(result) == number.number()
+
+  size = unsigned_fraction(number.whole.magnitude, number.denominator)
+  proof signed_reads_back(size, number.value())
+  if number.whole.negative { "-{size}" } else { size }
+}
+
+// Writes a decimal if it would come to an end.
+fn unsigned_fraction(numerator: Nat, denominator: Integer) -> Text {
+  require denominator.sign() > 0
+  claim is_unsigned(result)
+  claim unsigned_meaning(result)
+    == Number.of_value(Value.fraction(numerator.value(), denominator.value()))
+
+  // A denominator of n bits has fewer than n factors of 2 or 5.
+  if exact_quotient(power_of_ten(denominator.magnitude.bit_length()), denominator) is none {
+    proof fraction_reads_back(numerator.value(), denominator.value())
+    return "{numerator.decimal()}/{denominator.decimal()}"
+  }
+
+  var places: Size = 0, scale = Integer.from_int(1)
+  loop {
+    invariant scale.value() == big.power(10, places)
+
+    if exact_quotient(scale, denominator) is some(factor) {
+      text = with_point(numerator.mul(factor.magnitude), places)
+      proof decimal_reads_back(text, numerator.value(), denominator.value(), factor.value())
+      return text
     }
 
-    return rounded(lowest, places).without_trailing_zeros()
+    places += 1
+    scale = scale.mul_int(10)
   }
+}
 
-  count = lowest.roots.abs()
-  root = if count.to_int() == 1 { "√{lowest.radicand}" } else { "{count}√{lowest.radicand}" }
-  sign = if lowest.roots.negative { "-" } else { "+" }
-  numerator = if lowest.whole.is_zero() {
-    "{sign.trim_prefix("+")}{root}"
+// Writes a number that's counted in units of its last decimal place.
+fn with_point(units: Nat, places: Size) -> Text {
+  claim is_decimal(result)
+  claim decimal_terms(result) == Value.fraction(units.value(), big.power(10, places))
+
+  digits = units.decimal().pad_start(places + 1, '0')
+  proof padded_digits(digits, units.value(), places + 1)
+  point = digits.size - places
+  proof point_reads_back(digits, point)
+  if places == 0 { digits } else { "{digits[..point]}.{digits[point..]}" }
+}
+
+fn exact_with_root(number: Surd) -> Text {
+  require not number.is_rational()
+  claim printed_meaning(result) == number.number()
+
+  numerator = sum_with_root(number)
+  proof quotient_reads_back(numerator, number.value())
+  if number.denominator.to_int() == 1 {
+    numerator
   } else {
-    "{lowest.whole} {sign} {root}"
+    "({numerator})/{number.denominator.decimal()}"
   }
+}
 
-  if lowest.denominator.to_int() == 1 { numerator } else { "({numerator})/{lowest.denominator}" }
+fn sum_with_root(number: Surd) -> Text {
+  claim is_sum(result) and sum_terms(result) == Value { ..number.value(), denominator: 1 }
+
+  root = multiple_of_root(number.roots.abs(), number.radicand)
+  proof sum_reads_back(root, number.value())
+  match (number.whole.is_zero(), number.roots.negative) {
+    (true, false) => root
+    (true, true) => "-{root}"
+    (false, false) => "{number.whole.decimal()} + {root}"
+    (false, true) => "{number.whole.decimal()} - {root}"
+  }
+}
+
+fn multiple_of_root(count: Integer, radicand: Integer) -> Text {
+  proved require count.value() >= 0 and radicand.value() >= 0
+  claim is_root(result)
+  claim root_terms(result)
+    == Value { whole: 0, roots: count.value(), radicand: radicand.value(), denominator: 1 }
+
+  digits = if count.to_int() == 1 { "" } else { count.decimal() }
+  proof root_reads_back(digits, count.value(), radicand.value())
+  "{digits}√{radicand.decimal()}"
 }
 
 // The size of a number in units of its last decimal place, to the nearest. A tie goes up.
@@ -117,10 +191,8 @@ fn floor(number: Surd) -> Integer {
 
 // Writes a number to so many decimal places. A negative one keeps its sign, however small it is.
 pub fn rounded(number: Surd, places: Size) -> Text {
-  digits = rounded_units(number, places).decimal().pad_start(places + 1, '0')
-  point = digits.size - places
-  sign = if number.sign() < 0 { "-" } else { "" }
-  if places == 0 { "{sign}{digits}" } else { "{sign}{digits[..point]}.{digits[point..]}" }
+  size = with_point(rounded_units(number, places).magnitude, places)
+  if number.sign() < 0 { "-{size}" } else { size }
 }
 
 // Writes a change with its sign, or a bare 0 if there's none at all.
