@@ -2,8 +2,10 @@
 import unicode
 import ./arrangement { Arrangement }
 import ./light { Light }
+import ./notation { printed_meaning }
+import ./number as numbers { Number }
 import ./numerals { exact, rounded, signed }
-import ./optics { Layout, Lens, Target }
+import ./optics { Layout, Lens, Target, total }
 import ./request { Request }
 import ./search { Findings, Offer, Rejection }
 import ./sliding { Travel }
@@ -15,6 +17,8 @@ pub fn write<E>(request: Request, findings: Findings, add: fn([u8]) fails E) {
   proved require every offer in findings.offers {
     offer.answers(request.stock, request.target, request.beam)
   }
+
+  claim before describe_offer(number, offer, _) { findings.offers.get(number - 1) == offer }
 
   add(heading(request))
   add("\n{summary(findings.offers)}\n")
@@ -60,24 +64,49 @@ fn summary(offers: [Offer]) -> Text {
 }
 
 fn describe_offer(number: Int, offer: Offer, error: Positive) -> Text {
+  // Each part is about this offer.
+  claim before verdict_on(lit) { lit == offer.light }
+  claim before gap_rows(shown) { shown == offer.arrangement.layout }
+  claim before light_table(shown, lit) { shown == offer.arrangement.layout and lit == offer.light }
+  claim before travel_note(_, travel) { offer.travel == travel }
+
   layout = offer.arrangement.layout
   order = names(layout.lenses).join(" ")
-  verdict = if offer.light.clears() { "the light clears every rim" } else { "the light is CLIPPED" }
-  var gaps = gap_table(layout) + length_note(offer.arrangement.target, layout)
+  verdict = verdict_on(offer.light)
+  var gaps = indented_table(gap_rows(layout), [:left, :right])
+  gaps.add(length_note(offer.arrangement.target, layout))
   if offer.travel is some(travel) { gaps.add(travel_note(layout, travel)) }
 
   "Arrangement {number}: {order}, {verdict}\n\n{gaps}\n{light_table(layout, offer.light)}\n"
     + error_table(offer.arrangement, error)
 }
 
-fn gap_table(layout: Layout) -> Text {
+fn verdict_on(lit: Light) -> Str {
+  claim (result == "the light clears every rim") == lit.clears()
+
+  if lit.clears() { "the light clears every rim" } else { "the light is CLIPPED" }
+}
+
+fn gap_rows(layout: Layout) -> List<List<Text>> {
+  // Under the headings, the "exactly" column has each gap in order, and then their total.
+  claim result.size == layout.gaps.size + 2
+  claim every gap, distance in layout.gaps { says_exactly(result[gap + 1], distance.number()) }
+  claim says_exactly(result[result.size - 1], total(layout.gaps))
+
   var rows: List<List<Text>> = [["gap", "mm", "exactly"]]
   for gap, distance in layout.gaps {
+    invariant rows.size == gap + 1
+    invariant every done in 0..gap { says_exactly(rows[done + 1], layout.gaps[done].number()) }
+
     rows.push([gap_name(names(layout.lenses), gap), millimeters(distance), exact(distance)])
   }
 
   rows.push(["overall", millimeters(layout.length()), exact(layout.length())])
-  indented_table(rows, [:left, :right])
+  rows
+}
+
+spec fn says_exactly(row: [Text], length: Number) -> Bool {
+  row.size == 3 and printed_meaning(row[2]) == length
 }
 
 fn length_note(target: Target, layout: Layout) -> Text {
@@ -100,8 +129,17 @@ fn travel_note(layout: Layout, travel: Travel) -> Text {
 }
 
 fn light_table(layout: Layout, lit: Light) -> Text {
+  // Under the headings, each lens has its own name and its own verdict.
+  claim before indented_table(shown, _) {
+    shown.size == layout.lenses.size + 1
+      and every at in 0..layout.lenses.size { gives_verdict(shown[at + 1], layout, lit, at) }
+  }
+
   var rows: List<List<Text>> = [["lens", "light", "diameter", "rim"]], stops = List<Text>()
   for at, lens in layout.lenses {
+    invariant rows.size == at + 1
+    invariant every done in 0..at { gives_verdict(rows[done + 1], layout, lit, done) }
+
     passage = lit.passages[at]
     verdict = if passage.clears { "clear" } else { "CLIPS" }
     rows.push([lens.name, millimeters(passage.width), exact(lens.diameter), verdict])
@@ -112,6 +150,12 @@ fn light_table(layout: Layout, lit: Light) -> Text {
   indented_table(rows, [:left, :right, :right])
     + "  {stops.join(" and ")} {verb} the light from the object's center "
     + "to {millimeters(lit.widest_beam)} mm at {layout.lenses[0].name}.\n"
+}
+
+spec fn gives_verdict(row: [Text], layout: Layout, lit: Light, at: Int) -> Bool {
+  row.size == 4
+    and layout.lenses.get(at)?.name == row[0]
+    and lit.passages.get(at)?.clears == (row[3] == "clear")
 }
 
 fn error_table(built: Arrangement, error: Positive) -> Text {
