@@ -1,59 +1,169 @@
 // Polynomials in one unknown, with rational coefficients.
+part proofs/coefficients
+
 import big { Integer }
+import ./algebra {
+  commute, distribute, negate, regroup_product, regroup_sum, swap_middle_terms, zero_and_one,
+}
+import ./number as numbers { Number }
 import ./surd { Rational, Surd }
 
 // The constant term comes first. The last isn't zero, so the polynomial 0 has none.
 pub type Polynomial { coefficients: List<Rational> }
+  claim @coefficients.is_empty() or @coefficients[@coefficients.size - 1].number() != Number.of(0)
+
+pub spec fn Polynomial.size(self) -> Int { @coefficients.size }
+
+pub spec fn Polynomial.value_at(self, x: Number) -> Number { horner(@coefficients, x, 0) }
+
+// Horner's rule, for the terms from one power up. Each step below 0 multiplies by x once more.
+spec fn horner(coefficients: [Rational], x: Number, power: Int) -> Number {
+  opaque
+
+  decreases coefficients.size - power
+  claim result.is_in(x.radicand())
+
+  if power >= coefficients.size { return Number.of(0) }
+  horner(coefficients, x, power + 1).times(x).plus(term_at(coefficients, power))
+}
+
+spec fn term_at(coefficients: [Rational], power: Int) -> Number {
+  claim result.is_in(0)
+
+  if 0 <= power < coefficients.size { coefficients[power].number() } else { Number.of(0) }
+}
 
 fn Polynomial.trimmed(take coefficients: List<Rational>) -> Polynomial {
+  claim result.size() <= (old coefficients).size
+  claim every x: Number { result.value_at(x) == horner(old coefficients, x, 0) } by {
+    drop_zeros(result.coefficients, old coefficients, x, 0)
+  }
+
   last = coefficients.find_last_where(coefficient => not coefficient.is_zero()) else -1
   coefficients.truncate(last + 1)
   Polynomial { coefficients }
 }
 
-pub fn Polynomial.constant(number: Rational) -> Polynomial { Polynomial.trimmed([number]) }
-pub fn Polynomial.unknown() -> Polynomial { Polynomial.trimmed([Surd.of(0), Surd.of(1)]) }
+pub fn Polynomial.constant(number: Rational) -> Polynomial {
+  claim result.size() <= 1
+  claim every x: Number { result.value_at(x) == number.number() } by { line_at([number], x) }
 
-pub fn Polynomial.coefficient(self, power: Size) -> Rational {
-  if power < @coefficients.size { @coefficients[power] } else { Surd.of(0) }
+  Polynomial.trimmed([number])
+}
+
+pub fn Polynomial.unknown() -> Polynomial {
+  claim result.size() <= 2
+  claim every x: Number { result.value_at(x) == x }
+
+  coefficients: List<Rational> = [Surd.of(0), Surd.of(1)]
+  prove every x: Number { horner(coefficients, x, 0) == x } by {
+    line_at(coefficients, x)
+    zero_and_one(x)
+  }
+
+  Polynomial.trimmed(coefficients)
 }
 
 pub fn Polynomial.plus(self, other: Polynomial) -> Polynomial {
+  claim result.size() <= max(@size(), other.size())
+  claim every x: Number { result.value_at(x) == @value_at(x).plus(other.value_at(x)) }
+
   var sum = copy @coefficients
   for power, term in other.coefficients {
-    if power < sum.size { sum[power] = sum[power].plus(term) } else { sum.push(term) }
+    invariant sum.size == max(@size(), power)
+    invariant every i in 0..sum.size {
+      term_at(sum, i)
+        == if i < power {
+          term_at(@coefficients, i).plus(term_at(other.coefficients, i))
+        } else {
+          term_at(@coefficients, i)
+        }
+    }
+
+    add_term(edit sum, power, term)
   }
 
+  proof sum_of_terms(sum, @coefficients, other.coefficients)
   Polynomial.trimmed(sum)
 }
 
+fn add_term(edit coefficients: List<Rational>, power: Size, term: Rational) {
+  require power <= coefficients.size
+  claim coefficients.size == max((old coefficients).size, power + 1)
+  claim every i in 0..coefficients.size {
+    before = term_at(old coefficients, i)
+    term_at(coefficients, i) == if i == power { before.plus(term.number()) } else { before }
+  }
+
+  proof zero_and_one(term.number())
+  if power < coefficients.size {
+    coefficients[power] = coefficients[power].plus(term)
+  } else {
+    coefficients.push(term)
+  }
+}
+
 pub fn Polynomial.minus(self, other: Polynomial) -> Polynomial {
-  @plus(Polynomial { coefficients: other.coefficients.map(term => term.negated()) })
+  claim result.size() <= max(@size(), other.size())
+  claim every x: Number { result.value_at(x) == @value_at(x).minus(other.value_at(x)) }
+
+  negations: List<Rational> = other.coefficients.map(term => term.negated())
+  proof negated_terms(negations, other.coefficients)
+  @plus(Polynomial.trimmed(negations))
 }
 
 pub fn Polynomial.times(self, other: Polynomial) -> Polynomial {
+  claim result.size() <= max(@size() + other.size() - 1, 0)
+  claim every x: Number { result.value_at(x) == @value_at(x).times(other.value_at(x)) }
+
   var product = List<Rational>()
+  proof no_rows_yet(product, @coefficients, other.coefficients)
   for i, left in @coefficients {
+    invariant product.size == if i == 0 or other.size() == 0 { 0 } else { i + other.size() - 1 }
+    invariant has_rows(product, @coefficients, other.coefficients, i)
+
+    spec before = product
     for j, right in other.coefficients {
-      term = left.times(right)
-      if i + j < product.size {
-        product[i + j] = product[i + j].plus(term)
-      } else {
-        product.push(term)
+      invariant product.size == if j == 0 { before.size } else { max(before.size, i + j) }
+      invariant every power in 0..product.size {
+        earlier = term_at(before, power)
+        term_at(product, power)
+          == if i <= power < i + j {
+            earlier.plus(left.number().times(term_at(other.coefficients, power - i)))
+          } else {
+            earlier
+          }
       }
+
+      add_term(edit product, i + j, left.times(right))
     }
+
+    proof one_more_row(product, before, @coefficients, other.coefficients, i)
   }
 
+  proof all_rows(product, @coefficients, other.coefficients)
   Polynomial.trimmed(product)
 }
 
 pub fn Polynomial.scaled(self, factor: Rational) -> Polynomial {
-  Polynomial.trimmed(@coefficients.map(term => term.times(factor)))
+  claim result.size() <= @size()
+  claim every x: Number { result.value_at(x) == @value_at(x).times(factor.number()) }
+
+  multiples: List<Rational> = @coefficients.map(term => term.times(factor))
+  proof scaled_terms(multiples, @coefficients, factor.number())
+  Polynomial.trimmed(multiples)
 }
 
 pub fn Polynomial.at(self, x: Surd) -> Surd {
+  claim result.number() == @value_at(x.number())
+
   var sum = Surd.of(0)
-  for term in reverse @coefficients { sum = sum.times(x).plus(term) }
+  for power, term in reverse @coefficients {
+    invariant sum.number() == horner(@coefficients, x.number(), power)
+
+    sum = sum.times(x).plus(term)
+  }
+
   sum.reduced()
 }
 
