@@ -255,3 +255,57 @@ pub proof fn divide(n: Number, a: Number, inverse: Number) {
   commute(a, inverse)
   zero_and_one(n)
 }
+
+pub proof fn square_of_product(a: Number, b: Number) {
+  require a.can_combine(b)
+  claim a.times(b).times(a.times(b)) == a.times(a).times(b.times(b))
+
+  regroup_product(a, b, a.times(b))
+  commute(b, a.times(b))
+  regroup_product(a, b, b)
+  regroup_product(a, a, b.times(b))
+}
+
+pub proof fn difference_of_squares(a: Number, b: Number) {
+  require a.can_combine(b)
+  claim a.plus(b).times(a.minus(b)) == a.times(a).minus(b.times(b))
+
+  distribute(a.minus(b), a, b)
+  distribute(a, a, b.negated())
+  distribute(b, a, b.negated())
+  negate(a, b)
+  negate(b, b)
+  commute(a, b)
+  regroup_sum(a.times(a).minus(a.times(b)), a.times(b), b.times(b).negated())
+  move_term(a.times(a), a.times(b))
+}
+
+// A fraction that isn't zero can be canceled.
+pub proof fn cancel(factor: Number, a: Number, b: Number) {
+  require factor.is_in(0), factor != Number.of(0), a.can_combine(b)
+  claim (factor.times(a) == factor.times(b)) == (a == b)
+
+  own_terms(factor)
+  own_terms(a)
+  own_terms(b)
+  spec (f, x, y) = (factor.terms, a.terms, b.terms)
+  equal_values(f, Value.of(0))
+  product_of_values(f, x)
+  product_of_values(f, y)
+  equal_values(f.times(x), f.times(y))
+  equal_values(x, y)
+  prove f.roots == 0 and f.whole * f.denominator != 0
+  prove f.times(x).minus(f.times(y)).whole == x.minus(y).whole * (f.whole * f.denominator)
+  prove f.times(x).minus(f.times(y)).roots == x.minus(y).roots * (f.whole * f.denominator)
+}
+
+pub proof fn zero_sum(a: Number, b: Number) {
+  require a.can_combine(b)
+  claim (a.plus(b) == Number.of(0)) == (a == b.negated())
+  claim (a.minus(b) == Number.of(0)) == (a == b)
+
+  move_term(a, b)
+  commute(b, b.negated())
+  zero_and_one(b)
+  zero_and_one(b.negated())
+}

@@ -90,9 +90,26 @@ proof fn sum_is_not_negative(a: Number, b: Number) {
 }
 
 pub proof fn sign_of_product(a: Number, b: Number) {
-  require a.can_combine(b), a.sign() >= 0, b.sign() >= 0
-  claim a.times(b).sign() >= 0
+  require a.can_combine(b)
+  claim a.times(b).sign() == a.sign() * b.sign()
 
+  sign_of_negation(a)
+  sign_of_negation(b)
+  sign_of_negation(a.times(b))
+  negate(a, b)
+  negate(a.negated(), b)
+  negate(a.times(b), a)
+  product_is_not_negative(a, b)
+  product_is_not_negative(a.negated(), b)
+  product_is_not_negative(a, b.negated())
+  product_is_not_negative(a.negated(), b.negated())
+}
+
+proof fn product_is_not_negative(a: Number, b: Number) {
+  require a.can_combine(b)
+  claim if a.sign() >= 0 and b.sign() >= 0 { a.times(b).sign() >= min(a.sign(), b.sign()) }
+
+  if a.sign() < 0 or b.sign() < 0 { return }
   own_terms(a)
   own_terms(b)
   sign_of_value(a.terms)
@@ -100,6 +117,7 @@ pub proof fn sign_of_product(a: Number, b: Number) {
   product_of_values(a.terms, b.terms)
   sign_of_value(a.terms.times(b.terms))
   product_of_signs(a.terms, b.terms)
+  if a.sign() > 0 and b.sign() > 0 { product_of_positives(a.terms, b.terms) }
 }
 
 // The other ways to say that a is at most b.
@@ -183,4 +201,82 @@ pub proof fn sign_of_half(a: Number) {
   negate(a.half(), a.half())
   spec size = a.half().abs()
   sign_of_sum(size, size)
+}
+
+// Whether two numbers are the same point on the real line, though one may be written with √12 and
+// the other with √3. They are if they're on the same side of every fraction.
+pub spec fn is_same_real(a: Number, b: Number) -> Bool {
+  opaque
+
+  every slope: Number {
+    every offset: Number {
+      if slope.is_in(0) and offset.is_in(0) {
+        slope.times(a).plus(offset).sign() == slope.times(b).plus(offset).sign()
+      }
+    }
+  }
+}
+
+pub proof fn same_square_root(a: Number, b: Number, middle: Number) {
+  require a.times(a) == b.times(b), a.sign() == b.sign(), middle.is_in(0)
+  claim is_same_real(a.plus(middle), b.plus(middle))
+
+  prove every slope: Number {
+    every offset: Number {
+      if slope.is_in(0) and offset.is_in(0) {
+        slope.times(a.plus(middle)).plus(offset).sign()
+          == slope.times(b.plus(middle)).plus(offset).sign()
+      }
+    }
+  } by {
+    sign_on_a_line(a, middle, slope, offset)
+    sign_on_a_line(b, middle, slope, offset)
+  }
+
+  unfold is_same_real(a.plus(middle), b.plus(middle))
+}
+
+// The sign of a sum, given each term's sign and how their squares compare.
+spec fn sign_of_terms(first: Int, second: Int, squares: Int) -> Int {
+  if first == 0 { second } else if second == 0 or second == first { first } else { first * squares }
+}
+
+proof fn sign_on_a_line(a: Number, middle: Number, slope: Number, offset: Number) {
+  spec rest = slope.times(middle).plus(offset)
+  spec squares = slope.times(slope).times(a.times(a)).minus(rest.times(rest))
+
+  require middle.is_in(0), slope.is_in(0), offset.is_in(0)
+
+  claim slope.times(a.plus(middle)).plus(offset).sign()
+    == sign_of_terms(slope.sign() * a.sign(), rest.sign(), squares.sign())
+
+  distribute(slope, a, middle)
+  regroup_sum(slope.times(a), slope.times(middle), offset)
+  sign_of_product(slope, a)
+  algebra.square_of_product(slope, a)
+  sign_by_squares(slope.times(a), rest)
+}
+
+proof fn sign_by_squares(a: Number, b: Number) {
+  require a.can_combine(b)
+  claim a.plus(b).sign() == sign_of_terms(a.sign(), b.sign(), a.times(a).minus(b.times(b)).sign())
+
+  sign_of_negation(b)
+  terms_agree(a, b)
+  terms_agree(a, b.negated())
+  algebra.difference_of_squares(a, b)
+  sign_of_product(a.plus(b), a.minus(b))
+}
+
+proof fn terms_agree(a: Number, b: Number) {
+  require a.can_combine(b)
+  claim if a.sign() >= 0 and b.sign() >= 0 { a.plus(b).sign() == max(a.sign(), b.sign()) }
+  claim if a.sign() <= 0 and b.sign() <= 0 { a.plus(b).sign() == min(a.sign(), b.sign()) }
+
+  sign_of_negation(a)
+  sign_of_negation(b)
+  sign_of_negation(a.plus(b))
+  negate(a, b)
+  if a.sign() >= 0 and b.sign() >= 0 { sign_of_sum(a, b) }
+  if a.sign() <= 0 and b.sign() <= 0 { sign_of_sum(a.negated(), b.negated()) }
 }

@@ -1,12 +1,14 @@
 // Polynomials in one unknown, with rational coefficients.
-part proofs/coefficients
+part proofs/coefficients, proofs/roots
 
 import big { Integer }
 import ./algebra {
   commute, distribute, negate, regroup_product, regroup_sum, swap_middle_terms, zero_and_one,
 }
 import ./number as numbers { Number }
+import ./order { is_same_real }
 import ./surd { Rational, Surd }
+import ./value { Value }
 
 // The constant term comes first. The last isn't zero, so the polynomial 0 has none.
 pub type Polynomial { coefficients: List<Rational> }
@@ -171,30 +173,86 @@ pub fn Polynomial.at(self, x: Surd) -> Surd {
 pub type Zeros = everywhere | roots(List<Surd>)
 
 pub fn Polynomial.zeros(self) -> Zeros {
+  claim match result {
+    :everywhere => every x: Number { @value_at(x) == Number.of(0) }
+    :roots(roots) => @has_roots(roots)
+  }
+
+  proof few_terms(self)
   match @coefficients {
     [] => :everywhere
     [_] => :roots([])
-    [constant, linear] => :roots([constant.over(linear).negated().reduced()])
-    [constant, linear, square] => :roots(quadratic_roots(constant, linear, square))
+    [constant, linear] => {
+      quotient = constant.over(linear)
+      roots: List<Surd> = [quotient.negated().reduced()]
+      proof linear_root(self, quotient.number(), roots)
+      :roots(roots)
+    }
+    [_, _, _] => :roots(@quadratic_roots())
     else => panic("no equation here is more than a quadratic")
   }
 }
 
-fn quadratic_roots(constant: Rational, linear: Rational, square: Rational) -> List<Surd> {
-  middle = linear.over(square).half().negated().reduced()
-  spread_squared = middle.times(middle).minus(constant.over(square)).reduced()
-  if spread_squared.sign() < 0 { return [] }
-  if spread_squared.is_zero() { return [middle] }
+// Whether the polynomial is zero at each of these, and nowhere else.
+pub spec fn Polynomial.has_roots(self, roots: [Surd]) -> Bool {
+  (every root in roots { @value_at(root.number()) == Number.of(0) }) and every x: Number {
+    if @value_at(x) == Number.of(0) {
+      any root in roots {
+        if @size() <= 2 { x == root.number() } else { is_same_real(x, root.number()) }
+      }
+    }
+  }
+}
 
-  spread = rational_root(spread_squared)
-  [middle.minus(spread).reduced(), middle.plus(spread).reduced()]
+fn Polynomial.quadratic_roots(self) -> List<Surd> {
+  require @coefficients.size == 3
+  claim @has_roots(result)
+
+  (constant, linear, square) = (@coefficients[0], @coefficients[1], @coefficients[2])
+  (sum, product) = (linear.over(square), constant.over(square))
+  middle = sum.half().negated().reduced()
+  spread_squared = middle.times(middle).minus(product).reduced()
+  proof complete_the_square(self, sum.number(), product.number())
+  if spread_squared.sign() < 0 {
+    proof no_roots(self, middle.number(), spread_squared.number())
+    return []
+  }
+
+  spread = if spread_squared.is_zero() { Surd.of(0) } else { rational_root(spread_squared) }
+  var roots: List<Surd> = [middle.minus(spread).reduced()]
+  if not spread_squared.is_zero() { roots.push(middle.plus(spread).reduced()) }
+  proof {
+    order.sign_of_zero()
+    zero_and_one(Number.of(0))
+    either_side(self, middle.number(), spread.number(), roots)
+  }
+
+  roots
 }
 
 // √(p/q) is √(pq)/q, but if q is a square, √p/√q keeps the radicand small.
 fn rational_root(number: Rational) -> Surd {
-  bottom = Surd.square_root(number.denominator)
-  if bottom.is_rational() { return Surd.square_root(number.whole).over(bottom) }
+  require number.sign() > 0
+  claim is_square_root(result.number(), number.number())
 
-  Surd.square_root(number.whole.mul(number.denominator))
-    .times(Surd.fraction(Integer.from_int(1), number.denominator))
+  bottom = Surd.square_root(number.denominator)
+  if bottom.is_rational() {
+    root = Surd.square_root(number.whole).over(bottom)
+    proof root_of_quotient(root.number(), bottom.number(), number.value(), 1)
+    return root
+  }
+
+  divisor = Surd.fraction(number.denominator, Integer.from_int(1))
+  root = Surd.square_root(number.whole.mul(number.denominator)).over(divisor)
+  proof {
+    numbers.product_of_values(divisor.value(), divisor.value())
+    numbers.sign_of_value(divisor.value())
+    root_of_quotient(root.number(), divisor.number(), number.value(), number.denominator.value())
+  }
+
+  root
+}
+
+spec fn is_square_root(root: Number, square: Number) -> Bool {
+  root.times(root) == square and root.sign() >= 0
 }

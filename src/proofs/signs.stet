@@ -132,6 +132,66 @@ proof fn multiply_terms(a: Int, b: Int, c: Int, d: Int, k: Int) {
   }
 }
 
+proof fn product_of_positives(x: Value, y: Value) {
+  require x.is_valid(), y.is_valid(), x.can_combine(y), x.sign() > 0, y.sign() > 0
+  claim x.times(y).sign() != 0
+
+  k = max(x.radicand_with(y), 1)
+  sign_of_multiple(x, 1, k)
+  sign_of_multiple(y, 1, k)
+  sign_of_multiple(x.times(y), 1, k)
+  prove x.times(y).whole == x.whole * y.whole + x.roots * y.roots * k
+  no_zero_product(x.whole, x.roots, y.whole, y.roots, k)
+}
+
+// Whether a + b√k is zero, which takes a perfect square for k unless both are.
+spec fn cancels(a: Int, b: Int, k: Int) -> Bool { a * a == b * b * k and a * b <= 0 }
+
+proof fn sign_of_canceling(a: Int, b: Int, k: Int) {
+  require k > 0
+  claim (sign_of(a, b, k) == 0) == cancels(a, b, k)
+}
+
+proof fn no_zero_product(a: Int, b: Int, c: Int, d: Int, k: Int) {
+  require k > 0, sign_of(a, b, k) > 0, sign_of(c, d, k) > 0
+  claim sign_of(a * c + b * d * k, a * d + b * c, k) != 0
+
+  spec (whole, roots) = (a * c + b * d * k, a * d + b * c)
+  spec (left, right) = (a * a - b * b * k, c * c - d * d * k)
+  sign_of_canceling(whole, roots, k)
+  prove whole * whole - roots * roots * k == left * right
+  if cancels(whole, roots, k) {
+    prove left == 0 or right == 0
+    if left == 0 {
+      other_factor_cancels(a, b, c, d, k)
+    } else {
+      other_factor_cancels(c, d, a, b, k)
+    }
+  }
+}
+
+// If the two terms of a positive factor are equal, only the other factor can make a product zero.
+proof fn other_factor_cancels(a: Int, b: Int, c: Int, d: Int, k: Int) {
+  require k > 0, sign_of(a, b, k) > 0, a * a == b * b * k
+  require cancels(a * c + b * d * k, a * d + b * c, k)
+  claim sign_of(c, d, k) == 0
+
+  spec (whole, roots) = (a * c + b * d * k, a * d + b * c)
+  prove a > 0 and b > 0
+  multiply_both_sides(a * a, b * b * k, d)
+  in_proportion(whole, roots, a, b)
+  multiply_both_sides(a * d, -(b * c), a * d - b * c)
+  multiply_both_sides(a * a, b * b * k, d * d)
+  scaling_keeps_order(c * c, d * d * k, b * b)
+  prove c * d <= 0
+  sign_of_canceling(c, d, k)
+}
+
+proof fn in_proportion(x: Int, y: Int, a: Int, b: Int) {
+  require a > 0, b > 0, x * b == y * a, x * y <= 0
+  claim y == 0
+}
+
 proof fn roots_keep_order(a: Int, b: Int) {
   require b >= 0, a * a <= b * b
   claim -b <= a <= b
