@@ -10,9 +10,11 @@ pub type Arrangement { pub readonly target: Target, pub readonly layout: Layout 
   claim does_job(@target, @layout)
 
 pub spec fn does_job(target: Target, layout: Layout) -> Bool {
-  forms_image(target, layout)
-    and has_length(target, layout)
-    and every gap in 0..layout.gaps.size { has_room(layout, gap) }
+  forms_image(target, layout) and fits(target, layout)
+}
+
+pub spec fn fits(target: Target, layout: Layout) -> Bool {
+  has_length(target, layout) and every gap in 0..layout.gaps.size { has_room(layout, gap) }
 }
 
 // How far above the axis a ray from the object meets the image.
@@ -38,6 +40,8 @@ pub spec fn has_room(layout: Layout, gap: Int) -> Bool {
 }
 
 pub spec fn room_at(lenses: [Lens], gap: Int) -> Number {
+  claim result.is_in(0)
+
   mount_at(lenses, gap - 1).plus(mount_at(lenses, gap)).half()
 }
 

@@ -168,3 +168,18 @@ proof fn root_of_quotient(root: Number, bottom: Number, x: Value, scale: Int) {
   numbers.equal_values(below.times(x), Value.of(x.whole * scale))
   algebra.cancel(Number.of_value(below), root.times(root), Number.of_value(x))
 }
+
+// A straight line is on the same side of a limit, however its argument is written.
+pub proof fn same_side(line: Polynomial, x: Number, y: Number, limit: Number) {
+  require line.size() <= 2, is_same_real(x, y), limit.is_in(0)
+  claim limit.at_most(line.value_at(x)) == limit.at_most(line.value_at(y))
+
+  spec (constant, slope) = (term_at(line.coefficients, 0), term_at(line.coefficients, 1))
+  line_at(line.coefficients, x)
+  line_at(line.coefficients, y)
+  order.compare(limit, line.value_at(x))
+  order.compare(limit, line.value_at(y))
+  regroup_sum(slope.times(x), constant, limit.negated())
+  regroup_sum(slope.times(y), constant, limit.negated())
+  unfold is_same_real(x, y)
+}
