@@ -94,7 +94,13 @@ pub proof fn every_gap_is_positive(arrangement: Arrangement, gap: Size) {
   require gap < arrangement.layout.gaps.size
   claim arrangement.layout.gaps[gap].number().sign() == 1
 
-  layout = arrangement.layout
+  room_is_positive(arrangement.layout, gap)
+}
+
+pub proof fn room_is_positive(layout: Layout, gap: Int) {
+  require has_room(layout, gap)
+  claim layout.gaps[gap].number().sign() == 1
+
   before = mount_at(layout.lenses, gap - 1)
   after = mount_at(layout.lenses, gap)
   room = before.plus(after).half()
@@ -104,6 +110,5 @@ pub proof fn every_gap_is_positive(arrangement: Arrangement, gap: Size) {
   order.sign_of_half(before.plus(after))
   order.at_most_itself(room)
   order.at_most_itself(distance)
-  prove has_room(layout, gap)
   if distance.sign() <= 0 { order.chain(room, distance, Number.of(0)) }
 }

@@ -28,9 +28,7 @@ pub spec fn is_slid(moved: Layout, layout: Layout) -> Bool {
 }
 
 spec fn is_slid_within(moved: Layout, layout: Layout, span: Span) -> Bool {
-  is_slid(moved, layout)
-    and span.low.number().at_most(moved.gaps[1].number())
-    and moved.gaps[1].number().at_most(span.high.number())
+  is_slid(moved, layout) and span.includes(moved.gaps[1].number())
 }
 
 // Everywhere in the span, the lenses form the image and their mounts fit.

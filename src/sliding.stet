@@ -2,24 +2,46 @@
 //
 // The gap inside the telescope is fixed, so every gap, and every ray's height at each lens, is a
 // straight-line function of x, the gap before the telescope.
+part proofs/margins
+
+import ./algebra { commute, distribute, move_term, negate, zero_and_one }
+import ./arrangement { does_job, has_room, room_at }
 import ./light { Beam }
-import ./optics { Target, room_needed }
+import ./number { Number }
+import ./optics { Layout, Target, room_needed, total }
+import ./order { at_most_itself, chain, compare }
+import ./polynomial
 import ./solver { Family }
 import ./surd { Rational, Surd }
 
 // The values of x from `low` to `high`, including both.
 pub data Span { low: Rational, high: Rational }
 
+pub spec fn Span.includes(self, x: Number) -> Bool {
+  @low.number().at_most(x) and x.at_most(@high.number())
+}
+
 // Where the mounts fit, and the part of that in which the light clears every rim.
 pub data Travel { fits: Span, clears: Span? }
 
 // Returns none if the mounts don't fit anywhere.
 pub fn Travel.of(target: Target, beam: Beam, family: Family) -> Travel? {
+  proved require family.lenses.size == 3
+  claim every layout: Layout {
+    if family.has(layout) and does_job(target, layout) {
+      result is some(travel) and travel.fits.includes(layout.gaps[1].number())
+    }
+  }
+
   at_zero = family.at(Surd.of(0))
   at_one = family.at(Surd.of(1))
   var fits = Span { low: Surd.of(0), high: target.length }
+  proof within_the_length(fits, target, family)
   for gap in 0..family.gaps.size {
+    invariant has_every_position(fits, target, family)
+
     room = room_needed(family.lenses, gap)
+    proof margin_of_gap(target, family, at_zero, at_one, gap)
     fits = try fits.with_margin(at_zero.gaps[gap].minus(room), at_one.gaps[gap].minus(room))
   }
 
@@ -45,15 +67,36 @@ fn clear_part(fits: Span, beam: Beam, family: Family) -> Span? {
 
 // The part of the span in which a margin isn't negative, given the margin at x = 0 and at x = 1.
 fn Span.with_margin(self, at_zero: Rational, at_one: Rational) -> Span? {
+  claim every x: Number {
+    if @includes(x) and margin_at(x, at_zero.number(), at_one.number()).sign() >= 0 {
+      result is some(part) and part.includes(x)
+    }
+  }
+
   slope = at_one.minus(at_zero)
   if slope.is_zero() {
+    proof level_margin(at_zero.number(), at_one.number())
     return if at_zero.sign() >= 0 { self } else { none }
   }
 
-  edge = at_zero.over(slope).negated().reduced()
+  quotient = at_zero.over(slope)
+  edge = quotient.negated().reduced()
+  proof sloping_margin(at_zero.number(), at_one.number(), quotient.number())
   low = if slope.sign() > 0 and @low.at_most(edge) { edge } else { @low }
   high = if slope.sign() < 0 and edge.at_most(@high) { edge } else { @high }
+  prove every x: Number {
+    if low.number().at_most(x) and x.at_most(high.number()) { low.number().at_most(high.number()) }
+  } by {
+    chain(low.number(), x, high.number())
+  }
+
   if low.at_most(high) { Span { low, high } } else { none }
+}
+
+spec fn margin_at(x: Number, at_zero: Number, at_one: Number) -> Number {
+  opaque
+
+  at_one.minus(at_zero).times(x).plus(at_zero)
 }
 
 // The middle leaves the most room for error.
