@@ -20,6 +20,13 @@ fn main() -> u8 {
     any cli.read<Options>(_, _, _, _, _) returned typed { shown.is_as_typed(typed) }
   }
 
+  // It has all that the search found for them.
+  claim before report.write(shown, all, _) {
+    any search.search(stock, target, beam) returned found {
+      stock == shown.stock and target == shown.target and beam == shown.beam and found == all
+    }
+  }
+
   options = cli.read<Options>("spacing") catch e { return cli.report(e) }
   job = Request.of(options) catch mistake { return report_error(2, mistake.message) }
   findings = search.search(job.stock, job.target, job.beam)

@@ -74,7 +74,7 @@ spec fn has_orders(
 }
 
 // Whether two lenses differ only in name.
-spec fn are_alike(a: Lens, b: Lens) -> Bool {
+pub spec fn are_alike(a: Lens, b: Lens) -> Bool {
   a.focal_length.number() == b.focal_length.number()
     and a.diameter.number() == b.diameter.number()
     and a.mount.number() == b.mount.number()
@@ -118,7 +118,7 @@ fn is_same_kind(a: Lens, b: Lens) -> Bool {
     and a.mount.equals(b.mount)
 }
 
-spec fn stands_for(stock: [Lens], kept: [Size], order: [Size]) -> Bool {
+pub spec fn stands_for(stock: [Lens], kept: [Size], order: [Size]) -> Bool {
   is_order(kept, stock.size)
     and is_order(order, stock.size)
     and kept.size == order.size

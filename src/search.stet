@@ -1,13 +1,19 @@
 // Tries every order of two or three lenses from the stock.
+part proofs/like_lenses
+
 import big { Integer }
-import ./arrangement { Arrangement, judge }
+import ./algebra
+import ./arrangement { Arrangement, does_job, fits, has_room, judge }
 import ./light { Beam, Light }
 import ./numerals
-import ./optics { Layout, Lens, Target, room_needed }
+import ./optics { Layout, Lens, ModelRay, Target, room_needed }
+import ./orders {
+  a_like_order_is_kept, all_orders, are_alike, is_from_stock, is_order, is_picked, is_repeat,
+  repeats, stands_for,
+}
 import ./slide_check
-import ./orders { all_orders, is_from_stock, is_order, is_picked, is_repeat }
 import ./sliding { Travel }
-import ./solver
+import ./solver { can_do }
 import ./surd { Surd }
 
 pub data Offer { arrangement: Arrangement, light: Light, travel: Travel? }
@@ -35,22 +41,48 @@ pub type Reason =
 pub data Rejection { names: List<Text>, reason: Reason }
 pub data Findings { offers: List<Offer> = [], rejections: List<Rejection> = [] }
 
+// Whether an offer has these lenses in this order, or ones that differ from them only in name.
+pub spec fn offers_lenses(offers: [Offer], lenses: [Lens]) -> Bool {
+  any offer in offers { match_up(offer.arrangement.layout.lenses, lenses) }
+}
+
+spec fn match_up(a: [Lens], b: [Lens]) -> Bool {
+  a.size == b.size and every at, lens in a { are_alike(lens, b[at]) }
+}
+
 // The offers come best first.
 pub fn search(stock: [Lens], target: Target, beam: Beam) -> Findings {
   claim every offer in result.offers { offer.answers(stock, target, beam) }
 
+  // If two or three of the lenses can do the job, at any gaps, they're offered.
+  claim every layout: Layout {
+    if is_from_stock(layout.lenses, stock) and does_job(target, layout) {
+      offers_lenses(result.offers, layout.lenses)
+    }
+  } by {
+    is_offered(layout, result.offers, stock, target)
+  }
+
   var findings = Findings {}
-  for order in all_orders(stock.size) {
+  orders_to_try = all_orders(stock.size)
+  for count, order in orders_to_try {
     invariant every offer in findings.offers { offer.answers(stock, target, beam) }
+    invariant every tried in orders_to_try[..count] {
+      covers(findings.offers, tried, stock, target)
+    }
 
     if is_repeat(stock, order) { continue }
     lenses = order.map(at => stock[at])
     prove is_order(order, stock.size) and is_picked(lenses, stock, order)
     prove is_from_stock(lenses, stock) by { unfold is_from_stock(lenses, stock) }
+    spec before = findings.offers
     findings.try_order(lenses, target, beam)
+    proof one_more_order(findings.offers, before, order, lenses, stock, target)
   }
 
+  spec found = findings.offers
   findings.offers = ranked(take findings.offers)
+  proof in_any_order(findings.offers, found, stock, target)
   findings
 }
 
@@ -69,12 +101,18 @@ spec fn Findings.adds_to(
 
 fn Findings.try_order(edit self, lenses: [Lens], target: Target, beam: Beam) {
   claim @adds_to(old self, lenses, target, beam)
+  claim every layout: Layout {
+    if can_do(target, lenses, layout) { @offers.size > (old @offers).size }
+  }
 
   match solver.solve(target, lenses) {
     :fixed(layouts) => {
       if layouts.is_empty() { @reject(lenses, :no_spacing) }
-      for layout in layouts {
+      for count, layout in layouts {
         invariant @adds_to(old self, lenses, target, beam)
+        invariant every tried in layouts[..count] {
+          if fits(target, tried) { @offers.size > (old @offers).size }
+        }
 
         @try_layout(layout, target, beam, none)
       }
@@ -94,6 +132,7 @@ fn Findings.try_order(edit self, lenses: [Lens], target: Target, beam: Beam) {
 fn Findings.try_layout(edit self, layout: Layout, target: Target, beam: Beam, travel: Travel?) {
   proved require slide_check.is_safe(travel, target, beam, layout)
   claim @adds_to(old self, layout.lenses, target, beam)
+  claim if fits(target, layout) { @offers.size > (old @offers).size }
 
   match judge(target, layout) {
     :accepted(arrangement) => {

@@ -57,8 +57,11 @@ pub spec fn is_safe(offered: Travel?, target: Target, beam: Beam, layout: Layout
 
 pub fn passes(travel: Travel, target: Target, beam: Beam, layout: Layout) -> Bool {
   require layout.lenses.size == 3
-  claim if result { is_safe(travel, target, beam, layout) }
+  claim if result {
+    does_job(target, layout) and is_safe(travel, target, beam, layout)
+  }
 
+  if judge(target, layout) is not :accepted(_) { return false }
   if not works_at_ends(travel.fits, target, layout) { return false }
   span = travel.clears else return true
   works_at_ends(span, target, layout) and clears_at_ends(span, beam, layout)
