@@ -50,20 +50,25 @@ spec fn mount_at(lenses: [Lens], at: Int) -> Number {
   if 0 <= at < lenses.size { lenses[at].mount.number() } else { Number.of(0) }
 }
 
+spec fn has_room_before(layout: Layout, end: Int) -> Bool {
+  every gap in 0..end { has_room(layout, gap) }
+}
+
 pub type Verdict = accepted(Arrangement) | too_tight(gap: Size) | wrong_length
 
 // Panics if the layout doesn't form the image, since only a bug in the solver can cause that.
 pub fn judge(target: Target, layout: Layout) -> Verdict {
   claim match result {
     :accepted(arrangement) => arrangement.target == target and arrangement.layout == layout
-    :too_tight(gap) => gap < layout.gaps.size and not has_room(layout, gap)
-    :wrong_length => not has_length(target, layout)
+    :too_tight(gap) =>
+      gap < layout.gaps.size and not has_room(layout, gap) and has_room_before(layout, gap)
+    :wrong_length => not has_length(target, layout) and has_room_before(layout, layout.gaps.size)
   }
 
   if not is_imaging(target, layout) { panic("the solver's answer doesn't form the image") }
 
   for gap, distance in layout.gaps {
-    invariant every earlier in 0..gap { has_room(layout, earlier) }
+    invariant has_room_before(layout, gap)
 
     if not room_needed(layout.lenses, gap).at_most(distance) { return :too_tight(gap) }
   }

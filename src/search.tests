@@ -25,3 +25,26 @@ test "offers that clear come first, and then the brighter ones" {
     })
     .is_sorted()
 }
+
+fn Offer.names(self) -> Text { @arrangement.layout.lenses.map(lens => lens.name).join(" ") }
+
+test "among equal beams, pairs come first, in the stock's order" {
+  lenses = [("A", 25, 5), ("B", 26, 5), ("C", 25, 6)].map(((name, diameter, mount)) => {
+    Lens(name, Surd.of(50), Surd.of(diameter), Surd.of(mount))
+  })
+
+  offers = search(lenses, target_of(100, "1", 400), from_center()).offers
+  clear_and_wider = "B A C, B C A"
+  clear = "A B, A C, C A, C B, A B C, A C B, C A B, C B A"
+  clipped = "B A, B C"
+  expect offers.map(offer => offer.names()).join(", ") == "{clear_and_wider}, {clear}, {clipped}"
+}
+
+// The claim on `search` only promises one offer for each order.
+test "both roots of a quadratic are offered, once each, if both fit" {
+  offers = search(stock([30, 40, 60]), target_of(100, "1", 500), from_center()).offers
+  gaps = offers
+    .filter(offer => offer.names() == "L1 L2 L3")
+    .map(offer => offer.arrangement.layout.gaps[1])
+  expect gaps.size == 2 and not gaps[0].equals(gaps[1])
+}

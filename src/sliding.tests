@@ -1,6 +1,8 @@
 import ./arrangement
 import ./light { Light }
-import ./samples { stock, target_of, written }
+import ./optics { Lens }
+import ./samples { number, stock, target_of, written }
+import ./slide_check
 import ./solver
 
 fn family_of(target: Target, focal_lengths: [Int]) -> Family {
@@ -42,4 +44,42 @@ test "the spans agree with checking each position by itself" (
   fits = arrangement.judge(target, family.at(x)) is :accepted(_)
   expect travel.fits.has(x) == fits
   expect (travel.clears?.has(x) else false) == (fits and Light.through(family.at(x), beam).clears())
+}
+
+data Glass { diameter: Millimeters, mount: Millimeters }
+
+fn Glass.lens(self, focal_length: Int) -> Lens {
+  Lens("L", Surd.of(focal_length), Surd.of(@diameter + 10), Surd.of(@mount))
+}
+
+// The light clears at a range's ends, or `slide_check` would refuse it. Nothing proves that it's
+// clipped outside the range, or everywhere if there's none.
+test "the light is clipped just outside the clear range, and everywhere if there's none" (
+  glass: [Glass; 3],
+  field: Millimeters,
+  width: Millimeters,
+) {
+  // The telescope comes after a real image in the first job, and after a virtual one in the second.
+  (first, telescope, target) =
+    each((50, 40, target_of(100, "1", 360)), (-50, 40, target_of(50, "-1/2", 185)))
+  lenses = [glass[0].lens(first), glass[1].lens(telescope), glass[2].lens(telescope)]
+  :sliding(family) = solver.solve(target, lenses) else panic("it doesn't slide")
+  beam = Beam { field: Surd.of(field - 1), width: Surd.of(width) }
+  travel = Travel.of(target, beam, family) else return
+  expect slide_check.passes(travel, target, beam, family.at(travel.best_position()))
+
+  var positions = List.filled_by(21, step => {
+    travel.fits.low.plus(travel.fits.high.minus(travel.fits.low).times(number("{step}/20")))
+  })
+
+  positions.push(travel.best_position())
+  if travel.clears is some(span) {
+    hair = number("0.000000001")
+    positions.extend([span.low.minus(hair), span.high.plus(hair)])
+    expect span.has(travel.best_position())
+  }
+
+  for x in positions.filter(x => travel.fits.has(x)) {
+    expect Light.through(family.at(x), beam).clears() == (travel.clears?.has(x) else false)
+  }
 }
