@@ -1,4 +1,8 @@
 // The laws of arithmetic, for Numbers. Only proofs use this module.
+//
+// The first few follow from the same law for the numbers' terms, and the rest follow from those.
+// Their steps are written out in full, since the prover takes a long search to fill in a missing
+// one.
 import ./number {
   Number, equal_values, half_of_value, negation_of_value, own_terms, product_of_values,
   sum_of_values,

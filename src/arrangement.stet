@@ -114,6 +114,5 @@ pub proof fn room_is_positive(layout: Layout, gap: Int) {
   order.sign_of_sum(before, after)
   order.sign_of_half(before.plus(after))
   order.at_most_itself(room)
-  order.at_most_itself(distance)
   if distance.sign() <= 0 { order.chain(room, distance, Number.of(0)) }
 }

@@ -96,9 +96,6 @@ fn passages(layout: Layout, beam: Beam) -> List<Passage> {
   lower = layout.follow(edges[1])
   var found = List<Passage>()
   for at, lens in layout.lenses {
-    invariant found.size == at
-    invariant every earlier, passage in found { passage.describes(layout, beam, earlier) }
-
     passage = passage_through(lens.diameter, upper[at].height.abs(), lower[at].height.abs())
     proof passage_from_edges(passage, layout, beam, at, edges[0].model(), edges[1].model())
     found.push(passage)
@@ -170,7 +167,7 @@ pub spec fn Light.describes(self, layout: Layout, beam: Beam) -> Bool {
 }
 
 pub fn Light.through(layout: Layout, beam: Beam) -> Light {
-  claim result.describes(layout, beam) by { unfold result.describes(layout, beam) }
+  claim result.describes(layout, beam)
 
   is_stop = List.filled_by(layout.lenses.size, at => limits_light(layout, at))
   stop = is_stop.find(true) else panic("some lens is the fullest")

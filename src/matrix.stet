@@ -57,7 +57,6 @@ pub fn Matrix.lens(lens: Lens) -> Matrix {
     zero_and_one(ray.height)
     zero_and_one(ray.slope)
     negate(lens.power.number(), ray.height)
-    commute(lens.power.number(), ray.height)
     commute(ray.slope, ray.height.times(lens.power.number()).negated())
   }
 

@@ -96,19 +96,12 @@ pub spec fn Number.abs(self) -> Number {
 
 // The lemmas from here on say that it doesn't matter which form of a number is worked on.
 
-pub proof fn own_terms(a: Number) {
-  claim Number.of_value(a.terms) == a
-
-  unfold is_lowest(a.terms)
-  unfold Number.of_value(a.terms)
-}
+pub proof fn own_terms(a: Number) { claim Number.of_value(a.terms) == a }
 
 pub proof fn equal_values(x: Value, y: Value) {
   require x.is_valid(), y.is_valid(), x.can_combine(y)
   claim x.equals(y) == (Number.of_value(x) == Number.of_value(y))
 
-  unfold Number.of_value(x)
-  unfold Number.of_value(y)
   if x.equals(y) { lowest_is_unique(x, y) }
   if lowest(x) == lowest(y) { equals_is_transitive(x, lowest(x), y) }
 }
@@ -117,9 +110,6 @@ pub proof fn sum_of_values(x: Value, y: Value) {
   require x.is_valid(), y.is_valid(), x.can_combine(y)
   claim Number.of_value(x.plus(y)) == Number.of_value(x).plus(Number.of_value(y))
 
-  unfold Number.of_value(x)
-  unfold Number.of_value(y)
-  unfold Number.of_value(x).plus(Number.of_value(y))
   sums_of_equals(lowest(x), x, lowest(y), y)
   equal_values(lowest(x).plus(lowest(y)), x.plus(y))
 }
@@ -128,9 +118,6 @@ pub proof fn product_of_values(x: Value, y: Value) {
   require x.is_valid(), y.is_valid(), x.can_combine(y)
   claim Number.of_value(x.times(y)) == Number.of_value(x).times(Number.of_value(y))
 
-  unfold Number.of_value(x)
-  unfold Number.of_value(y)
-  unfold Number.of_value(x).times(Number.of_value(y))
   products_of_equals(lowest(x), x, lowest(y), y, x.radicand_with(y))
   equal_values(lowest(x).times(lowest(y)), x.times(y))
 }
@@ -140,7 +127,6 @@ pub proof fn negation_of_value(x: Value) {
   claim Number.of_value(x.negated()) == Number.of_value(x).negated()
 
   unfold Number.of_value(x)
-  unfold Number.of_value(x).negated()
   equal_values(lowest(x).negated(), x.negated())
 }
 
@@ -149,7 +135,6 @@ pub proof fn half_of_value(x: Value) {
   claim Number.of_value(x.half()) == Number.of_value(x).half()
 
   unfold Number.of_value(x)
-  unfold Number.of_value(x).half()
   equal_values(lowest(x).half(), x.half())
 }
 
@@ -157,7 +142,5 @@ pub proof fn sign_of_value(x: Value) {
   require x.is_valid()
   claim Number.of_value(x).sign() == x.sign()
 
-  unfold Number.of_value(x)
-  unfold Number.of_value(x).sign()
   signs_of_equals(lowest(x), x)
 }

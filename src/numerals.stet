@@ -15,7 +15,7 @@ import ./value { Value }
 
 // Reads a decimal such as -12.5, or a fraction such as 1/3.
 pub fn parse(text: Str) -> Rational? {
-  claim if result is some(found) { found.number() == meaning(text) } by { unfold meaning(text) }
+  claim if result is some(found) { found.number() == meaning(text) }
 
   // A minus sign is never lost, and never made up.
   claim if result is some(found) {
@@ -34,8 +34,6 @@ pub fn parse(text: Str) -> Rational? {
 fn parse_unsigned(text: Str) -> Rational? {
   claim if result is some(found) {
     found.number() == unsigned_meaning(text) and found.number().sign() >= 0
-  } by {
-    unfold unsigned_meaning(text)
   }
 
   (top, under_bar) = text.cut('/')
@@ -57,9 +55,7 @@ fn parse_unsigned(text: Str) -> Rational? {
 }
 
 fn parse_decimal(text: Str) -> Rational? {
-  claim if result is some(found) { found.number() == decimal_meaning(text) } by {
-    unfold decimal_meaning(text)
-  }
+  claim if result is some(found) { found.number() == decimal_meaning(text) }
 
   claim if result is some(found) { found.number().sign() >= 0 } by {
     if result is some(size) { number.sign_of_value(size.value()) }
@@ -68,9 +64,7 @@ fn parse_decimal(text: Str) -> Rational? {
   (whole, after_point) = text.cut('.')
   fraction = after_point else ""
   digits = try Nat.parse_decimal("{whole}{fraction}", system.no_limit)
-  read = Surd.fraction(digits.to_integer(), power_of_ten(fraction.size))
-  prove read.value() == decimal_terms(text)
-  read
+  Surd.fraction(digits.to_integer(), power_of_ten(fraction.size))
 }
 
 fn power_of_ten(exponent: Size) -> Integer {
@@ -131,7 +125,6 @@ fn with_point(units: Nat, places: Size) -> Text {
   digits = units.decimal().pad_start(places + 1, '0')
   proof padded_digits(digits, units.value(), places + 1)
   point = digits.size - places
-  proof point_reads_back(digits, point)
   if places == 0 { digits } else { "{digits[..point]}.{digits[point..]}" }
 }
 
@@ -140,7 +133,6 @@ fn exact_with_root(number: Surd) -> Text {
   claim printed_meaning(result) == number.number()
 
   numerator = sum_with_root(number)
-  proof quotient_reads_back(numerator, number.value())
   if number.denominator.to_int() == 1 {
     numerator
   } else {

@@ -40,7 +40,7 @@ spec fn radicand_of(gaps: [Surd]) -> Int {
 pub spec fn Layout.radicand(self) -> Int { radicand_of(@gaps) }
 
 pub fn Layout.is_rational(self) -> Bool {
-  claim result == (@radicand() == 0) by { unfold radicand_of(@gaps) }
+  claim result == (@radicand() == 0)
 
   @gaps.all(gap => gap.is_rational())
 }

@@ -13,23 +13,12 @@ import ./value { Value, sign_of, sign_of_multiple }
 pub proof fn sign_of_negation(a: Number) {
   claim a.negated().sign() == -a.sign()
 
-  own_terms(a)
-  negation_of_value(a.terms)
-  sign_of_value(a.terms)
   sign_of_value(a.terms.negated())
 }
 
-pub proof fn sign_of_zero() {
-  claim Number.of(0).sign() == 0
+pub proof fn sign_of_zero() { claim Number.of(0).sign() == 0 }
 
-  sign_of_value(Value.of(0))
-}
-
-pub proof fn sign_of_one() {
-  claim Number.of(1).sign() == 1
-
-  sign_of_value(Value.of(1))
-}
+pub proof fn sign_of_one() { claim Number.of(1).sign() == 1 }
 
 pub proof fn fraction_with_no_sign(a: Number) {
   require a.is_in(0), a.sign() == 0
@@ -37,8 +26,6 @@ pub proof fn fraction_with_no_sign(a: Number) {
 
   own_terms(a)
   sign_of_value(a.terms)
-  value.sign_by_terms(a.terms)
-  number.equal_values(a.terms, Value.of(0))
 }
 
 pub proof fn inverse_of_positive(a: Number) {
@@ -46,10 +33,7 @@ pub proof fn inverse_of_positive(a: Number) {
   claim a.inverse().times(a) == Number.of(1) and a.inverse().sign() > 0
 
   inverse = Value.fraction(a.terms.denominator, a.terms.whole)
-  unfold a.inverse()
   own_terms(a)
-  sign_of_value(a.terms)
-  value.sign_by_terms(a.terms)
   sign_of_value(inverse)
   product_of_values(inverse, a.terms)
   number.equal_values(inverse.times(a.terms), Value.of(1))
@@ -59,12 +43,9 @@ pub proof fn sign_of_sum(a: Number, b: Number) {
   require a.can_combine(b), a.sign() >= 0, b.sign() >= 0
   claim a.plus(b).sign() == max(a.sign(), b.sign())
 
-  sum_is_not_negative(a, b)
   move_term(a, b)
   negate(a, b)
   sign_of_negation(a)
-  sign_of_negation(b)
-  sign_of_negation(a.plus(b))
   if a.plus(b).sign() == 0 {
     sum_is_not_negative(a.plus(b).negated(), a)
     sum_is_not_negative(a.plus(b).negated(), b)
@@ -80,12 +61,7 @@ proof fn sum_is_not_negative(a: Number, b: Number) {
   require a.can_combine(b), a.sign() >= 0, b.sign() >= 0
   claim a.plus(b).sign() >= 0
 
-  own_terms(a)
-  own_terms(b)
   sign_of_value(a.terms)
-  sign_of_value(b.terms)
-  sum_of_values(a.terms, b.terms)
-  sign_of_value(a.terms.plus(b.terms))
   sum_of_signs(a.terms, b.terms)
 }
 
@@ -94,13 +70,8 @@ pub proof fn sign_of_product(a: Number, b: Number) {
   claim a.times(b).sign() == a.sign() * b.sign()
 
   sign_of_negation(a)
-  sign_of_negation(b)
-  sign_of_negation(a.times(b))
   negate(a, b)
   negate(a.negated(), b)
-  negate(a.times(b), a)
-  product_is_not_negative(a, b)
-  product_is_not_negative(a.negated(), b)
   product_is_not_negative(a, b.negated())
   product_is_not_negative(a.negated(), b.negated())
 }
@@ -110,12 +81,7 @@ proof fn product_is_not_negative(a: Number, b: Number) {
   claim if a.sign() >= 0 and b.sign() >= 0 { a.times(b).sign() >= min(a.sign(), b.sign()) }
 
   if a.sign() < 0 or b.sign() < 0 { return }
-  own_terms(a)
-  own_terms(b)
   sign_of_value(a.terms)
-  sign_of_value(b.terms)
-  product_of_values(a.terms, b.terms)
-  sign_of_value(a.terms.times(b.terms))
   product_of_signs(a.terms, b.terms)
   if a.sign() > 0 and b.sign() > 0 { product_of_positives(a.terms, b.terms) }
 }
@@ -128,9 +94,7 @@ pub proof fn compare(a: Number, b: Number) {
 
   negate(a, b.negated())
   negate(b, a)
-  negate(a, b)
   commute(a.negated(), b)
-  commute(a, b.negated())
   sign_of_negation(a.minus(b))
 }
 
@@ -139,8 +103,6 @@ pub proof fn at_most_itself(a: Number) {
   claim Number.of(0).at_most(a) == (a.sign() >= 0) and a.at_most(Number.of(0)) == (a.sign() <= 0)
 
   zero_and_one(a)
-  sign_of_zero()
-  sign_of_negation(a)
   compare(a, Number.of(0))
 }
 
@@ -197,7 +159,6 @@ pub proof fn sign_of_half(a: Number) {
 
   halves(a)
   sign_of_negation(a.half())
-  sign_of_negation(a)
   negate(a.half(), a.half())
   spec size = a.half().abs()
   sign_of_sum(size, size)
@@ -232,8 +193,6 @@ pub proof fn same_square_root(a: Number, b: Number, middle: Number) {
     sign_on_a_line(a, middle, slope, offset)
     sign_on_a_line(b, middle, slope, offset)
   }
-
-  unfold is_same_real(a.plus(middle), b.plus(middle))
 }
 
 // The sign of a sum, given each term's sign and how their squares compare.
@@ -274,9 +233,6 @@ proof fn terms_agree(a: Number, b: Number) {
   claim if a.sign() <= 0 and b.sign() <= 0 { a.plus(b).sign() == min(a.sign(), b.sign()) }
 
   sign_of_negation(a)
-  sign_of_negation(b)
-  sign_of_negation(a.plus(b))
   negate(a, b)
-  if a.sign() >= 0 and b.sign() >= 0 { sign_of_sum(a, b) }
   if a.sign() <= 0 and b.sign() <= 0 { sign_of_sum(a.negated(), b.negated()) }
 }

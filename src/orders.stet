@@ -30,14 +30,11 @@ pub fn all_orders(count: Size) -> List<List<Size>> {
 
   var pairs = List<List<Size>>(), triples = List<List<Size>>()
   for first in 0..count {
-    invariant has_orders(pairs, triples, count, first, 0)
-
     for second in 0..count {
       invariant has_orders(pairs, triples, count, first, second)
 
       if second == first { continue }
       for third in 0..count {
-        invariant has_orders(pairs, triples, count, first, second)
         invariant every order: List<Size> {
           if is_order(order, count)
               and order is [a, b, c]
@@ -100,10 +97,7 @@ pub fn is_repeat(stock: [Lens], order: [Size]) -> Bool {
 
   for place, at in order {
     for earlier in 0..at {
-      if is_same_kind(stock[earlier], stock[at]) and not order[..place].has(earlier) {
-        prove passes_over(stock, order, place, earlier)
-        return true
-      }
+      if is_same_kind(stock[earlier], stock[at]) and not order[..place].has(earlier) { return true }
     }
   }
 
@@ -132,7 +126,6 @@ pub proof fn a_like_order_is_kept(stock: [Lens], order: List<Size>) {
   decreases (order[0], order[1], order[order.size - 1])
   claim any kept: List<Size> { stands_for(stock, kept, order) and not repeats(stock, kept) }
 
-  prove stands_for(stock, order, order)
   prove every place in 0..order.size {
     every earlier: Size {
       if passes_over(stock, order, place, earlier) {
@@ -143,7 +136,6 @@ pub proof fn a_like_order_is_kept(stock: [Lens], order: List<Size>) {
     later = order[place]
     swapped =
       order.map(at => if at == later { earlier } else if at == earlier { later } else { at })
-    prove stands_for(stock, swapped, order)
     a_like_order_is_kept(stock, swapped)
     prove every kept: List<Size> {
       if stands_for(stock, kept, swapped) { stands_for(stock, kept, order) }

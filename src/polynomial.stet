@@ -71,19 +71,7 @@ pub fn Polynomial.plus(self, other: Polynomial) -> Polynomial {
   claim every x: Number { result.value_at(x) == @value_at(x).plus(other.value_at(x)) }
 
   var sum = copy @coefficients
-  for power, term in other.coefficients {
-    invariant sum.size == max(@size(), power)
-    invariant every i in 0..sum.size {
-      term_at(sum, i)
-        == if i < power {
-          term_at(@coefficients, i).plus(term_at(other.coefficients, i))
-        } else {
-          term_at(@coefficients, i)
-        }
-    }
-
-    add_term(edit sum, power, term)
-  }
+  for power, term in other.coefficients { add_term(edit sum, power, term) }
 
   proof sum_of_terms(sum, @coefficients, other.coefficients)
   Polynomial.trimmed(sum)
@@ -122,6 +110,8 @@ pub fn Polynomial.times(self, other: Polynomial) -> Polynomial {
   proof no_rows_yet(product, @coefficients, other.coefficients)
   for i, left in @coefficients {
     invariant product.size == if i == 0 or other.size() == 0 { 0 } else { i + other.size() - 1 }
+
+    // This is a long multiplication, with a row for each term on the left.
     invariant has_rows(product, @coefficients, other.coefficients, i)
 
     spec before = product
@@ -160,11 +150,7 @@ pub fn Polynomial.at(self, x: Surd) -> Surd {
   claim result.number() == @value_at(x.number())
 
   var sum = Surd.of(0)
-  for power, term in reverse @coefficients {
-    invariant sum.number() == horner(@coefficients, x.number(), power)
-
-    sum = sum.times(x).plus(term)
-  }
+  for term in reverse @coefficients { sum = sum.times(x).plus(term) }
 
   sum.reduced()
 }

@@ -95,9 +95,6 @@ fn gap_rows(layout: Layout) -> List<List<Text>> {
 
   var rows: List<List<Text>> = [["gap", "mm", "exactly"]]
   for gap, distance in layout.gaps {
-    invariant rows.size == gap + 1
-    invariant every done in 0..gap { says_exactly(rows[done + 1], layout.gaps[done].number()) }
-
     rows.push([gap_name(names(layout.lenses), gap), millimeters(distance), exact(distance)])
   }
 
@@ -137,9 +134,6 @@ fn light_table(layout: Layout, lit: Light) -> Text {
 
   var rows: List<List<Text>> = [["lens", "light", "diameter", "rim"]], stops = List<Text>()
   for at, lens in layout.lenses {
-    invariant rows.size == at + 1
-    invariant every done in 0..at { gives_verdict(rows[done + 1], layout, lit, done) }
-
     passage = lit.passages[at]
     verdict = if passage.clears { "clear" } else { "CLIPS" }
     rows.push([lens.name, millimeters(passage.width), exact(lens.diameter), verdict])

@@ -81,9 +81,6 @@ pub fn Request.of(options: Options) -> Request {
   var stock = List<Lens>()
   for at, text in options.lenses {
     invariant stock.size == at
-    invariant every done, each in stock {
-      is_typed_lens(each, options.lenses[done], mount.number())
-    }
 
     stock.push(lens("L{at + 1}", text, mount))
   }

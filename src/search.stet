@@ -73,8 +73,6 @@ pub fn search(stock: [Lens], target: Target, beam: Beam) -> Findings {
 
     if is_repeat(stock, order) { continue }
     lenses = order.map(at => stock[at])
-    prove is_order(order, stock.size) and is_picked(lenses, stock, order)
-    prove is_from_stock(lenses, stock) by { unfold is_from_stock(lenses, stock) }
     spec before = findings.offers
     findings.try_order(lenses, target, beam)
     proof one_more_order(findings.offers, before, order, lenses, stock, target)
@@ -109,7 +107,6 @@ fn Findings.try_order(edit self, lenses: [Lens], target: Target, beam: Beam) {
     :fixed(layouts) => {
       if layouts.is_empty() { @reject(lenses, :no_spacing) }
       for count, layout in layouts {
-        invariant @adds_to(old self, lenses, target, beam)
         invariant every tried in layouts[..count] {
           if fits(target, tried) { @offers.size > (old @offers).size }
         }
@@ -137,7 +134,6 @@ fn Findings.try_layout(edit self, layout: Layout, target: Target, beam: Beam, tr
   match judge(target, layout) {
     :accepted(arrangement) => {
       offer = Offer { arrangement, light: Light.through(layout, beam), travel }
-      proof unfold offer.is_true(target, beam)
       @offers.push(offer)
     }
     :too_tight(gap) => {

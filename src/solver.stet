@@ -95,6 +95,8 @@ fn solve_pair(target: Target, lenses: [Lens], through_second: Matrix) -> List<La
   }
 
   equation = through_second.d.minus(exit_slope(target))
+
+  // These say what the polynomials stand for, which is all that the lemmas know of them.
   prove is_pair(family, target) and is_equation(equation, family, target)
   proof pair_has_every_layout(family, equation, target)
   match equation.zeros() {
@@ -144,6 +146,8 @@ fn solve_triple(target: Target, lenses: [Lens], through_second: Matrix) -> Solut
   family = Family { lenses, gaps: [object_gap, Polynomial.unknown(), second_gap, image_gap] }
   through_third = through_second.then(Matrix.gap(second_gap)).then(Matrix.lens(lenses[2]))
   equation = through_third.d.minus(exit_slope(target))
+
+  // As for a pair, the lemmas start from what the polynomials stand for.
   prove is_triple(family, target) and is_equation(equation, family, target)
   proof triple_has_every_layout(family, equation, target)
   match equation.zeros() {

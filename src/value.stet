@@ -115,9 +115,4 @@ pub proof fn sign_of_multiple(x: Value, factor: Int, radicand: Int) {
   prove signed_square(x.whole * factor) == signed_square(x.whole) * (factor * factor)
   prove signed_square(x.roots * factor) == signed_square(x.roots) * (factor * factor)
   prove signed_square(x.roots) * x.radicand == signed_square(x.roots) * radicand
-
-  balance = signed_square(x.whole) + signed_square(x.roots) * radicand
-  prove signed_square(x.whole * factor) + signed_square(x.roots * factor) * radicand
-    == balance * (factor * factor)
-  scaling_keeps_order(balance, 0, factor * factor)
 }

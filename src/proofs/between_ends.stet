@@ -37,14 +37,12 @@ proof fn shares_make(x: Number, low: Number, high: Number) {
 
   claim are_shares(p, q) and mix(p, low, q, high) == x
 
-  unfold shares(x, low, high)
   size = high.minus(low)
   compare(low, x)
   compare(x, high)
   regroup_sum(high.minus(x), x, low.negated())
   move_term(high, x)
   order.sign_of_sum(high.minus(x), x.minus(low))
-  order.sign_of_zero()
   order.sign_of_one()
   if size.sign() == 0 {
     order.fraction_with_no_sign(x.minus(low))
@@ -59,7 +57,6 @@ proof fn shares_make(x: Number, low: Number, high: Number) {
     divide(x.minus(low), size, size.inverse())
   }
 
-  prove are_shares(p, q) and q.times(size) == x.minus(low)
   mix_of_sums(p, Number.of(0), low, q, size, low, 0)
   mix_of_one(p, q, low)
   zero_and_one(low)
@@ -146,8 +143,6 @@ proof fn mixed_over_gaps(
 
   mix_of_one(p, q, a.slope)
   mix_of_multiples(p, near, q, far, a.slope, 0)
-  commute(a.slope, near)
-  commute(a.slope, far)
   commute(a.slope, mix(p, near, q, far))
   mix_of_sums(p, a.height, a.slope.times(near), q, b.height, b.slope.times(far), 0)
 }
@@ -208,8 +203,6 @@ proof fn works_between(span: Span, target: Target, layout: Layout, first: Layout
       room_between(moved, p, first, q, last, gap)
     }
   }
-
-  unfold works_throughout(span, target, layout)
 }
 
 proof fn room_between(moved: Layout, p: Number, first: Layout, q: Number, last: Layout, gap: Int) {
@@ -237,8 +230,6 @@ proof fn clears_between(span: Span, beam: Beam, layout: Layout, first: Layout, l
       light_between(moved, p, first, q, last, beam, at, lens.diameter.number().half())
     }
   }
-
-  unfold clears_throughout(span, beam, layout)
 }
 
 proof fn light_between(
@@ -255,8 +246,6 @@ proof fn light_between(
   require beam.stays_within(first, at, rim), beam.stays_within(last, at, rim)
   claim beam.stays_within(moved, at, rim)
 
-  unfold beam.stays_within(first, at, rim)
-  unfold beam.stays_within(last, at, rim)
   prove every ray: ModelRay {
     if beam.has_ray(moved, ray) { reach(moved, ray, at).at_most(rim) }
   } by {
@@ -264,8 +253,6 @@ proof fn light_between(
     rays_between(moved, p, first, q, last, ray, at)
     mix_is_within(p, first.model_ray(ray, at).height, q, last.model_ray(ray, at).height, rim)
   }
-
-  unfold beam.stays_within(moved, at, rim)
 }
 
 proof fn mix_is_within(p: Number, a: Number, q: Number, b: Number, rim: Number) {

@@ -5,7 +5,6 @@ proof fn horner_step(a: [Rational], x: Number, power: Int) {
   claim horner(a, x, power) == horner(a, x, power + 1).times(x).plus(term_at(a, power))
   claim if power >= a.size { horner(a, x, power) == Number.of(0) }
 
-  unfold horner(a, x, power) 2
   zero_and_one(x)
   zero_and_one(Number.of(0))
 }
@@ -15,9 +14,7 @@ proof fn line_at(a: [Rational], x: Number) {
   claim horner(a, x, 0) == term_at(a, 1).times(x).plus(term_at(a, 0))
   claim if a.size <= 1 { horner(a, x, 0) == term_at(a, 0) }
 
-  horner_step(a, x, 0)
   horner_step(a, x, 1)
-  horner_step(a, x, 2)
   zero_and_one(x)
   zero_and_one(term_at(a, 0))
   zero_and_one(term_at(a, 1))
@@ -29,7 +26,6 @@ proof fn drop_zeros(kept: [Rational], a: [Rational], x: Number, power: Int) {
   claim horner(kept, x, power) == horner(a, x, power)
 
   horner_step(kept, x, power)
-  horner_step(a, x, power)
   if power < a.size { drop_zeros(kept, a, x, power + 1) }
 }
 
@@ -63,7 +59,6 @@ proof fn add_multiple(
   decreases c.size + shift - power
   claim horner(c, x, power) == horner(a, x, power).plus(factor.times(horner(b, x, power - shift)))
 
-  horner_step(c, x, power)
   horner_step(a, x, power)
   horner_step(b, x, power - shift)
   zero_and_one(factor)
@@ -72,7 +67,6 @@ proof fn add_multiple(
     spec (first, second) = (horner(a, x, power + 1), horner(b, x, power + 1 - shift))
     term = term_at(b, power - shift)
     add_multiple(c, a, factor, b, shift, x, power + 1)
-    prove term_at(c, power) == term_at(a, power).plus(factor.times(term))
     distribute(x, first, factor.times(second))
     regroup_product(factor, second, x)
     distribute(factor, second.times(x), term)
@@ -110,7 +104,6 @@ proof fn scaled_terms(c: [Rational], b: [Rational], factor: Number) {
   require every i in 0..c.size { term_at(c, i) == term_at(b, i).times(factor) }
   claim every x: Number { horner(c, x, 0) == horner(b, x, 0).times(factor) } by {
     add_multiple(c, b[..0], factor, b, 0, x, 0)
-    horner_step(b[..0], x, 0)
     commute(factor, horner(b, x, 0))
     zero_and_one(horner(b, x, 0).times(factor))
   }
@@ -118,7 +111,6 @@ proof fn scaled_terms(c: [Rational], b: [Rational], factor: Number) {
   prove every i in 0..c.size {
     term_at(c, i) == Number.of(0).plus(factor.times(term_at(b, i)))
   } by {
-    commute(factor, term_at(b, i))
     zero_and_one(term_at(c, i))
   }
 }
@@ -156,11 +148,8 @@ proof fn no_rows_yet(product: [Rational], a: [Rational], b: [Rational]) {
     whole = horner(a, x, 0).times(horner(b, x, 0))
     horner(product, x, 0).plus(whole) == whole
   } by {
-    horner_step(product, x, 0)
     zero_and_one(horner(a, x, 0).times(horner(b, x, 0)))
   }
-
-  unfold has_rows(product, a, b, 0)
 }
 
 proof fn one_more_row(
@@ -191,7 +180,6 @@ proof fn one_more_row(
     zero_and_one(term_at(before, i))
   }
 
-  unfold has_rows(before, a, b, done)
   prove every x: Number {
     horner(product, x, 0).plus(horner(a, x, done + 1).times(horner(b, x, -(done + 1))))
       == horner(before, x, 0).plus(horner(a, x, done).times(horner(b, x, -done)))
@@ -199,7 +187,6 @@ proof fn one_more_row(
     spec (rest, row) = (horner(a, x, done + 1), horner(b, x, -done))
     add_multiple(product, before, factor, b, done, x, 0)
     horner_step(a, x, done)
-    horner_step(b, x, -(done + 1))
     zero_and_one(row.times(x))
     distribute(row, rest.times(x), factor)
     regroup_product(rest, x, row)
@@ -207,8 +194,6 @@ proof fn one_more_row(
     commute(rest.times(row.times(x)), factor.times(row))
     regroup_sum(horner(before, x, 0), factor.times(row), rest.times(row.times(x)))
   }
-
-  unfold has_rows(product, a, b, done + 1)
 }
 
 proof fn all_rows(product: [Rational], a: [Rational], b: [Rational]) {
@@ -217,7 +202,6 @@ proof fn all_rows(product: [Rational], a: [Rational], b: [Rational]) {
     horner(product, x, 0) == horner(a, x, 0).times(horner(b, x, 0))
   } by {
     unfold has_rows(product, a, b, a.size)
-    horner_step(a, x, a.size)
     zero_and_one(horner(b, x, -a.size))
     zero_and_one(horner(product, x, 0))
   }

@@ -37,7 +37,6 @@ proof fn edges_are_outermost(
       }
     }
   } by {
-    unfold beam.stays_within(layout, at, radius)
     if reach(layout, upper, at).at_most(radius) and reach(layout, lower, at).at_most(radius) {
       prove every ray: ModelRay {
         if beam.has_ray(layout, ray) { reach(layout, ray, at).at_most(radius) }
@@ -46,8 +45,6 @@ proof fn edges_are_outermost(
       }
     }
   }
-
-  unfold beam.are_edges(layout, upper, lower)
 }
 
 // The ray from one height on the object to another on the first lens. `inverse` is one over the
@@ -189,10 +186,8 @@ proof fn product_is_within(h: Number, top: Number, a: Number) {
   scale_sides(a.abs(), h, top)
   scale_sides(a.abs(), h.negated(), top)
   commute(a.abs(), top)
-  commute(a, h)
   negate(a, h)
   negate(a.negated(), h)
-  negate(a.times(h), a)
 }
 
 proof fn passage_from_edges(
@@ -226,10 +221,7 @@ proof fn clears_at_each_lens(light: Light, layout: Layout, beam: Beam) {
   require light.describes(layout, beam)
   claim (every passage in light.passages { passage.clears }) == beam.clears_every_rim(layout)
 
-  unfold light.describes(layout, beam)
   prove every at, lens in layout.lenses {
     light.passages[at].clears == beam.stays_within(layout, at, lens.diameter.number().half())
-  } by {
-    unfold light.passages[at].describes(layout, beam, at)
   }
 }

@@ -23,7 +23,6 @@ proof fn covers_with_more(
   claim covers(offers, order, stock, target)
 
   unfold covers(before, order, stock, target)
-  unfold covers(offers, order, stock, target)
 }
 
 proof fn one_more_order(
@@ -63,8 +62,6 @@ proof fn in_any_order(offers: [Offer], before: [Offer], stock: [Lens], target: T
   require is_permutation(offers, before)
   claim every order: List<Size> {
     if covers(before, order, stock, target) { covers(offers, order, stock, target) }
-  } by {
-    covers_with_more(offers, before, order, stock, target)
   }
 }
 
@@ -76,7 +73,6 @@ proof fn is_offered(layout: Layout, offers: [Offer], stock: [Lens], target: Targ
   require is_from_stock(layout.lenses, stock), does_job(target, layout)
   claim offers_lenses(offers, layout.lenses)
 
-  unfold is_from_stock(layout.lenses, stock)
   prove every order: List<Size> {
     if is_order(order, stock.size) and is_picked(layout.lenses, stock, order) {
       offers_lenses(offers, layout.lenses)
@@ -89,9 +85,7 @@ proof fn is_offered(layout: Layout, offers: [Offer], stock: [Lens], target: Targ
       }
     } by {
       twin = Layout { lenses: kept.map(at => stock[at]), gaps: layout.gaps }
-      prove is_picked(twin.lenses, stock, kept) and match_up(twin.lenses, layout.lenses)
       do_the_same_job(twin, layout, target)
-      unfold covers(offers, kept, stock, target)
     }
   }
 }
@@ -115,6 +109,5 @@ proof fn bend_alike(twin: Layout, layout: Layout, ray: ModelRay, gap: Int) {
   spec (a, b) = (twin.lenses[gap - 1], layout.lenses[gap - 1])
   bend_alike(twin, layout, ray, gap - 1)
   algebra.commute(a.power.number(), a.focal_length.number())
-  algebra.commute(b.power.number(), b.focal_length.number())
   algebra.cancel(a.focal_length.number(), a.power.number(), b.power.number())
 }

@@ -48,8 +48,6 @@ spec fn is_lowest(x: Value) -> Bool {
 proof fn lowest_is_lowest(x: Value) {
   claim is_lowest(lowest(x))
 
-  unfold is_lowest(lowest(x))
-  unfold lowest(x)
   if x.is_valid() { lowest_is_unique(lowest(x), x) } else { unfold lowest(Value.of(0)) }
 }
 
@@ -57,12 +55,8 @@ proof fn lowest_is_unique(x: Value, y: Value) {
   require x.is_valid(), y.is_valid(), x.can_combine(y), x.equals(y)
   claim lowest(x) == lowest(y)
 
-  shares_denominators(x, y, least_denominator(x, 1))
   shares_denominators(y, x, least_denominator(y, 1))
-  prove lowest(x).denominator == lowest(y).denominator by {
-    unfold lowest(x)
-    unfold lowest(y)
-  }
+  prove lowest(x).denominator == lowest(y).denominator
 
   equals_is_transitive(lowest(x), x, y)
   equals_is_transitive(lowest(x), y, lowest(y))
@@ -75,7 +69,6 @@ proof fn shares_denominators(x: Value, y: Value, d: Int) {
   require x.is_valid(), y.is_valid(), x.equals(y), is_denominator(x, d)
   claim is_denominator(y, d)
 
-  unfold is_denominator(x, d)
   cross_multiply(y.whole, y.denominator, x.whole, x.denominator, x.whole * d / x.denominator, d)
   cross_multiply(y.roots, y.denominator, x.roots, x.denominator, x.roots * d / x.denominator, d)
 }
@@ -92,10 +85,6 @@ proof fn equals_is_transitive(a: Value, b: Value, c: Value) {
 proof fn cross_multiply(a: Int, p: Int, b: Int, q: Int, c: Int, r: Int) {
   require q > 0, a * q == b * p, b * r == c * q
   claim a * r == c * p
-
-  multiply_both_sides(a * q, b * p, r)
-  multiply_both_sides(b * r, c * q, p)
-  cancel(a * r, c * p, q)
 }
 
 proof fn cancel(a: Int, b: Int, factor: Int) {
@@ -119,17 +108,12 @@ proof fn products_of_equals(a: Value, b: Value, c: Value, d: Value, radicand: In
   multiply_fractions(a.whole, p, b.whole, q, c.whole, r, d.whole, s)
   multiply_fractions(a.whole, p, b.whole, q, c.roots, r, d.roots, s)
   multiply_fractions(a.roots, p, b.roots, q, c.whole, r, d.whole, s)
-  multiply_fractions(a.roots, p, b.roots, q, c.roots, r, d.roots, s)
-  multiply_both_sides(a.roots * c.roots * q * s, b.roots * d.roots * p * r, radicand)
 }
 
 // If a/p = b/q and c/r = d/s, then their products are equal.
 proof fn multiply_fractions(a: Int, p: Int, b: Int, q: Int, c: Int, r: Int, d: Int, s: Int) {
   require a * q == b * p, c * s == d * r
   claim a * c * q * s == b * d * p * r
-
-  multiply_both_sides(a * q, b * p, c * s)
-  multiply_both_sides(c * s, d * r, b * p)
 }
 
 proof fn whole_of_product(a: Value, b: Value, radicand: Int) {

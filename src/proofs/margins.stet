@@ -31,7 +31,6 @@ proof fn at_most_total(gaps: [Surd], at: Int, k: Int) {
   claim total(gaps).is_in(k) and total(gaps).sign() >= 0
   claim if 0 <= at < gaps.size { gaps[at].number().at_most(total(gaps)) }
 
-  order.sign_of_zero()
   if gaps.is_empty() { return }
   spec (ahead, last) = (total(gaps[..gaps.size - 1]), gaps[gaps.size - 1].number())
   at_most_total(gaps[..gaps.size - 1], at, k)
@@ -54,17 +53,14 @@ proof fn margin_of_gap(target: Target, family: Family, at_zero: Layout, at_one: 
       margin_at(layout.gaps[1].number(), first, second).sign() >= 0
     }
   } by {
-    prove has_room(layout, gap)
     compare(room, layout.gaps[gap].number())
     polynomial.through_two_points(family.gaps[gap], layout.gaps[1].number(), room)
-    unfold margin_at(layout.gaps[1].number(), first, second)
   }
 }
 
 proof fn level_margin(at_zero: Number, at_one: Number) {
   require at_one.minus(at_zero) == Number.of(0)
   claim every x: Number { margin_at(x, at_zero, at_one) == at_zero } by {
-    unfold margin_at(x, at_zero, at_one)
     zero_and_one(x)
     zero_and_one(at_zero)
   }
@@ -80,7 +76,6 @@ proof fn sloping_margin(at_zero: Number, at_one: Number, quotient: Number) {
       (slope.sign() <= 0 or edge.at_most(x)) and (slope.sign() >= 0 or x.at_most(edge))
     }
   } by {
-    unfold margin_at(x, at_zero, at_one)
     commute(slope, quotient)
     distribute(slope, x, quotient)
     negate(quotient, x)

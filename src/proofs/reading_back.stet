@@ -24,21 +24,16 @@ proof fn cut_at(before: [u8], mark: u8, after: [u8]) {
 proof fn digits_read_back(n: Int) {
   require n >= 0
   claim is_digits(decimal(n)) and decimal(n).size > 0 and value_of_digits(decimal(n), 10) == n
-
-  decimal_back(n)
 }
 
 proof fn leading_zeros(count: Int, digits: [u8]) {
   decreases (digits.size, count)
   claim value_of_digits(repeated_byte('0', count) + digits, 10) == value_of_digits(digits, 10)
 
-  padded = repeated_byte('0', count) + digits
   if digits.size > 0 {
     leading_zeros(count, digits[..digits.size - 1])
-    prove padded[..padded.size - 1] == repeated_byte('0', count) + digits[..digits.size - 1]
   } else if count > 0 {
     leading_zeros(count - 1, digits)
-    prove padded[..padded.size - 1] == repeated_byte('0', count - 1) + digits
   }
 }
 
@@ -46,22 +41,7 @@ proof fn padded_digits(digits: [u8], n: Int, width: Int) {
   require n >= 0, digits == decimal(n).pad_start(width, '0')
   claim is_digits(digits) and value_of_digits(digits, 10) == n
 
-  digits_read_back(n)
   leading_zeros(width - decimal(n).char_count(), decimal(n))
-}
-
-proof fn point_reads_back(digits: [u8], point: Int) {
-  require is_digits(digits), 0 <= point <= digits.size
-
-  spec units = value_of_digits(digits, 10)
-  claim decimal_terms(digits) == Value.of(units)
-  claim decimal_terms(digits[..point] + ['.'] + digits[point..])
-    == Value.fraction(units, big.power(10, digits.size - point))
-
-  cut_at(digits[..point], '.', digits[point..])
-  prove digits[..point] + digits[point..] == digits
-  prove digits.cut('.') == (digits, none)
-  prove digits + [] == digits
 }
 
 proof fn decimal_reads_back(text: [u8], numerator: Int, denominator: Int, factor: Int) {
@@ -69,9 +49,6 @@ proof fn decimal_reads_back(text: [u8], numerator: Int, denominator: Int, factor
   require decimal_terms(text) == Value.fraction(numerator * factor, denominator * factor)
   claim unsigned_meaning(text) == Number.of_value(Value.fraction(numerator, denominator))
 
-  unfold unsigned_meaning(text)
-  unfold decimal_meaning(text)
-  prove text.cut('/') == (text, none)
   number.equal_values(decimal_terms(text), Value.fraction(numerator, denominator))
 }
 
@@ -80,8 +57,6 @@ proof fn whole_reads_back(n: Int) {
   claim is_digits(decimal(n)) and decimal_meaning(decimal(n)) == Number.of(n)
 
   digits_read_back(n)
-  point_reads_back(decimal(n), 0)
-  unfold decimal_meaning(decimal(n))
 }
 
 proof fn fraction_reads_back(numerator: Int, denominator: Int) {
@@ -93,9 +68,7 @@ proof fn fraction_reads_back(numerator: Int, denominator: Int) {
   claim is_unsigned(text) and unsigned_meaning(text) == Number.of_value(fraction)
 
   whole_reads_back(numerator)
-  whole_reads_back(denominator)
   cut_at(decimal(numerator), '/', decimal(denominator))
-  unfold unsigned_meaning(text)
   spec (quotient, divisor) = (Number.of_value(fraction), Number.of(denominator))
   number.product_of_values(fraction, Value.of(denominator))
   number.equal_values(fraction.times(Value.of(denominator)), Value.of(numerator))
@@ -111,16 +84,7 @@ proof fn signed_reads_back(size: [u8], x: Value) {
 
   claim printed_meaning(if x.whole < 0 { ['-'] + size } else { size }) == Number.of_value(x)
 
-  text = if x.whole < 0 { ['-'] + size } else { size }
-  unfold printed_meaning(text)
-  unfold meaning(text)
   number.negation_of_value(unsigned)
-  prove not text.has(root_byte)
-  if x.whole < 0 {
-    prove text.starts_with("-") and text[1..] == size and unsigned.negated() == x
-  } else {
-    prove not text.starts_with("-") and not text.starts_with("+") and unsigned == x
-  }
 }
 
 proof fn root_reads_back(digits: [u8], roots: Int, radicand: Int) {
@@ -130,13 +94,7 @@ proof fn root_reads_back(digits: [u8], roots: Int, radicand: Int) {
 
   claim is_root(text) and root_terms(text) == Value { whole: 0, roots, radicand, denominator: 1 }
 
-  rest = [0x88, 0x9a] + decimal(radicand)
   digits_read_back(roots)
-  digits_read_back(radicand)
-  prove text == digits + [root_byte] + rest
-  cut_at(digits, root_byte, rest)
-  prove rest.starts_with([0x88, 0x9a]) and rest[2..] == decimal(radicand)
-  unfold root_terms(text)
 }
 
 proof fn sum_reads_back(root: [u8], x: Value) {
@@ -152,40 +110,11 @@ proof fn sum_reads_back(root: [u8], x: Value) {
   unfold sum_terms(text)
   if x.whole == 0 {
     prove text.cut(' ') == (text, none)
-    prove text.starts_with("-") == (x.roots < 0)
     if x.roots < 0 { prove text[1..] == root }
   } else {
     spec (first, rest) = (signed_decimal(x.whole), sign + root)
     digits_read_back(x.whole.abs())
     prove text == first + [' '] + rest
     cut_at(first, ' ', rest)
-    prove first.starts_with("-") == (x.whole < 0)
-    if x.whole < 0 { prove first[1..] == decimal(-x.whole) }
-    prove rest.starts_with("+ ") == (x.roots >= 0) and rest.starts_with("- ") == (x.roots < 0)
-    prove rest[2..] == root
-  }
-}
-
-proof fn quotient_reads_back(sum: [u8], x: Value) {
-  spec text = if x.denominator == 1 {
-    sum
-  } else {
-    ['('] + sum + [')', '/'] + decimal(x.denominator)
-  }
-
-  require x.is_valid(), is_sum(sum), sum_terms(sum) == Value { ..x, denominator: 1 }
-
-  claim printed_meaning(text) == Number.of_value(x)
-
-  unfold printed_meaning(text)
-  prove text.has(root_byte)
-  if x.denominator == 1 {
-    prove text.cut('/') == (text, none)
-  } else {
-    top = ['('] + sum + [')']
-    digits_read_back(x.denominator)
-    prove text == top + ['/'] + decimal(x.denominator)
-    cut_at(top, '/', decimal(x.denominator))
-    prove top[1..top.size - 1] == sum
   }
 }

@@ -60,8 +60,6 @@ proof fn complete_the_square(p: Polynomial, sum: Number, product: Number) {
     algebra.move_term(middle.times(middle), rest)
     algebra.move_term(middle.times(middle), product.negated())
   }
-
-  unfold is_square_about(p, middle, square)
 }
 
 proof fn divide_by_lead(p: Polynomial, sum: Number, product: Number, x: Number) {
@@ -74,9 +72,7 @@ proof fn divide_by_lead(p: Polynomial, sum: Number, product: Number, x: Number) 
   claim p.value_at(x) == lead.times(x.plus(sum).times(x).plus(product))
 
   horner_step(p.coefficients, x, 0)
-  horner_step(p.coefficients, x, 1)
   horner_step(p.coefficients, x, 2)
-  horner_step(p.coefficients, x, 3)
   zero_and_one(x)
   zero_and_one(lead)
   commute(sum, lead)
@@ -94,9 +90,7 @@ proof fn square_of_shift(x: Number, sum: Number) {
   claim x.minus(middle).times(x.minus(middle)) == middle.times(middle).plus(x.plus(sum).times(x))
 
   spec (half, shifted) = (sum.half(), x.plus(sum.half()))
-  negate(half, half)
   negate(half, middle)
-  negate(half.times(half), half)
   algebra.halves(sum)
   regroup_sum(x, half, half)
   algebra.move_term(x, half)
@@ -108,7 +102,6 @@ proof fn square_of_shift(x: Number, sum: Number) {
 proof fn no_roots(p: Polynomial, middle: Number, square: Number) {
   require is_square_about(p, middle, square), square.sign() < 0
   claim every x: Number { p.value_at(x) != Number.of(0) } by {
-    unfold is_square_about(p, middle, square)
     order.sign_of_product(x.minus(middle), x.minus(middle))
   }
 }
@@ -125,16 +118,11 @@ proof fn either_side(p: Polynomial, middle: Number, spread: Number, roots: [Surd
 
   claim p.has_roots(roots)
 
-  unfold is_square_about(p, middle, spread.times(spread))
   order.sign_of_negation(spread)
   order.sign_of_product(spread, spread)
-  negate(spread, spread)
   negate(spread, spread.negated())
-  negate(spread.times(spread), spread)
   algebra.move_term(middle, spread)
   algebra.move_term(middle, spread.negated())
-  commute(middle, spread)
-  commute(middle, spread.negated())
   prove every x: Number {
     if p.value_at(x) == Number.of(0) {
       any root in roots { is_same_real(x, root.number()) }
@@ -145,7 +133,6 @@ proof fn either_side(p: Polynomial, middle: Number, spread: Number, roots: [Surd
     order.sign_of_product(offset, offset)
     algebra.move_term(x, middle)
     order.same_square_root(offset, if side == 1 { spread } else { spread.negated() }, middle)
-    prove side < roots.size and is_same_real(x, roots[side].number())
   }
 }
 
@@ -181,7 +168,6 @@ pub proof fn same_side(line: Polynomial, x: Number, y: Number, limit: Number) {
   order.compare(limit, line.value_at(y))
   regroup_sum(slope.times(x), constant, limit.negated())
   regroup_sum(slope.times(y), constant, limit.negated())
-  unfold is_same_real(x, y)
 }
 
 // A straight line is settled by its values at 0 and at 1.

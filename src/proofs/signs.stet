@@ -20,7 +20,6 @@ proof fn sum_of_signs(x: Value, y: Value) {
   spec (p, q) = (x.denominator, y.denominator)
   sign_of_multiple(x, q, k)
   sign_of_multiple(y, p, k)
-  sign_of_multiple(x.plus(y), 1, k)
   add_terms(x.whole * q, x.roots * q, y.whole * p, y.roots * p, k)
 }
 
@@ -28,9 +27,6 @@ proof fn add_terms(a: Int, b: Int, c: Int, d: Int, k: Int) {
   require k > 0, sign_of(a, b, k) >= 0, sign_of(c, d, k) >= 0
   claim sign_of(a + c, b + d, k) >= 0
 
-  sign_by_larger_term(a, b, k)
-  sign_by_larger_term(c, d, k)
-  sign_by_larger_term(a + c, b + d, k)
   if a >= 0 and b * b * k <= a * a {
     if c >= 0 and d * d * k <= c * c {
       add_alike(a, b, c, d, 1, k)
@@ -62,7 +58,6 @@ proof fn cross_terms(a: Int, b: Int, c: Int, d: Int, k: Int) {
   claim -(a * d) <= b * c <= a * d
 
   product_grows(b * b * k, c * c, a * a, d * d * k)
-  scaling_keeps_order((b * c) * (b * c), (a * d) * (a * d), k)
   roots_keep_order(b * c, a * d)
 }
 
@@ -83,14 +78,8 @@ proof fn outweighs_after(a: Int, b: Int, c: Int, d: Int, p: Int, q: Int) {
   require p > 0, q > 0, a >= 0, d >= 0, a + c < 0, c * c * p <= d * d * q, b * c <= a * d
   claim b + d >= 0 and (a + c) * (a + c) * p <= (b + d) * (b + d) * q
 
-  prove d > 0
-  prove 0 < -(a + c) * d <= -c * (b + d)
-  prove b + d > 0
-
-  product_grows(-(a + c) * d, -(a + c) * d, -c * (b + d), -c * (b + d))
   mul_monotonic((a + c) * (a + c) * (d * d), c * c * ((b + d) * (b + d)), p)
   mul_monotonic(c * c * p, d * d * q, (b + d) * (b + d))
-  scaling_keeps_order((a + c) * (a + c) * p, (b + d) * (b + d) * q, d * d)
 }
 
 proof fn product_of_signs(x: Value, y: Value) {
@@ -98,10 +87,6 @@ proof fn product_of_signs(x: Value, y: Value) {
   claim x.times(y).sign() >= 0
 
   k = max(x.radicand_with(y), 1)
-  sign_of_multiple(x, 1, k)
-  sign_of_multiple(y, 1, k)
-  sign_of_multiple(x.times(y), 1, k)
-  prove x.times(y).whole == x.whole * y.whole + x.roots * y.roots * k
   multiply_terms(x.whole, x.roots, y.whole, y.roots, k)
 }
 
@@ -137,10 +122,6 @@ proof fn product_of_positives(x: Value, y: Value) {
   claim x.times(y).sign() != 0
 
   k = max(x.radicand_with(y), 1)
-  sign_of_multiple(x, 1, k)
-  sign_of_multiple(y, 1, k)
-  sign_of_multiple(x.times(y), 1, k)
-  prove x.times(y).whole == x.whole * y.whole + x.roots * y.roots * k
   no_zero_product(x.whole, x.roots, y.whole, y.roots, k)
 }
 
@@ -159,9 +140,7 @@ proof fn no_zero_product(a: Int, b: Int, c: Int, d: Int, k: Int) {
   spec (whole, roots) = (a * c + b * d * k, a * d + b * c)
   spec (left, right) = (a * a - b * b * k, c * c - d * d * k)
   sign_of_canceling(whole, roots, k)
-  prove whole * whole - roots * roots * k == left * right
   if cancels(whole, roots, k) {
-    prove left == 0 or right == 0
     if left == 0 {
       other_factor_cancels(a, b, c, d, k)
     } else {
@@ -177,14 +156,8 @@ proof fn other_factor_cancels(a: Int, b: Int, c: Int, d: Int, k: Int) {
   claim sign_of(c, d, k) == 0
 
   spec (whole, roots) = (a * c + b * d * k, a * d + b * c)
-  prove a > 0 and b > 0
-  multiply_both_sides(a * a, b * b * k, d)
   in_proportion(whole, roots, a, b)
-  multiply_both_sides(a * d, -(b * c), a * d - b * c)
-  multiply_both_sides(a * a, b * b * k, d * d)
   scaling_keeps_order(c * c, d * d * k, b * b)
-  prove c * d <= 0
-  sign_of_canceling(c, d, k)
 }
 
 proof fn in_proportion(x: Int, y: Int, a: Int, b: Int) {

@@ -32,12 +32,10 @@ proof fn is_final_slope(target: Target, slope: Number) {
   claim final_slope(target).times(m) == Number.of(1)
   claim if slope.times(m) == Number.of(1) { slope == final_slope(target) }
 
-  unfold final_slope(target)
   if m.sign() == 0 { order.fraction_with_no_sign(m) }
   order.sign_of_negation(m)
   order.inverse_of_positive(m.abs())
   negate(m.abs().inverse(), m)
-  commute(m, slope)
   commute(m, final_slope(target))
   algebra.cancel(m, slope, final_slope(target))
 }
@@ -100,7 +98,6 @@ proof fn shear(a: Number, b: Number, c: Number, d: Number, step: Number, k: Int)
   distribute(d, a, c.times(step))
   distribute(c, b, d.times(step))
   regroup_product(d, step, c)
-  commute(step, c)
   commute(d, c.times(step))
   regroup_sum(b.times(c), Number.of(1), c.times(step).times(d))
   commute(Number.of(1), c.times(step).times(d))
@@ -114,10 +111,7 @@ proof fn lens_keeps_determinant(a: ModelRay, b: ModelRay, lens: Lens, k: Int) {
   negate(a.height, lens.power.number())
   negate(b.height, lens.power.number())
   commute(a.height, b.slope)
-  commute(b.height, a.slope)
   shear(b.slope, a.slope, b.height, a.height, lens.power.number().negated(), k)
-  commute(a.height, b.after_lens(lens).slope)
-  commute(b.height, a.after_lens(lens).slope)
 }
 
 proof fn determinant_is_one(layout: Layout, gap: Int) {
@@ -175,8 +169,6 @@ proof fn leaves_the_second(target: Target, layout: Layout) {
   require forms_image(target, layout), layout.lenses.size >= 2
   claim layout.model_ray(ModelRay.axial(), 1).after_lens(layout.lenses[1])
     == after_two(target, layout.lenses, layout.gaps[1].number())
-
-  unfold layout.model_ray(ModelRay.axial(), 1) 2
 }
 
 proof fn pair_has_every_layout(family: Family, equation: Polynomial, target: Target) {
@@ -235,15 +227,11 @@ proof fn rest_of_length(layout: Layout, length: Number) {
       == length.minus(gaps[0].number()).minus(gaps[1].number()).minus(gaps[3].number()))
 
   spec (u, x, g, v) = (gaps[0].number(), gaps[1].number(), gaps[2].number(), gaps[3].number())
-  prove total(gaps) == u.plus(x).plus(g).plus(v) by {
-    unfold total(gaps) 5
-    zero_and_one(u)
-  }
+  prove total(gaps) == u.plus(x).plus(g).plus(v) by { zero_and_one(u) }
 
   prove total(gaps) == g.plus(v).plus(x).plus(u) by {
     regroup_sum(u.plus(x), g, v)
     commute(u.plus(x), g.plus(v))
-    commute(u, x)
     regroup_sum(g.plus(v), x, u)
   }
 
@@ -304,7 +292,6 @@ proof fn fits_alike(found: Layout, root: Number, layout: Layout, family: Family,
   claim fits(target, found)
 
   prove every gap in 0..found.gaps.size { has_room(found, gap) } by {
-    prove has_room(layout, gap)
     if x != root {
       same_side(family.gaps[gap], x, root, room_at(found.lenses, gap))
     }
