@@ -21,6 +21,9 @@
 4. If my lenses can do the job, I'm told how, and no arrangement uses a lens that I don't have.
 5. When I'm told that the light clears every rim, no ray of it hits one.
 6. The lens that's said to limit the light is the first whose rim a widening beam would reach.
+7. Rules 1, 2 and 3 hold wherever I'm told that a telescope may slide, and rule 5 wherever I'm told
+   that it clears.
+8. These rules are about the numbers that I typed, and the gaps in the report's "exactly" column.
 
 ## Other rules that a user would notice
 - A mount's thickness has to be more than 0, and mounts may touch.
