@@ -110,6 +110,30 @@ test "the spacing error can be chosen" with scenarios {
   })
 }
 
+test "a spacing error that turns the image over, or makes it virtual, says so" with scenarios {
+  (job, row) = each(
+    // The image is real, and its magnification is -0.509 in place of 3.
+    (
+      "10:10 10:10 10:10 -o 75 -m 3 -l 475",
+      "L1 to L2       +0.1          +6.4538         -83.0274  turns upside down",
+    ),
+
+    // L2's object is 40 mm away, so its image is 200 mm before it, at a magnification of -5.
+    (
+      "50:25 50:25 -o 100 -m 1 -l 400 --error 60",
+      "L1 to L2       -60        -300.0000        +400.0000  turns virtual and upside down",
+    ),
+
+    // L2's object is 25 mm away, so its image is 50 mm before it, at a magnification of -2.
+    (
+      "50:25 50:25 -o 100 -m -1/2 -l 175 --error 75",
+      "L1 to L2       +75         -75.0000        +300.0000  turns virtual",
+    ),
+  )
+
+  with_tool(() => { expect run_command(job).stdout.contains("\n  {row}\n") })
+}
+
 test "each kind of rejection is explained" with scenarios {
   (job, line) = each(
     ("50:25 100:25 -o 50 -m 2 -l 200", "L1 L2: no spacing forms this image"),
