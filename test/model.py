@@ -17,6 +17,7 @@ from decimal import Decimal
 decimal.getcontext().prec = 80
 Lens = namedtuple("Lens", "name focal diameter mount")
 Job = namedtuple("Job", "stock object magnification length slack field beam error")
+warnings_seen = set()
 
 
 def image_of(lenses, gaps):
@@ -119,11 +120,22 @@ def check_light(job, lenses, gaps, title, section):
 def check_errors(job, lenses, gaps, section):
     cases = itertools.product(range(len(lenses)), (job.error, -job.error))
     for row, (at, error) in zip(section.splitlines()[1:], cases, strict=True):
-        behind, magnification = image_of(lenses, gaps[:at] + [gaps[at] + error] + gaps[at + 1 :])
-        amount, shift, growth = row.split()[-3:]
+        _, amount, *effect = re.split(r"\s\s+", row.strip())
         assert float(amount) == error
+        if gaps[at] + error <= 0:
+            assert effect == ["the gap closes"], row
+            continue
+
+        behind, magnification = image_of(lenses, gaps[:at] + [gaps[at] + error] + gaps[at + 1 :])
+        shift, growth, *warning = effect
         expect_near(shift, behind - gaps[-1], 4)
-        expect_near(growth, 100 * (magnification / job.magnification - 1), 4)
+        expect_near(growth, 100 * (abs(magnification) / abs(job.magnification) - 1), 4)
+
+        changes = ["virtual"] if behind < 0 else []
+        if (magnification > 0) != (job.magnification > 0):
+            changes.append("upright" if magnification > 0 else "upside down")
+        assert warning == (["turns " + " and ".join(changes)] if changes else []), row
+        warnings_seen.update(warning)
 
 
 def check(job):
@@ -168,4 +180,8 @@ def random_job(rng):
 rng = random.Random(1)
 total = sum(check(random_job(rng)) for _ in range(150))
 assert total > 200, f"only {total} arrangements were compared"
+
+# Large errors close gaps, turn images over and make them virtual.
+total += sum(check(random_job(rng)._replace(error=round(rng.uniform(5, 60), 3))) for _ in range(100))
+assert len(warnings_seen) == 5, f"only these warnings were compared: {warnings_seen}"
 print(f"{total} arrangements agree")
