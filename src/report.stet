@@ -10,7 +10,7 @@ import ./request { Request }
 import ./search { Findings, Offer, Rejection }
 import ./sliding { Travel }
 import ./surd { Positive, Surd }
-import ./tolerance
+import ./tolerance { MovedImage }
 
 // Passes the report to `add` a piece at a time, since a large stock makes it long.
 pub fn write<E>(request: Request, findings: Findings, add: fn([u8]) fails E) {
@@ -38,7 +38,6 @@ pub fn write<E>(request: Request, findings: Findings, add: fn([u8]) fails E) {
 
 fn heading(request: Request) -> Text {
   target = request.target
-  way_up = if target.magnification.sign() > 0 { "upright" } else { "upside down" }
   field = request.beam.field
   source = if field.is_zero() { "the object's center" } else { "an object {exact(field)} mm wide" }
   width = if request.beam.width is some(given) { "{exact(given)} mm wide at" } else { "filling" }
@@ -49,9 +48,13 @@ fn heading(request: Request) -> Text {
 
   "Object: {exact(target.object_distance)} mm before the first lens\n"
     + "Image:  {exact(target.length)} mm from the object, "
-    + "magnification {exact(target.magnification)} ({way_up})\n"
+    + "magnification {exact(target.magnification)} ({way_up(target.magnification)})\n"
     + "Light:  from {source}, {width} the first lens\n\n"
     + indented_table(rows, [:left, :right, :right, :right])
+}
+
+fn way_up(magnification: Surd) -> Str {
+  if magnification.sign() > 0 { "upright" } else { "upside down" }
 }
 
 fn summary(offers: [Offer]) -> Text {
@@ -160,7 +163,7 @@ fn error_table(built: Arrangement, error: Positive) -> Text {
     for change in changes {
       amount = if change.sign() > 0 { "+{exact(change)}" } else { exact(change) }
       effect: List<Text> = match tolerance.effect_of(built, gap, change) {
-        :moves(shift, growth) => [signed(shift, 4), signed(growth.times(Surd.of(100)), 4)]
+        :moves(image) => moved_cells(image, built.target)
         :gap_closes => ["the gap closes"]
         :no_focus => ["to infinity"]
       }
@@ -170,6 +173,16 @@ fn error_table(built: Arrangement, error: Positive) -> Text {
   }
 
   indented_table(rows, [:left, :right, :right, :right])
+}
+
+fn moved_cells(image: MovedImage, target: Target) -> List<Text> {
+  var changes = List<Text>()
+  if image.is_virtual { changes.push("virtual") }
+  if image.is_flipped { changes.push(way_up(target.magnification.negated())) }
+
+  var cells: List<Text> = [signed(image.shift, 4), signed(image.growth.times(Surd.of(100)), 4)]
+  if not changes.is_empty() { cells.push("turns {changes.join(" and ")}") }
+  cells
 }
 
 fn explanation(rejection: Rejection) -> Text {

@@ -2,7 +2,7 @@ import ./samples { layout_of, number, target_of, written }
 
 fn described(built: Arrangement, gap: Size, error: Str) -> Text {
   match effect_of(built, gap, number(error)) {
-    :moves(shift, growth) => written([shift, growth])
+    :moves(image) => written([image.shift, image.growth])
     :gap_closes => "gap closes"
     :no_focus => "no focus"
   }
