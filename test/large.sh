@@ -15,3 +15,14 @@ grep -q 'No arrangement fits' out
 
 "$PROGRAM" "50.${zeros}1:25" "75.${zeros}3:25" 100:25 -o "80.${zeros}7" -m 2 -l 600 > out
 grep -q 'L2 to L3  *222.651 .*√' out
+
+# Sixty of each of five kinds of lens give the same arrangements as three of each.
+copies() {
+  for focal_length in 25 50 75 100 -50; do
+    for _ in $(seq "$1"); do echo "$focal_length:25"; done
+  done
+}
+
+"$PROGRAM" $(copies 3) -o 80.5 -m 2.5 -l 900 > few
+timeout 20 "$PROGRAM" $(copies 60) -o 80.5 -m 2.5 -l 900 > many
+[ "$(grep '^Found' few)" = "$(grep '^Found' many)" ]
