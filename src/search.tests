@@ -48,3 +48,16 @@ test "both roots of a quadratic are offered, once each, if both fit" {
     .map(offer => offer.arrangement.layout.gaps[1])
   expect gaps.size == 2 and not gaps[0].equals(gaps[1])
 }
+
+type Kind = Int where 0 <= it <= 2
+
+// No arrangement can use a fourth lens of a kind, so spares mustn't cost this test its time limit.
+test "spare lenses change nothing, however many there are" (pattern: [Kind; 5]) {
+  kinds = [40, 75, -50]
+  needed = List.filled_by(9, at => kinds[at % 3])
+  spares = List.filled_by(350, at => kinds[pattern[at % 5]])
+  target = target_of(80, "-2", 400)
+  expected = search(stock(needed), target, from_center())
+  expect not expected.offers.is_empty()
+  expect search(stock(needed + spares), target, from_center()) == expected
+}
