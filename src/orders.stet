@@ -21,55 +21,6 @@ pub spec fn is_from_stock(lenses: [Lens], stock: [Lens]) -> Bool {
   }
 }
 
-// The pairs come first.
-pub fn all_orders(count: Size) -> List<List<Size>> {
-  claim every order in result { is_order(order, count) }
-  claim every order: List<Size> {
-    if is_order(order, count) { result.has(order) }
-  }
-
-  var pairs = List<List<Size>>(), triples = List<List<Size>>()
-  for first in 0..count {
-    for second in 0..count {
-      invariant has_orders(pairs, triples, count, first, second)
-
-      if second == first { continue }
-      for third in 0..count {
-        invariant every order: List<Size> {
-          if is_order(order, count)
-              and order is [a, b, c]
-              and a == first
-              and b == second
-              and c < third {
-            triples.has(order)
-          }
-        }
-
-        if third != first and third != second { triples.push([first, second, third]) }
-      }
-
-      pairs.push([first, second])
-    }
-  }
-
-  pairs + triples
-}
-
-// Whether the lists have every order that comes before those that begin with `first` and `second`.
-spec fn has_orders(
-  pairs: [List<Size>],
-  triples: [List<Size>],
-  count: Int,
-  first: Int,
-  second: Int,
-) -> Bool {
-  every order: List<Size> {
-    if is_order(order, count) and (order[0] < first or (order[0] == first and order[1] < second)) {
-      if order.size == 2 { pairs.has(order) } else { triples.has(order) }
-    }
-  }
-}
-
 // Whether two lenses differ only in name.
 pub spec fn are_alike(a: Lens, b: Lens) -> Bool {
   a.focal_length.number() == b.focal_length.number()
@@ -92,16 +43,97 @@ spec fn passes_over(stock: [Lens], order: [Size], place: Int, earlier: Int) -> B
 }
 
 // Identical lenses are used in the order that they're listed, or each result would appear twice.
-pub fn is_repeat(stock: [Lens], order: [Size]) -> Bool {
-  claim if result { repeats(stock, order) }
+// The repeats are never built, since a stock with spares has vastly more of them. Pairs come first.
+pub fn distinct_orders(stock: [Lens]) -> List<List<Size>> {
+  claim every order in result { is_order(order, stock.size) and not repeats(stock, order) }
+  claim every order: List<Size> {
+    if is_order(order, stock.size) and not repeats(stock, order) { result.has(order) }
+  }
 
-  for place, at in order {
-    for earlier in 0..at {
-      if is_same_kind(stock[earlier], stock[at]) and not order[..place].has(earlier) { return true }
+  pairs = one_longer(one_longer([[]], stock, 0), stock, 1)
+  pairs + one_longer(pairs, stock, 2)
+}
+
+// Whether the lens at this place is free, and is the first free one of its kind.
+spec fn is_first_free(stock: [Lens], order: [Size], place: Int) -> Bool {
+  0 <= place < order.size
+    and order[place] < stock.size
+    and (every before in 0..place { order[before] != order[place] })
+    and every earlier in 0..order[place] { not passes_over(stock, order, place, earlier) }
+}
+
+// Whether these could be the first `size` lenses of an order that isn't a repeat.
+spec fn is_start(order: [Size], stock: [Lens], size: Int) -> Bool {
+  order.size == size and every place in 0..size { is_first_free(stock, order, place) }
+}
+
+spec fn are_all_starts(orders: [List<Size>], stock: [Lens], size: Int) -> Bool {
+  (every order in orders { is_start(order, stock, size) }) and every order: List<Size> {
+    if is_start(order, stock, size) { orders.has(order) }
+  }
+}
+
+fn one_longer(starts: [List<Size>], stock: [Lens], size: Size) -> List<List<Size>> {
+  proved require are_all_starts(starts, stock, size)
+  claim are_all_starts(result, stock, size + 1)
+
+  var longer = List<List<Size>>()
+  for done, start in starts {
+    invariant every order in longer { is_start(order, stock, size + 1) }
+    invariant every earlier in starts[..done] { has_followers(longer, stock, earlier, stock.size) }
+
+    for at in 0..stock.size {
+      invariant every order in longer { is_start(order, stock, size + 1) }
+      invariant every earlier in starts[..done] {
+        has_followers(longer, stock, earlier, stock.size)
+      }
+
+      invariant has_followers(longer, stock, start, at)
+
+      proof one_more_lens(stock, start, at)
+      if can_follow(stock, start, at) { longer.push(start + [at]) }
     }
   }
 
-  false
+  prove every order: List<Size> {
+    if is_start(order, stock, size + 1) { longer.has(order) }
+  } by {
+    one_more_lens(stock, order[..size], order[size])
+    prove order == order[..size] + [order[size]]
+    prove starts.has(order[..size])
+  }
+
+  longer
+}
+
+// Whether the list has this start with each lens before `end` that can follow it.
+spec fn has_followers(orders: [List<Size>], stock: [Lens], start: [Size], end: Int) -> Bool {
+  every at: Size {
+    if at < end and is_first_free(stock, start + [at], start.size) { orders.has(start + [at]) }
+  }
+}
+
+proof fn one_more_lens(stock: [Lens], start: [Size], at: Size) {
+  claim is_start(start + [at], stock, start.size + 1)
+    == (is_start(start, stock, start.size) and is_first_free(stock, start + [at], start.size))
+
+  prove every place in 0..start.size {
+    is_first_free(stock, start + [at], place) == is_first_free(stock, start, place)
+  }
+}
+
+fn can_follow(stock: [Lens], start: [Size], at: Size) -> Bool {
+  require at < stock.size
+  claim result == is_first_free(stock, start + [at], start.size)
+
+  if start.has(at) { return false }
+
+  // Going backward finds a spare's twin soonest.
+  for earlier in reverse 0..at {
+    if not start.has(earlier) and is_same_kind(stock[earlier], stock[at]) { return false }
+  }
+
+  true
 }
 
 fn is_same_kind(a: Lens, b: Lens) -> Bool {

@@ -2,14 +2,13 @@ import ./samples { stock }
 import ./surd { Surd }
 
 fn tried(lenses: [Lens]) -> Text {
-  kept = all_orders(lenses.size).filter(order => not is_repeat(lenses, order))
-  kept.map(order => order.map(at => "{at + 1}").join("")).join(" ")
+  distinct_orders(lenses).map(order => order.map(at => "{at + 1}").join("")).join(" ")
 }
 
 test "every order is tried once" {
   expect tried(stock([10, 20])) == "12 21"
   expect tried(stock([10, 20, 30])) == "12 13 21 23 31 32 123 132 213 231 312 321"
-  expect all_orders(6).size == 6 * 5 + 6 * 5 * 4
+  expect distinct_orders(stock([10, 20, 30, 40, 50, 60])).size == 6 * 5 + 6 * 5 * 4
 }
 
 test "identical lenses aren't swapped, but each can be used" {

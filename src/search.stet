@@ -8,8 +8,8 @@ import ./light { Beam, Light }
 import ./numerals
 import ./optics { Layout, Lens, ModelRay, Target, room_needed }
 import ./orders {
-  a_like_order_is_kept, all_orders, are_alike, is_from_stock, is_order, is_picked, is_repeat,
-  repeats, stands_for,
+  a_like_order_is_kept, are_alike, distinct_orders, is_from_stock, is_order, is_picked, repeats,
+  stands_for,
 }
 import ./slide_check
 import ./sliding { Travel }
@@ -64,14 +64,13 @@ pub fn search(stock: [Lens], target: Target, beam: Beam) -> Findings {
   }
 
   var findings = Findings {}
-  orders_to_try = all_orders(stock.size)
+  orders_to_try = distinct_orders(stock)
   for count, order in orders_to_try {
     invariant every offer in findings.offers { offer.answers(stock, target, beam) }
     invariant every tried in orders_to_try[..count] {
       covers(findings.offers, tried, stock, target)
     }
 
-    if is_repeat(stock, order) { continue }
     lenses = order.map(at => stock[at])
     spec before = findings.offers
     findings.try_order(lenses, target, beam)
