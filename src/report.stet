@@ -18,7 +18,13 @@ pub fn write<E>(request: Request, findings: Findings, add: fn([u8]) fails E) {
     offer.answers(request.stock, request.target, request.beam)
   }
 
-  claim before describe_offer(number, offer, _) { findings.offers.get(number - 1) == offer }
+  // No offer is left out, and each is shown with the user's own spacing error.
+  claim if succeeds { describe_offer.calls.size == findings.offers.size }
+  claim before describe_offer(number, offer, error) {
+    number == describe_offer.calls.size + 1
+      and findings.offers.get(number - 1) == offer
+      and error == request.error
+  }
 
   add(heading(request))
   add("\n{summary(findings.offers)}\n")
@@ -72,6 +78,7 @@ fn describe_offer(number: Int, offer: Offer, error: Positive) -> Text {
   claim before gap_rows(shown) { shown == offer.arrangement.layout }
   claim before light_table(shown, lit) { shown == offer.arrangement.layout and lit == offer.light }
   claim before travel_note(_, travel) { offer.travel == travel }
+  claim before error_table(built, size) { built == offer.arrangement and size == error }
 
   layout = offer.arrangement.layout
   order = names(layout.lenses).join(" ")
