@@ -80,10 +80,8 @@ fn one_longer(starts: [List<Size>], stock: [Lens], size: Size) -> List<List<Size
   var longer = List<List<Size>>()
   for done, start in starts {
     invariant every order in longer { is_start(order, stock, size + 1) }
-    invariant every earlier in starts[..done] { has_followers(longer, stock, earlier, stock.size) }
 
     for at in 0..stock.size {
-      invariant every order in longer { is_start(order, stock, size + 1) }
       invariant every earlier in starts[..done] {
         has_followers(longer, stock, earlier, stock.size)
       }
@@ -99,8 +97,6 @@ fn one_longer(starts: [List<Size>], stock: [Lens], size: Size) -> List<List<Size
     if is_start(order, stock, size + 1) { longer.has(order) }
   } by {
     one_more_lens(stock, order[..size], order[size])
-    prove order == order[..size] + [order[size]]
-    prove starts.has(order[..size])
   }
 
   longer
@@ -116,10 +112,6 @@ spec fn has_followers(orders: [List<Size>], stock: [Lens], start: [Size], end: I
 proof fn one_more_lens(stock: [Lens], start: [Size], at: Size) {
   claim is_start(start + [at], stock, start.size + 1)
     == (is_start(start, stock, start.size) and is_first_free(stock, start + [at], start.size))
-
-  prove every place in 0..start.size {
-    is_first_free(stock, start + [at], place) == is_first_free(stock, start, place)
-  }
 }
 
 fn can_follow(stock: [Lens], start: [Size], at: Size) -> Bool {

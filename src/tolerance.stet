@@ -66,7 +66,6 @@ pub fn effect_of(built: Arrangement, gap: Size, error: Rational) -> Effect {
 
   var layout = copy built.layout
   layout.gaps[gap] = layout.gaps[gap].plus(error)
-  prove is_misbuilt(layout, built.layout, gap, error.number())
   effect_in(layout, gap, built.target.magnification)
 }
 

@@ -20,7 +20,6 @@ proof fn at_the_focus(layout: Layout, magnification: Number, shift: Number) {
   negate(axial.height.times(magnification), axial.slope)
   divide(axial.height, axial.slope, magnification)
   zero_and_one(axial.height)
-  prove axial.after_gap(shift).height == Number.of(0)
 
   spec parallel = layout.model_ray(ModelRay.parallel(), layout.lenses.size)
   spec height = parallel.after_gap(shift).height
@@ -29,7 +28,6 @@ proof fn at_the_focus(layout: Layout, magnification: Number, shift: Number) {
   zero_and_one(parallel.slope)
   move_term(height.times(axial.slope), Number.of(0))
   zero_and_one(height.times(axial.slope))
-  prove height.times(axial.slope) == Number.of(1)
   divide(height, axial.slope, magnification)
   zero_and_one(magnification)
 }
@@ -92,8 +90,6 @@ proof fn swap_factors(a: Number, middle: Number, b: Number, k: Int) {
 
   regroup_product(a, middle, b)
   commute(middle, b)
-  commute(a, b.times(middle))
-  commute(b, a.times(middle))
 }
 
 proof fn common_term(a: Number, b: Number, common: Number, k: Int) {
