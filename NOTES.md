@@ -12,6 +12,14 @@
 - **How much room does a mount take?** The spec doesn't say. A lens sits in the middle of a mount
   that's 5 mm thick, unless the user gives a thickness.
 - **Where does the overall length run?** From the object to the image.
+- **Where should a telescope go if it's clipped everywhere?** It's put in the middle of its range,
+  which leaves the most room for error. Another place may pass several times the light.
+- **Should a pair in parallel light use `--pair-slack` to clear the rims?** It doesn't. It meets the
+  length exactly if it can, and uses the slack only to make room for its mounts.
+- **Should the limiting lens allow for `--field`?** It's found for light from the object's center.
+  Light from the object's edge may reach another rim first.
+- **Should I be warned if a spacing error moves the image inside the last mount?** I'm only warned
+  once it's before the lens itself.
 
 ## Rules that must always hold
 1. Every arrangement that I'm offered focuses exactly, at my object distance, magnification and
@@ -24,6 +32,8 @@
 7. Rules 1, 2 and 3 hold wherever I'm told that a telescope may slide, and rule 5 wherever I'm told
    that it clears.
 8. These rules are about the numbers that I typed, and the gaps in the report's "exactly" column.
+9. A spacing error's row gives the image's true place and size, and tells me if it turns the other
+   way up or turns virtual.
 
 ## Other rules that a user would notice
 - A mount's thickness has to be more than 0, and mounts may touch.
@@ -36,8 +46,6 @@
   so swapping them doesn't make another arrangement.
 - Beams that are equal to the micrometer tie in the ranking. Pairs then come first, in the stock's
   order.
-- A pair in parallel light meets the length exactly if it can. It uses `--pair-slack` only to make
-  room for its mounts.
 - A rejected candidate gets one reason: its first gap that's too tight, or else its length.
 - Rounding is to the nearest, with ties away from zero. A change that rounds to nothing keeps its
   sign, as in `+0.0000`, and a bare `0` means no change at all.
