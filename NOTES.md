@@ -1,21 +1,8 @@
 # Notes
 
 ## Open questions about the spec
-- **Two lenses have one gap too few.** Once the object distance and the magnification are given, a
-  pair's length is nearly always fixed, so it meets a required length only by luck. A pair is
-  offered only if it does, unless `--pair-slack` lets it miss by a stated amount.
-- **Which light has to clear the rims?** The spec gives no object size and no aperture. By default
-  it's the light from the object's center that fills the first lens. `--field` and `--beam` change
-  that.
-- **Is a clipped arrangement feasible?** It still forms the image, only dimmer, so it's offered,
-  marked as clipped, after those that clear.
-- **How much room does a mount take?** The spec doesn't say. A lens sits in the middle of a mount
-  that's 5 mm thick, unless the user gives a thickness.
-- **Where does the overall length run?** From the object to the image.
 - **Where should a telescope go if it's clipped everywhere?** It's put in the middle of its range,
   which leaves the most room for error. Another place may pass several times the light.
-- **Should a pair in parallel light use `--pair-slack` to clear the rims?** It doesn't. It meets the
-  length exactly if it can, and uses the slack only to make room for its mounts.
 - **Should the limiting lens allow for `--field`?** It's found for light from the object's center.
   Light from the object's edge may reach another rim first.
 - **Should I be warned if a spacing error moves the image inside the last mount?** I'm only warned
@@ -36,6 +23,15 @@
    way up or turns virtual.
 
 ## Other rules that a user would notice
+- The overall length runs from the object to the image.
+- Once the object distance and the magnification are given, a pair's length is nearly always fixed.
+  A pair is offered only if that's the required length, or misses it by no more than `--pair-slack`.
+- A pair in parallel light meets the length exactly if it can. It uses `--pair-slack` only to make
+  room for its mounts, and never to clear the rims.
+- The light that has to clear the rims comes from the object's center and fills the first lens,
+  unless `--field` or `--beam` says otherwise.
+- A clipped arrangement is offered, marked as clipped, after those that clear.
+- A lens sits in the middle of a mount that's 5 mm thick, unless the user gives a thickness.
 - A mount's thickness has to be more than 0, and mounts may touch.
 - The object, like the image, has to be outside the nearest mount.
 - `--length` has to be more than `--object`.

@@ -180,3 +180,19 @@ test "a reader that goes away ends the tool with 141" with scenarios {
     expect process.wait_for_exit(1m) == 141
   })
 }
+
+test "verdicts use the unrounded numbers" with scenarios {
+  with_tool(() => {
+    expect run_command("{relay} --beam 25.0001").stdout.contains("L1    25.000        25  CLIPS\n")
+    expect run_command("50:25 100:25 -o 50 -m -2 -l 154.9999 --rejected").stdout
+      .contains("L1 L2: L1 to L2 would be 5.000 mm, and the mounts need 5\n")
+  })
+}
+
+test "a pair in parallel light doesn't use its slack to clear the rims" with scenarios {
+  with_tool(() => {
+    pair = "50:25 50:25 -o 50 -m -1 --field 10 --beam 10 --pair-slack 50"
+    expect run_command("{pair} -l 150").stdout.contains("1 clear of every rim, 0 clipped.")
+    expect run_command("{pair} -l 200").stdout.contains("0 clear of every rim, 1 clipped.")
+  })
+}
