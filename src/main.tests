@@ -62,6 +62,59 @@ test "a sliding telescope is given its range" with scenarios {
   })
 }
 
+test "a telescope that's clipped everywhere goes where it's brightest" with scenarios {
+  expected = """
+    Arrangement 5: L1 L2 L3, the light is CLIPPED
+
+      gap                mm  exactly
+      object to L1  100.000  100
+      L1 to L2      150.000  150
+      L2 to L3      100.000  100
+      L3 to image    50.000  50
+      overall       400.000  400
+      L2 and L3 can slide together: L1 to L2 may be 5 to 197.5 mm.
+      The light is clipped wherever they are.
+
+      lens   light  diameter  rim
+      L1    25.000        25  clear
+      L2    12.500        12  CLIPS
+      L3    12.500        12  CLIPS
+      L2 and L3 limit the light from the object's center to 24.000 mm at L1.
+
+      spacing error    mm  focus moves, mm  size changes, %
+      object to L1   +0.1          -0.0998          -0.1996
+      object to L1   -0.1          +0.1002          +0.2004
+      L1 to L2       +0.1          -0.1000                0
+      L1 to L2       -0.1          +0.1000                0
+      L2 to L3       +0.1                0                0
+      L2 to L3       -0.1                0                0
+
+    Arrangement 6: L1 L2, the light is CLIPPED
+    """
+
+  with_tool(() => {
+    expect run_command("50:25 50:12 50:12 -o 100 -m 1 -l 400").stdout.contains(expected)
+  })
+}
+
+test "the brightest place may be a stretch's middle, or an end of the range" with scenarios {
+  (job, gap) = each(
+    // L1 limits the beam from 100 to 197.5 mm.
+    ("{relay} --field 4 --beam 26", "148.750  148.75"),
+
+    // Both would be brightest at 150 mm, but for a thick mount.
+    ("50:25 50:12 50:12:120 -o 100 -m 1 -l 400", "140.000  140"),
+    ("50:25:190 50:12:120 50:12 -o 100 -m 1 -l 400", "155.000  155"),
+  )
+
+  with_tool(() => {
+    expect run_command(job).stdout.contains(
+      "L1 L2 L3, the light is CLIPPED\n\n  gap                mm  exactly\n"
+        + "  object to L1  100.000  100\n  L1 to L2      {gap}\n"
+    )
+  })
+}
+
 test "a clipped arrangement is offered, and marked" with scenarios {
   with_tool(() => {
     ran = run_command("50:25 50:25 -o 100 -m 1 -l 400 --field 4 --beam 20")
