@@ -1,3 +1,4 @@
+import ./sliding { Span }
 import ./samples { number, stock, target_of, written }
 
 fn from_center() -> Beam { Beam { field: Surd.of(0), width: none } }
@@ -60,4 +61,50 @@ test "spare lenses change nothing, however many there are" (pattern: [Kind; 5]) 
   expected = search(stock(needed), target, from_center())
   expect not expected.offers.is_empty()
   expect search(stock(needed + spares), target, from_center()) == expected
+}
+
+type Millimeters = Int where 1 <= it <= 30
+data Glass { diameter: Millimeters, mount: Millimeters }
+
+// The widest beam from the object's center, with the telescope moved this far along its range.
+fn beam_after_sliding(layout: Layout, range: Span, distance: Surd) -> Surd? {
+  var moved = copy layout
+  moved.gaps[1] = moved.gaps[1].plus(distance)
+  moved.gaps[3] = moved.gaps[3].minus(distance)
+  if not range.low.at_most(moved.gaps[1]) or not moved.gaps[1].at_most(range.high) { return none }
+  Light.through(moved, from_center()).widest_beam
+}
+
+test "a clipped telescope is in the middle of the places that pass the widest beam" (
+  glass: [Glass; 3],
+  field: Millimeters,
+  width: Millimeters,
+) {
+  // The first lens forms a real image in the first two jobs, and a virtual one in the others.
+  (first, target) = each(
+    (50, target_of(100, "1", 360)),
+    (50, target_of(150, "1/2", 385)),
+    (-50, target_of(50, "-1/2", 185)),
+    (100, target_of(20, "-5/4", 155)),
+  )
+
+  lenses = List.filled_by(3, at => {
+    focal_length = Surd.of(if at == 0 { first } else { 40 })
+    Lens("L{at + 1}", focal_length, Surd.of(glass[at].diameter), Surd.of(glass[at].mount))
+  })
+
+  beam = Beam { field: Surd.of(field - 1), width: Surd.of(width) }
+  for offer in search(lenses, target, beam).offers {
+    travel = offer.travel else continue
+    if travel.clears is not none { continue }
+
+    (layout, given) = (offer.arrangement.layout, offer.light.widest_beam)
+    to_ends = [layout.gaps[1].minus(travel.fits.low), travel.fits.high.minus(layout.gaps[1])]
+    for distance in ["0.000000001", "1", "5", "20", "50"].map(text => number(text)) + to_ends {
+      before = beam_after_sliding(layout, travel.fits, distance.negated())
+      after = beam_after_sliding(layout, travel.fits, distance)
+      expect (before?.at_most(given) else true) and (after?.at_most(given) else true)
+      expect (before?.equals(given) else false) == (after?.equals(given) else false)
+    }
+  }
 }

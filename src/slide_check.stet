@@ -48,10 +48,36 @@ pub spec fn clears_throughout(span: Span, beam: Beam, layout: Layout) -> Bool {
   }
 }
 
+// A ray from the object's center that passes every rim anywhere in the span does so here too. So no
+// place in the span passes a wider beam.
+pub spec fn is_brightest(span: Span, layout: Layout) -> Bool {
+  opaque
+
+  every moved: Layout {
+    if is_slid_within(moved, layout, span) { is_as_bright(layout, moved) }
+  }
+}
+
+spec fn is_as_bright(layout: Layout, other: Layout) -> Bool {
+  opaque
+
+  every slope: Number {
+    if slope.is_in(0) and lets_through(other, slope) { lets_through(layout, slope) }
+  }
+}
+
+// Whether the ray that leaves the object's center with this slope passes every rim.
+spec fn lets_through(layout: Layout, slope: Number) -> Bool {
+  every at, lens in layout.lenses {
+    reach(layout, ModelRay { height: Number.of(0), slope }, at)
+      .at_most(lens.diameter.number().half())
+  }
+}
+
 pub spec fn is_safe(offered: Travel?, target: Target, beam: Beam, layout: Layout) -> Bool {
   travel = offered else return true
   if not works_throughout(travel.fits, target, layout) { return false }
-  span = travel.clears else return true
+  span = travel.clears else return is_brightest(travel.fits, layout)
   works_throughout(span, target, layout) and clears_throughout(span, beam, layout)
 }
 
