@@ -1,8 +1,6 @@
 # Notes
 
 ## Open questions about the spec
-- **Where should a telescope go if it's clipped everywhere?** It's put in the middle of its range,
-  which leaves the most room for error. Another place may pass several times the light.
 - **Should the limiting lens allow for `--field`?** It's found for light from the object's center.
   Light from the object's edge may reach another rim first.
 - **Should I be warned if a spacing error moves the image inside the last mount?** I'm only warned
@@ -21,6 +19,8 @@
 8. These rules are about the numbers that I typed, and the gaps in the report's "exactly" column.
 9. A spacing error's row gives the image's true place and size, and tells me if it turns the other
    way up or turns virtual.
+10. No place in a clipped telescope's range passes a wider beam from the object's center than the
+    place that I'm given.
 
 ## Other rules that a user would notice
 - The overall length runs from the object to the image.

@@ -192,6 +192,18 @@ pub proof fn halves(a: Number) {
   equal_values(x, x.plus(x).half())
 }
 
+pub proof fn half_of_product(a: Number, b: Number) {
+  require a.can_combine(b)
+  claim a.half().times(b) == a.times(b).half() and a.times(b.half()) == a.times(b).half()
+
+  halves(a)
+  halves(b)
+  distribute(b, a.half(), a.half())
+  distribute(a, b.half(), b.half())
+  halves(a.half().times(b))
+  halves(a.times(b.half()))
+}
+
 // A term can be moved to the other side of an equation.
 pub proof fn move_term(a: Number, b: Number) {
   require a.can_combine(b)

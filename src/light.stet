@@ -112,11 +112,11 @@ fn passage_through(diameter: Surd, upper: Surd, lower: Surd) -> Passage {
 }
 
 // Light from the object's center fills at least as large a share of this lens as of any other.
-spec fn is_fullest(layout: Layout, at: Int) -> Bool {
+pub spec fn is_fullest(layout: Layout, at: Int) -> Bool {
   every other in 0..layout.lenses.size { is_as_full(layout, at, other) }
 }
 
-spec fn is_as_full(layout: Layout, at: Int, other: Int) -> Bool {
+pub spec fn is_as_full(layout: Layout, at: Int, other: Int) -> Bool {
   opaque
 
   0 <= at < layout.lenses.size
@@ -127,7 +127,7 @@ spec fn is_as_full(layout: Layout, at: Int, other: Int) -> Bool {
 }
 
 // Whether this lens is the aperture stop. More than one is if they tie.
-fn limits_light(layout: Layout, at: Size) -> Bool {
+pub fn limits_light(layout: Layout, at: Size) -> Bool {
   require at < layout.lenses.size
   claim result == is_fullest(layout, at)
 

@@ -141,6 +141,30 @@ pub proof fn scale_sides(factor: Number, a: Number, b: Number) {
   negate(factor, a)
 }
 
+// A factor that's above zero can be taken from both sides, too.
+pub proof fn cancel_sides(factor: Number, a: Number, b: Number) {
+  require can_combine(factor, a, b), factor.sign() > 0
+  claim a.times(factor).at_most(b.times(factor)) == a.at_most(b)
+
+  sign_of_product(a.minus(b), factor)
+  distribute(factor, a, b.negated())
+  negate(b, factor)
+}
+
+pub proof fn size_of_product(a: Number, b: Number) {
+  require a.can_combine(b), a.sign() != 0 or a == Number.of(0), b.sign() != 0 or b == Number.of(0)
+  claim a.times(b).abs() == a.abs().times(b.abs())
+
+  sign_of_product(a, b)
+  negate(a, b)
+  negate(a.negated(), b)
+  negate(a.times(b), a.times(b))
+  zero_and_one(a.abs())
+  zero_and_one(b.abs())
+  zero_and_one(a)
+  zero_and_one(b)
+}
+
 // A number is within a limit just when it and its negation are both under it.
 pub proof fn within(a: Number, limit: Number) {
   require a.can_combine(limit)

@@ -115,7 +115,7 @@ fn Findings.try_order(edit self, lenses: [Lens], target: Target, beam: Beam) {
     }
     :sliding(family) => {
       travel = Travel.of(target, beam, family) else return @reject(lenses, :never_fits)
-      layout = family.at(travel.best_position())
+      layout = family.at(travel.best_position(family))
       if not slide_check.passes(travel, target, beam, layout) {
         panic("the lenses can't slide as far as was worked out")
       }

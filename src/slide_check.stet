@@ -1,18 +1,20 @@
 // Checks the ranges that a sliding telescope is offered with. Like `judge`, it doesn't trust the
 // code that found them. It only tries the ends of a range, and it's proved that the rest follows.
-part proofs/between_ends
+part proofs/between_ends, proofs/brightest
 
 import ./algebra {
-  commute, distribute, divide, mix, mix_of_multiples, mix_of_negations, mix_of_sums, move_term,
-  regroup_sum, zero_and_one,
+  commute, distribute, divide, negate, regroup_product, mix, mix_of_multiples, mix_of_negations,
+  mix_of_sums, move_term, regroup_sum, zero_and_one,
 }
 import ./arrangement { Arrangement, does_job, forms_image, has_length, has_room, judge }
-import ./light { Beam, Light, reach }
+import ./light { Beam, Light, is_as_full, is_fullest, limits_light, reach }
 import ./number { Number }
 import ./optics {
-  Layout, ModelRay, Ray, Target, mix_rays, mixed_after_gap, mixed_after_lens, total,
+  Layout, ModelRay, Ray, Target, mix_rays, mixed_after_gap, mixed_after_lens, stays_mixed, total,
 }
-import ./order { add_sides, compare, scale_sides, sign_of_product, within }
+import ./order {
+  add_sides, at_most_itself, chain, compare, scale_sides, sign_of_negation, sign_of_product, within,
+}
 import ./sliding { Span, Travel }
 import ./surd { Surd }
 
@@ -89,7 +91,7 @@ pub fn passes(travel: Travel, target: Target, beam: Beam, layout: Layout) -> Boo
 
   if judge(target, layout) is not :accepted(_) { return false }
   if not works_at_ends(travel.fits, target, layout) { return false }
-  span = travel.clears else return true
+  span = travel.clears else return is_dimmer_at_ends(travel.fits, layout)
   works_at_ends(span, target, layout) and clears_at_ends(span, beam, layout)
 }
 
@@ -134,6 +136,34 @@ fn clears_at_ends(span: Span, beam: Beam, layout: Layout) -> Bool {
 
   proof clears_between(span, beam, layout, first, last)
   true
+}
+
+fn is_dimmer_at_ends(span: Span, layout: Layout) -> Bool {
+  require layout.lenses.size == 3
+  claim if result { is_brightest(span, layout) }
+
+  if not layout.is_rational() { return false }
+  first = slid_to(span.low, layout) else return false
+  last = slid_to(span.high, layout) else return false
+  before = stop_that_fills(layout, first) else return false
+  after = stop_that_fills(layout, last) else return false
+  proof brightest_between(span, layout, first, before, last, after)
+  true
+}
+
+// Finds a lens that limits the light, and gets no emptier on the way to this end of the slide.
+fn stop_that_fills(layout: Layout, end: Layout) -> Size? {
+  require layout.lenses.size == 3, end.lenses.size == 3
+  claim if result is some(stop) { fills_toward(layout, end, stop) }
+
+  (here, there) = (layout.follow(Ray.axial()), end.follow(Ray.axial()))
+  for at in 0..3 {
+    (near, far) = (here[at].height, there[at].height)
+    moves_out = if near.sign() < 0 { far.at_most(near) } else { near.at_most(far) }
+    if moves_out and limits_light(layout, at) { return at }
+  }
+
+  none
 }
 
 // Returns none if a gap isn't a fraction.

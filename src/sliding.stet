@@ -8,11 +8,11 @@ import ./algebra { commute, distribute, move_term, negate, zero_and_one }
 import ./arrangement { does_job, has_room, room_at }
 import ./light { Beam }
 import ./number { Number }
-import ./optics { Layout, Target, room_needed, total }
+import ./optics { Layout, Ray, Target, room_needed, total }
 import ./order { at_most_itself, chain, compare }
-import ./polynomial
+import ./polynomial { Polynomial }
 import ./solver { Family }
-import ./surd { Rational, Surd }
+import ./surd { Rational, Surd, greatest, least }
 
 // The values of x from `low` to `high`, including both.
 pub data Span { low: Rational, high: Rational }
@@ -100,7 +100,45 @@ spec fn margin_at(x: Number, at_zero: Number, at_one: Number) -> Number {
 }
 
 // The middle leaves the most room for error.
-pub fn Travel.best_position(self) -> Rational {
-  span = @clears else @fits
+pub fn Travel.best_position(self, family: Family) -> Rational {
+  span = @clears else brightest_part(@fits, family)
   span.low.plus(span.high).half()
+}
+
+// The part of the span that passes the widest beam from the object's center. That's where the
+// fullest lens is least full, so it begins and ends where two lenses tie, or where the span does.
+fn brightest_part(fits: Span, family: Family) -> Span {
+  shares = axial_shares(family)
+  var places: List<Surd> = [fits.low, fits.high]
+  for at, share in shares {
+    for other in shares[..at] {
+      // The ray may meet the two lenses on the same side of the axis, or on opposite sides.
+      for tie in [share.minus(other), share.plus(other)] {
+        if tie.zeros() is :roots([x]) and fits.low.at_most(x) and x.at_most(fits.high) {
+          places.push(x)
+        }
+      }
+    }
+  }
+
+  fullest = places.map(x => greatest(shares.map(share => share.at(x).abs())))
+  least_full = least(fullest)
+  var brightest = List<Surd>()
+  for at, x in places {
+    if fullest[at].equals(least_full) { brightest.push(x) }
+  }
+
+  Span { low: least(brightest), high: greatest(brightest) }
+}
+
+// The axial ray's height at each lens, as a share of that lens's diameter.
+fn axial_shares(family: Family) -> List<Polynomial> {
+  at_zero = family.at(Surd.of(0)).follow(Ray.axial())
+  at_one = family.at(Surd.of(1)).follow(Ray.axial())
+  List.filled_by(family.lenses.size, at => {
+    Polynomial.unknown()
+      .scaled(at_one[at].height.minus(at_zero[at].height))
+      .plus(Polynomial.constant(at_zero[at].height))
+      .scaled(family.lenses[at].diameter.reciprocal())
+  })
 }

@@ -264,3 +264,16 @@ pub fn Surd.at_most(self, other: Surd) -> Bool {
 
   @minus(other).sign() <= 0
 }
+
+pub fn least(numbers: [Surd]) -> Surd {
+  require not numbers.is_empty()
+
+  var found = numbers[0]
+  for other in numbers[1..] {
+    if other.at_most(found) { found = other }
+  }
+
+  found
+}
+
+pub fn greatest(numbers: [Surd]) -> Surd { least(numbers.map(each => each.negated())).negated() }

@@ -96,16 +96,18 @@ spec fn ahead_of_last(gaps: [Surd]) -> Number {
   Number.of(0).plus(gaps[0].number()).plus(gaps[1].number()).plus(gaps[2].number())
 }
 
-proof fn lies_between(moved: Layout, span: Span, layout: Layout, first: Layout, last: Layout) {
-  require is_slid_within(moved, layout, span)
-  require is_end(first, layout, span.low), is_end(last, layout, span.high)
+proof fn lies_between(moved: Layout, layout: Layout, first: Layout, last: Layout) {
+  spec (low, high) = (first.gaps[1].number(), last.gaps[1].number())
 
-  spec made = shares(moved.gaps[1].number(), span.low.number(), span.high.number())
+  require is_slid(moved, layout), is_slid(first, layout), is_slid(last, layout)
+  require low.at_most(moved.gaps[1].number()), moved.gaps[1].number().at_most(high)
+
+  spec made = shares(moved.gaps[1].number(), low, high)
   spec (p, q) = (made.0, made.1)
   claim is_between(moved, p, first, q, last)
 
   spec (u, x, g) = (moved.gaps[0].number(), moved.gaps[1].number(), moved.gaps[2].number())
-  spec (low, high, start) = (span.low.number(), span.high.number(), Number.of(0).plus(u))
+  start = Number.of(0).plus(u)
   shares_make(x, low, high)
   mix_of_one(p, q, u)
   mix_of_one(p, q, g)
@@ -191,7 +193,7 @@ proof fn works_between(span: Span, target: Target, layout: Layout, first: Layout
     if is_slid_within(moved, layout, span) { does_job(target, moved) }
   } by {
     spec (p, q) = shares(moved.gaps[1].number(), span.low.number(), span.high.number())
-    lies_between(moved, span, layout, first, last)
+    lies_between(moved, layout, first, last)
     prove forms_image(target, moved) by {
       rays_between(moved, p, first, q, last, ModelRay.axial(), 3)
       rays_between(moved, p, first, q, last, ModelRay.parallel(), 3)
@@ -223,7 +225,7 @@ proof fn clears_between(span: Span, beam: Beam, layout: Layout, first: Layout, l
     if is_slid_within(moved, layout, span) { beam.clears_every_rim(moved) }
   } by {
     spec (p, q) = shares(moved.gaps[1].number(), span.low.number(), span.high.number())
-    lies_between(moved, span, layout, first, last)
+    lies_between(moved, layout, first, last)
     prove every at, lens in moved.lenses {
       beam.stays_within(moved, at, lens.diameter.number().half())
     } by {
