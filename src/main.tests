@@ -126,6 +126,53 @@ test "a clipped arrangement is offered, and marked" with scenarios {
   })
 }
 
+test "the lens that limits the whole object's light is named after the center's" with scenarios {
+  pair = "-o 100 -m 1 -l 400 --beam 5"
+  (job, center, whole) = each(
+    (
+      "50:25 50:30 {pair} --field 10",
+      "L1 limits the light from the object's center to 25.000 mm at L1.",
+      "L2 limits the light from the whole object to 10.000 mm at L1.",
+    ),
+    (
+      "50:25 50:30 {pair} --field 10",
+      "L1 limits the light from the object's center to 25.000 mm at L2.",
+      "L1 limits the light from the whole object to 5.000 mm at L2.",
+    ),
+    (
+      "{relay} --field 4 --beam 26",
+      "L1 and L2 limit the light from the object's center to 25.000 mm at L1.",
+      "L2 limits the light from the whole object to 17.000 mm at L1.",
+    ),
+    (
+      "{relay} --field 4 --beam 26",
+      "L1 limits the light from the object's center to 25.000 mm at L1.",
+      "L1 limits the light from the whole object to 25.000 mm at L1.",
+    ),
+    (
+      "50:25 50:45 {pair} --field 10",
+      "L1 limits the light from the object's center to 25.000 mm at L1.",
+      "L1 and L2 limit the light from the whole object to 25.000 mm at L1.",
+    ),
+
+    // The ray from the object's edge through L1's center just grazes L2.
+    (
+      "50:25 50:25 {pair} --field 12.5",
+      "L1 and L2 limit the light from the object's center to 25.000 mm at L1.",
+      "L2 clips the light from the object's edge, however narrow the beam.",
+    ),
+    (
+      "{relay} --field 30",
+      "L1 limits the light from the object's center to 25.000 mm at L1.",
+      "L2 and L3 clip the light from the object's edge, however narrow the beam.",
+    ),
+  )
+
+  with_tool(() => {
+    expect run_command(job).stdout.contains("\n  {center}\n  {whole}\n\n")
+  })
+}
+
 test "an upside-down image isn't offered in place of an upright one" with scenarios {
   with_tool(() => {
     expect run_command("50:25 100:25 -o 50 -m -2 -l 200").exit_code == 0
