@@ -17,7 +17,7 @@ from decimal import Decimal
 decimal.getcontext().prec = 80
 Lens = namedtuple("Lens", "name focal diameter mount")
 Job = namedtuple("Job", "stock object magnification length slack field beam error")
-warnings_seen = set()
+warnings_seen, verbs_seen = set(), set()
 
 
 def image_of(lenses, gaps):
@@ -100,13 +100,43 @@ def check_gaps(job, lenses, gaps, section):
     assert len(lenses) == 2 or abs(sum(exact) - Decimal(str(job.length))) < 1e-60
 
 
-def check_light(job, lenses, gaps, title, section):
+def light_widths(lenses, gaps, field, beam):
     shares = (-0.5, 0, 0.5)
-    fan = [heights(lenses, gaps, job.field * a, job.beam * b) for a in shares for b in shares]
-    *rows, limit = section.splitlines()[1:]
-    for at, (row, lens) in enumerate(zip(rows, lenses, strict=True)):
+    fan = [heights(lenses, gaps, field * a, beam * b) for a in shares for b in shares]
+    return [2 * max(reached) for reached in zip(*fan)]
+
+
+def check_whole_object(job, lenses, gaps, line):
+    """Finds the widest beam that clears by halving the range that it might be in."""
+
+    def clipping(beam):
+        widths = light_widths(lenses, gaps, job.field, beam)
+        return [lens.name for lens, width in zip(lenses, widths) if width > lens.diameter]
+
+    low, high = 1e-9, 2 * lenses[0].diameter
+    if names := clipping(low):
+        verb = "clips" if len(names) == 1 else "clip"
+        ending = "the light from the object's edge, however narrow the beam."
+        assert line == f"  {' and '.join(names)} {verb} {ending}", line
+    else:
+        for _ in range(40):
+            middle = (low + high) / 2
+            low, high = (low, middle) if clipping(middle) else (middle, high)
+        [name], verb, printed = clipping(high), "limits", line.split()[-4]
+        ending = f"the light from the whole object to {printed} mm at {lenses[0].name}."
+        assert line == f"  {name} {verb} {ending}", line
+        expect_near(printed, low, 3)
+    verbs_seen.add(verb)
+
+
+def check_light(job, lenses, gaps, title, section):
+    rows = section.splitlines()[1:]
+    if job.field > 0:
+        check_whole_object(job, lenses, gaps, rows.pop())
+    limit = rows.pop()
+    widths = light_widths(lenses, gaps, job.field, job.beam)
+    for row, lens, widest in zip(rows, lenses, widths, strict=True):
         name, width, _, verdict = row.split()
-        widest = 2 * max(ray[at] for ray in fan)
         expect_near(width, widest, 3)
         assert (name, verdict) == (lens.name, "clear" if widest <= lens.diameter else "CLIPS")
     assert ("CLIPPED" in title) == ("CLIPS" in section)
@@ -184,4 +214,5 @@ assert total > 200, f"only {total} arrangements were compared"
 # Large errors close gaps, turn images over and make them virtual.
 total += sum(check(random_job(rng)._replace(error=round(rng.uniform(5, 60), 3))) for _ in range(100))
 assert len(warnings_seen) == 5, f"only these warnings were compared: {warnings_seen}"
+assert len(verbs_seen) == 3, f"only these limits on the whole object were compared: {verbs_seen}"
 print(f"{total} arrangements agree")
