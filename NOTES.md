@@ -1,8 +1,9 @@
 # Notes
 
 ## Open questions about the spec
-- **Should the limiting lens allow for `--field`?** It's found for light from the object's center.
-  Light from the object's edge may reach another rim first.
+- **Does a lens at a focus limit the whole object's light, if the image there exactly fills it?**
+  Every beam grazes its rim, and none is clipped by it. It's named, along with the lens that sets the
+  limit, because the widest beam grazes it. See L2 in `50:25 50:25 50:25 -o 100 -m 1 -l 400 --field 25`.
 - **Should I be warned if a spacing error moves the image inside the last mount?** I'm only warned
   once it's before the lens itself.
 
@@ -13,7 +14,8 @@
 3. No gap is smaller than the mounts allow, and the image is never inside or before the last mount.
 4. If my lenses can do the job, I'm told how, and no arrangement uses a lens that I don't have.
 5. When I'm told that the light clears every rim, no ray of it hits one.
-6. The lens that's said to limit the light is the first whose rim a widening beam would reach.
+6. The lens that's said to limit the center's light is the first whose rim a widening beam would
+   reach. Those that are said to limit the whole object's are the ones that its widest beam grazes.
 7. Rules 1, 2 and 3 hold wherever I'm told that a telescope may slide, and rule 5 wherever I'm told
    that it clears.
 8. These rules are about the numbers that I typed, and the gaps in the report's "exactly" column.
@@ -21,6 +23,8 @@
    way up or turns virtual.
 10. No place in a clipped telescope's range passes a wider beam from the object's center than the
     place that I'm given.
+11. Any beam up to the whole object's limit, before rounding, clears every rim, and any wider one is
+    clipped.
 
 ## Other rules that a user would notice
 - The overall length runs from the object to the image.

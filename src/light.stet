@@ -22,11 +22,14 @@ pub spec fn reach(layout: Layout, ray: ModelRay, at: Int) -> Number {
 
 // Whether a ray is part of the light. Its height and slope may be any fractions, or may use the
 // layout's square root.
-pub spec fn Beam.has_ray(self, layout: Layout, ray: ModelRay) -> Bool {
-  width = @width else layout.lenses[0].diameter
+pub spec fn is_in_light(layout: Layout, ray: ModelRay, field: Number, width: Number) -> Bool {
   ray.is_in(layout.radicand())
-    and ray.height.abs().at_most(@field.number().half())
-    and reach(layout, ray, 0).at_most(width.number().half())
+    and ray.height.abs().at_most(field.half())
+    and reach(layout, ray, 0).at_most(width.half())
+}
+
+pub spec fn Beam.has_ray(self, layout: Layout, ray: ModelRay) -> Bool {
+  is_in_light(layout, ray, @field.number(), (@width else layout.lenses[0].diameter).number())
 }
 
 // Whether every ray of the light meets a lens within this distance of the axis.

@@ -164,6 +164,11 @@ test "the lens that limits the whole object's light is named after the center's"
     (
       "{relay} --field 30",
       "L1 limits the light from the object's center to 25.000 mm at L1.",
+      "L2 clips the light from the object's edge, however narrow the beam.",
+    ),
+    (
+      "{relay} --field 60",
+      "L1 limits the light from the object's center to 25.000 mm at L1.",
       "L2 and L3 clip the light from the object's edge, however narrow the beam.",
     ),
   )

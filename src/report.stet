@@ -9,8 +9,9 @@ import ./optics { Layout, Lens, Target, total }
 import ./request { Request }
 import ./search { Findings, Offer, Rejection }
 import ./sliding { Travel }
-import ./surd { Positive, Surd }
+import ./surd { NonNegative, Positive, Surd }
 import ./tolerance { MovedImage }
+import ./whole_object
 
 // Passes the report to `add` a piece at a time, since a large stock makes it long.
 pub fn write<E>(request: Request, findings: Findings, add: fn([u8]) fails E) {
@@ -18,17 +19,21 @@ pub fn write<E>(request: Request, findings: Findings, add: fn([u8]) fails E) {
     offer.answers(request.stock, request.target, request.beam)
   }
 
-  // No offer is left out, and each is shown with the user's own spacing error.
+  // No offer is left out, and each is shown with the user's own object and spacing error.
   claim if succeeds { describe_offer.calls.size == findings.offers.size }
-  claim before describe_offer(number, offer, error) {
+  claim before describe_offer(number, offer, field, error) {
     number == describe_offer.calls.size + 1
       and findings.offers.get(number - 1) == offer
+      and field == request.beam.field
       and error == request.error
   }
 
   add(heading(request))
   add("\n{summary(findings.offers)}\n")
-  for at, offer in findings.offers { add("\n{describe_offer(at + 1, offer, request.error)}") }
+  for at, offer in findings.offers {
+    add("\n{describe_offer(at + 1, offer, request.beam.field, request.error)}")
+  }
+
   if findings.rejections.is_empty() { return }
 
   count = findings.rejections.size.with_noun("candidate was", "candidates were")
@@ -72,11 +77,15 @@ fn summary(offers: [Offer]) -> Text {
     + "{clear_count.with_commas()} clear of every rim, {clipped_count.with_commas()} clipped."
 }
 
-fn describe_offer(number: Int, offer: Offer, error: Positive) -> Text {
+fn describe_offer(number: Int, offer: Offer, field: NonNegative, error: Positive) -> Text {
   // Each part is about this offer.
   claim before verdict_on(lit) { lit == offer.light }
   claim before gap_rows(shown) { shown == offer.arrangement.layout }
   claim before light_table(shown, lit) { shown == offer.arrangement.layout and lit == offer.light }
+  claim before whole_object.limit_of(shown, size) {
+    shown == offer.arrangement.layout and size == field
+  }
+
   claim before travel_note(_, travel) { offer.travel == travel }
   claim before error_table(built, size) { built == offer.arrangement and size == error }
 
@@ -87,7 +96,10 @@ fn describe_offer(number: Int, offer: Offer, error: Positive) -> Text {
   gaps.add(length_note(offer.arrangement.target, layout))
   if offer.travel is some(travel) { gaps.add(travel_note(layout, travel)) }
 
-  "Arrangement {number}: {order}, {verdict}\n\n{gaps}\n{light_table(layout, offer.light)}\n"
+  var rims = light_table(layout, offer.light)
+  if not field.is_zero() { rims.add(whole_object_note(layout, field)) }
+
+  "Arrangement {number}: {order}, {verdict}\n\n{gaps}\n{rims}\n"
     + error_table(offer.arrangement, error)
 }
 
@@ -142,24 +154,44 @@ fn light_table(layout: Layout, lit: Light) -> Text {
       and every at in 0..layout.lenses.size { gives_verdict(shown[at + 1], layout, lit, at) }
   }
 
-  var rows: List<List<Text>> = [["lens", "light", "diameter", "rim"]], stops = List<Text>()
+  var rows: List<List<Text>> = [["lens", "light", "diameter", "rim"]]
   for at, lens in layout.lenses {
     passage = lit.passages[at]
     verdict = if passage.clears { "clear" } else { "CLIPS" }
     rows.push([lens.name, millimeters(passage.width), exact(lens.diameter), verdict])
-    if lit.is_stop[at] { stops.push(lens.name) }
   }
 
-  verb = if stops.size == 1 { "limits" } else { "limit" }
   indented_table(rows, [:left, :right, :right])
-    + "  {stops.join(" and ")} {verb} the light from the object's center "
-    + "to {millimeters(lit.widest_beam)} mm at {layout.lenses[0].name}.\n"
+    + limit_note(layout, lit.is_stop, "the object's center", lit.widest_beam)
 }
 
 spec fn gives_verdict(row: [Text], layout: Layout, lit: Light, at: Int) -> Bool {
   row.size == 4
     and layout.lenses.get(at)?.name == row[0]
     and lit.passages.get(at)?.clears == (row[3] == "clear")
+}
+
+fn whole_object_note(layout: Layout, field: NonNegative) -> Text {
+  match whole_object.limit_of(layout, field) {
+    :widest_beam(width, is_grazed) => limit_note(layout, is_grazed, "the whole object", width)
+    :no_beam(always_clips) => "  {lenses_that("clip", layout, always_clips)} "
+      + "the light from the object's edge, however narrow the beam.\n"
+  }
+}
+
+fn limit_note(layout: Layout, is_named: [Bool], source: Str, width: Surd) -> Text {
+  "  {lenses_that("limit", layout, is_named)} the light from {source} "
+    + "to {millimeters(width)} mm at {layout.lenses[0].name}.\n"
+}
+
+// Gives "L1 limits", or "L1 and L2 limit".
+fn lenses_that(verb: Str, layout: Layout, is_named: [Bool]) -> Text {
+  var named = List<Text>()
+  for at, lens in layout.lenses {
+    if is_named[at] { named.push(lens.name) }
+  }
+
+  "{named.join(" and ")} {verb}{if named.size == 1 { "s" } else { "" }}"
 }
 
 fn error_table(built: Arrangement, error: Positive) -> Text {

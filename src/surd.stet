@@ -6,6 +6,7 @@
 import big { Integer }
 import ./algebra
 import ./number { Number }
+import ./order
 import ./value { Value, conjugate_inverts, sign_by_terms }
 
 pub type Surd {
@@ -265,15 +266,48 @@ pub fn Surd.at_most(self, other: Surd) -> Bool {
   @minus(other).sign() <= 0
 }
 
+// Only numbers that share a square root can be put in order.
+pub spec fn can_be_ordered(numbers: [Surd]) -> Bool {
+  every a in numbers {
+    every b in numbers { a.number().can_combine(b.number()) }
+  }
+}
+
+pub spec fn is_least(found: Number, numbers: [Surd]) -> Bool {
+  every each in numbers { found.at_most(each.number()) }
+}
+
 pub fn least(numbers: [Surd]) -> Surd {
   require not numbers.is_empty()
+  claim numbers.has(result)
+  claim if can_be_ordered(numbers) { is_least(result.number(), numbers) }
 
   var found = numbers[0]
-  for other in numbers[1..] {
+  for at, other in numbers {
+    invariant numbers.has(found)
+    invariant if can_be_ordered(numbers) { is_least(found.number(), numbers[..at]) }
+
+    proof if can_be_ordered(numbers) { least_of_one_more(found, numbers, at) }
     if other.at_most(found) { found = other }
   }
 
   found
+}
+
+proof fn least_of_one_more(found: Surd, numbers: [Surd], at: Int) {
+  require 0 <= at < numbers.size, can_be_ordered(numbers), numbers.has(found)
+  require is_least(found.number(), numbers[..at])
+
+  spec (before, next) = (found.number(), numbers[at].number())
+  claim is_least(if next.at_most(before) { next } else { before }, numbers[..at + 1])
+
+  order.compare(next, before)
+  order.at_most_itself(next)
+  if next.at_most(before) {
+    prove every each in numbers[..at] { next.at_most(each.number()) } by {
+      order.chain(next, before, each.number())
+    }
+  }
 }
 
 pub fn greatest(numbers: [Surd]) -> Surd { least(numbers.map(each => each.negated())).negated() }

@@ -66,11 +66,13 @@ proof fn meets_its_aim(layout: Layout, from: Number, to: Number, inverse: Number
   move_term(to, from)
 }
 
-spec fn from_object(inverse: Number) -> ModelRay {
+pub spec fn from_object(inverse: Number) -> ModelRay {
   ModelRay { height: Number.of(1), slope: inverse.negated() }
 }
 
-spec fn to_lens(inverse: Number) -> ModelRay { ModelRay { height: Number.of(0), slope: inverse } }
+pub spec fn to_lens(inverse: Number) -> ModelRay {
+  ModelRay { height: Number.of(0), slope: inverse }
+}
 
 proof fn height_is_a_mix(layout: Layout, ray: ModelRay, inverse: Number, at: Int) {
   spec k = layout.radicand()
@@ -188,6 +190,66 @@ proof fn product_is_within(h: Number, top: Number, a: Number) {
   commute(a.abs(), top)
   negate(a, h)
   negate(a.negated(), h)
+}
+
+// Some ray of the light gets this far from the axis, and none gets further.
+pub proof fn has_furthest_ray(
+  layout: Layout,
+  field: Number,
+  width: Number,
+  inverse: Number,
+  at: Int,
+) {
+  spec k = layout.radicand()
+  spec (top, edge) = (field.half(), width.half())
+  spec alpha = layout.model_ray(from_object(inverse), at).height
+  spec beta = layout.model_ray(to_lens(inverse), at).height
+  spec furthest = mix(top, alpha.abs(), edge, beta.abs())
+
+  require field.is_in(k), width.is_in(k), inverse.is_in(k), field.sign() >= 0, width.sign() >= 0
+  require 0 <= at < layout.lenses.size, inverse.times(layout.gaps[0].number()) == Number.of(1)
+
+  claim every ray: ModelRay {
+    if is_in_light(layout, ray, field, width) { reach(layout, ray, at).at_most(furthest) }
+  } by {
+    height_is_a_mix(layout, ray, inverse, at)
+    at_most_itself(furthest)
+    mix_is_within(ray.height, top, alpha, layout.model_ray(ray, 0).height, edge, beta, furthest, k)
+  }
+
+  claim any ray: ModelRay {
+    is_in_light(layout, ray, field, width) and reach(layout, ray, at) == furthest
+  }
+
+  spec (from, to) = (toward(top, alpha), toward(edge, beta))
+  spec outermost = aimed(from, to, inverse)
+  sign_of_half(field)
+  sign_of_half(width)
+  adds_its_size(top, alpha)
+  adds_its_size(edge, beta)
+  meets_its_aim(layout, from, to, inverse)
+  height_is_a_mix(layout, outermost, inverse, at)
+  order.sign_of_sum(top.times(alpha.abs()), edge.times(beta.abs()))
+  prove is_in_light(layout, outermost, field, width) and reach(layout, outermost, at) == furthest
+}
+
+// A distance from the axis, taken on the same side as `side`.
+spec fn toward(distance: Number, side: Number) -> Number {
+  if side.sign() < 0 { distance.negated() } else { distance }
+}
+
+proof fn adds_its_size(distance: Number, side: Number) {
+  require distance.can_combine(side), distance.sign() >= 0
+  claim toward(distance, side).times(side) == distance.times(side.abs())
+  claim toward(distance, side).abs().at_most(distance) and distance.times(side.abs()).sign() >= 0
+
+  negate(distance, side)
+  sign_of_negation(distance)
+  sign_of_negation(side)
+  order.sign_of_product(distance, side.abs())
+  at_most_itself(distance)
+  at_most_itself(distance.negated())
+  if distance.sign() == 0 { chain(distance.negated(), Number.of(0), distance) }
 }
 
 proof fn passage_from_edges(
