@@ -239,6 +239,42 @@ test "a spacing error that turns the image over, or makes it virtual, says so" w
   with_tool(() => { expect run_command(job).stdout.contains("\n  {row}\n") })
 }
 
+test "a spacing error that puts the image inside the last mount says so" with scenarios {
+  (job, row) = each(
+    // The image is 3.69 mm behind L3, whose mount reaches 4 mm.
+    (
+      "10:10 10:10 10:10 --mount 8 -o 75 -m 3 -l 475",
+      "object to L1   +0.1          -1.0735         +19.2722  inside the mount",
+    ),
+    (
+      "50:25 50:25:150 -o 100 -m 1 -l 400 --error 50",
+      "object to L1   -50         -50.0000                0  turns upside down, inside the mount",
+    ),
+
+    // The image is 75 mm behind L2, which is just on the face of the first of these mounts.
+    (
+      "50:25 50:25:150 -o 100 -m 1 -l 400 --error 50",
+      "L1 to L2       +50         -25.0000         -50.0000",
+    ),
+    (
+      "50:25 50:25:150.001 -o 100 -m 1 -l 400 --error 50",
+      "L1 to L2       +50         -25.0000         -50.0000  inside the mount",
+    ),
+
+    // L1's image falls on L2 itself, and then just before it.
+    (
+      "50:25 50:25 -o 100 -m 1 -l 400 --error 100",
+      "L1 to L2      -100        -100.0000                0  turns upside down, inside the mount",
+    ),
+    (
+      "50:25 50:25 -o 100 -m 1 -l 400 --error 99",
+      "L1 to L2       -99        -101.0204          +2.0408  turns virtual and upside down",
+    ),
+  )
+
+  with_tool(() => { expect run_command(job).stdout.contains("\n  {row}\n") })
+}
+
 test "each kind of rejection is explained" with scenarios {
   (job, line) = each(
     ("50:25 100:25 -o 50 -m 2 -l 200", "L1 L2: no spacing forms this image"),
