@@ -9,8 +9,8 @@ import ./optics { Layout, Lens, Target, total }
 import ./request { Request }
 import ./search { Findings, Offer, Rejection }
 import ./sliding { Travel }
-import ./surd { NonNegative, Positive, Surd }
-import ./tolerance { MovedImage }
+import ./surd { NonNegative, Positive, Rational, Surd }
+import ./tolerance { MovedImage, leaves_room_for_screen }
 import ./whole_object
 
 // Passes the report to `add` a piece at a time, since a large stock makes it long.
@@ -201,17 +201,24 @@ fn error_table(built: Arrangement, error: Positive) -> Text {
   for gap in 0..lens_names.size {
     for change in changes {
       amount = if change.sign() > 0 { "+{exact(change)}" } else { exact(change) }
-      effect: List<Text> = match tolerance.effect_of(built, gap, change) {
-        :moves(image) => moved_cells(image, built.target)
-        :gap_closes => ["the gap closes"]
-        :no_focus => ["to infinity"]
-      }
-
-      rows.push([gap_name(lens_names, gap), amount] + effect)
+      rows.push([gap_name(lens_names, gap), amount] + effect_cells(built, gap, change))
     }
   }
 
   indented_table(rows, [:left, :right, :right, :right])
+}
+
+fn effect_cells(built: Arrangement, gap: Size, change: Rational) -> List<Text> {
+  require gap < built.layout.lenses.size
+
+  // If a row has just its two numbers, and no warning, then a screen can go where the image is.
+  claim if result.size == 2 { leaves_room_for_screen(built.layout, gap, change.number()) }
+
+  match tolerance.effect_of(built, gap, change) {
+    :moves(image) => moved_cells(image, built.target)
+    :gap_closes => ["the gap closes"]
+    :no_focus => ["to infinity"]
+  }
 }
 
 fn moved_cells(image: MovedImage, target: Target) -> List<Text> {

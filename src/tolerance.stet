@@ -5,7 +5,7 @@ part proofs/determinant
 import ./algebra {
   commute, distribute, divide, move_term, negate, regroup_product, swap_middle_terms, zero_and_one,
 }
-import ./arrangement { Arrangement }
+import ./arrangement { Arrangement, room_at }
 import ./number { Number }
 import ./optics { Layout, Lens, ModelRay, Ray }
 import ./order { fraction_with_no_sign, sign_of_negation, sign_of_product }
@@ -55,6 +55,23 @@ spec fn MovedImage.describes(self, layout: Layout, wanted: Number) -> Bool {
     and @growth.number().plus(Number.of(1)).times(wanted.abs()) == magnification.abs()
     and @is_flipped == (magnification.sign() != wanted.sign())
     and @is_virtual == (layout.gaps[layout.lenses.size].number().plus(shift).sign() < 0)
+}
+
+// Whether light still comes to a focus with this error, and does so behind the last mount.
+pub spec fn leaves_room_for_screen(planned: Layout, gap: Int, error: Number) -> Bool {
+  opaque
+
+  any misbuilt: Layout {
+    is_misbuilt(misbuilt, planned, gap, error)
+      and any shift: Number { is_focus_behind_mount(misbuilt, shift) }
+  }
+}
+
+spec fn is_focus_behind_mount(layout: Layout, shift: Number) -> Bool {
+  last = layout.lenses.size
+  shift.is_in(layout.radicand())
+    and past_image(layout, ModelRay.axial(), shift).height == Number.of(0)
+    and room_at(layout.lenses, last).at_most(layout.gaps[last].number().plus(shift))
 }
 
 pub fn effect_of(built: Arrangement, gap: Size, error: Rational) -> Effect {

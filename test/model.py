@@ -164,7 +164,10 @@ def check_errors(job, lenses, gaps, section):
         changes = ["virtual"] if behind < 0 else []
         if (magnification > 0) != (job.magnification > 0):
             changes.append("upright" if magnification > 0 else "upside down")
-        assert warning == (["turns " + " and ".join(changes)] if changes else []), row
+        expected = ["turns " + " and ".join(changes)] if changes else []
+        if 0 <= behind < lenses[-1].mount / 2:
+            expected.append("inside the mount")
+        assert warning == ([", ".join(expected)] if expected else []), row
         warnings_seen.update(warning)
 
 
@@ -211,8 +214,8 @@ rng = random.Random(1)
 total = sum(check(random_job(rng)) for _ in range(150))
 assert total > 200, f"only {total} arrangements were compared"
 
-# Large errors close gaps, turn images over and make them virtual.
+# Large errors close gaps, turn images over, make them virtual and put them inside the last mount.
 total += sum(check(random_job(rng)._replace(error=round(rng.uniform(5, 60), 3))) for _ in range(100))
-assert len(warnings_seen) == 5, f"only these warnings were compared: {warnings_seen}"
+assert len(warnings_seen) == 8, f"only these warnings were compared: {warnings_seen}"
 assert len(verbs_seen) == 3, f"only these limits on the whole object were compared: {verbs_seen}"
 print(f"{total} arrangements agree")
