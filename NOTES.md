@@ -4,8 +4,6 @@
 - **Does a lens at a focus limit the whole object's light, if the image there exactly fills it?**
   Every beam grazes its rim, and none is clipped by it. It's named, along with the lens that sets the
   limit, because the widest beam grazes it. See L2 in `50:25 50:25 50:25 -o 100 -m 1 -l 400 --field 25`.
-- **Should I be warned if a spacing error moves the image inside the last mount?** I'm only warned
-  once it's before the lens itself.
 
 ## Rules that must always hold
 1. Every arrangement that I'm offered focuses exactly, at my object distance, magnification and
@@ -20,7 +18,7 @@
    that it clears.
 8. These rules are about the numbers that I typed, and the gaps in the report's "exactly" column.
 9. A spacing error's row gives the image's true place and size, and tells me if it turns the other
-   way up or turns virtual.
+   way up. It warns me whenever the image ends up where a screen can't go.
 10. No place in a clipped telescope's range passes a wider beam from the object's center than the
     place that I'm given.
 11. Any beam up to the whole object's limit, before rounding, clears every rim, and any wider one is

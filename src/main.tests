@@ -264,7 +264,7 @@ test "a spacing error that puts the image inside the last mount says so" with sc
     // L1's image falls on L2 itself, and then just before it.
     (
       "50:25 50:25 -o 100 -m 1 -l 400 --error 100",
-      "L1 to L2      -100        -100.0000                0  turns upside down, inside the mount",
+      "L1 to L2       -100        -100.0000                0  turns upside down, inside the mount",
     ),
     (
       "50:25 50:25 -o 100 -m 1 -l 400 --error 99",

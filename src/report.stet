@@ -226,8 +226,12 @@ fn moved_cells(image: MovedImage, target: Target) -> List<Text> {
   if image.is_virtual { changes.push("virtual") }
   if image.is_flipped { changes.push(way_up(target.magnification.negated())) }
 
+  var warnings = List<Text>()
+  if not changes.is_empty() { warnings.push("turns {changes.join(" and ")}") }
+  if image.is_in_mount { warnings.push("inside the mount") }
+
   var cells: List<Text> = [signed(image.shift, 4), signed(image.growth.times(Surd.of(100)), 4)]
-  if not changes.is_empty() { cells.push("turns {changes.join(" and ")}") }
+  if not warnings.is_empty() { cells.push(warnings.join(", ")) }
   cells
 }
 

@@ -7,15 +7,16 @@ import ./algebra {
 }
 import ./arrangement { Arrangement, room_at }
 import ./number { Number }
-import ./optics { Layout, Lens, ModelRay, Ray }
+import ./optics { Layout, Lens, ModelRay, Ray, room_needed }
 import ./order { fraction_with_no_sign, sign_of_negation, sign_of_product }
 import ./surd { NonZero, Rational, Surd }
 
 pub data MovedImage {
-  shift: Surd,       // How much further behind the last lens it is.
-  growth: Surd,      // How much larger it is there, as a share of its size.
-  is_flipped: Bool,  // It's no longer the way up that was asked for.
-  is_virtual: Bool,  // It's before the last lens, where no screen can catch it.
+  shift: Surd,        // How much further behind the last lens it is.
+  growth: Surd,       // How much larger it is there, as a share of its size.
+  is_flipped: Bool,   // It's no longer the way up that was asked for.
+  is_virtual: Bool,   // It's before the last lens, where no screen can catch it.
+  is_in_mount: Bool,  // It's at that lens, or behind it but short of its mount's face.
 }
 
 pub type Effect = moves(MovedImage) | gap_closes | no_focus
@@ -51,10 +52,14 @@ spec fn Effect.describes(self, layout: Layout, gap: Int, wanted: Number) -> Bool
 spec fn MovedImage.describes(self, layout: Layout, wanted: Number) -> Bool {
   shift = @shift.number()
   magnification = past_image(layout, ModelRay.parallel(), shift).height
-  past_image(layout, ModelRay.axial(), shift).height == Number.of(0)
+  behind = layout.gaps[layout.lenses.size].number().plus(shift)
+  shift.is_in(layout.radicand())
+    and past_image(layout, ModelRay.axial(), shift).height == Number.of(0)
     and @growth.number().plus(Number.of(1)).times(wanted.abs()) == magnification.abs()
     and @is_flipped == (magnification.sign() != wanted.sign())
-    and @is_virtual == (layout.gaps[layout.lenses.size].number().plus(shift).sign() < 0)
+    and @is_virtual == (behind.sign() < 0)
+    and @is_in_mount
+      == (behind.sign() >= 0 and not room_at(layout.lenses, layout.lenses.size).at_most(behind))
 }
 
 // Whether light still comes to a focus with this error, and does so behind the last mount.
@@ -81,9 +86,18 @@ pub fn effect_of(built: Arrangement, gap: Size, error: Rational) -> Effect {
       and result.describes(misbuilt, gap, built.target.magnification.number())
   }
 
+  claim if result is :moves(image) and not image.is_virtual and not image.is_in_mount {
+    leaves_room_for_screen(built.layout, gap, error.number())
+  }
+
   var layout = copy built.layout
   layout.gaps[gap] = layout.gaps[gap].plus(error)
-  effect_in(layout, gap, built.target.magnification)
+  effect = effect_in(layout, gap, built.target.magnification)
+  prove if effect is :moves(image) and not image.is_virtual and not image.is_in_mount {
+    is_focus_behind_mount(layout, image.shift.number())
+  }
+
+  effect
 }
 
 fn effect_in(layout: Layout, gap: Size, wanted: NonZero) -> Effect {
@@ -111,10 +125,14 @@ fn effect_in(layout: Layout, gap: Size, wanted: NonZero) -> Effect {
     sign_of_product(ratio.number(), wanted.number().abs())
   }
 
+  behind = layout.gaps[layout.lenses.size].plus(shift)
+  is_virtual = behind.sign() < 0
   :moves(MovedImage {
     shift,
     growth: ratio.minus(Surd.of(1)),
     is_flipped: magnification.sign() != wanted.sign(),
-    is_virtual: layout.gaps[layout.lenses.size].plus(shift).sign() < 0,
+    is_virtual,
+    is_in_mount: not is_virtual
+      and not room_needed(layout.lenses, layout.lenses.size).at_most(behind),
   })
 }
