@@ -299,6 +299,50 @@ test "each kind of rejection is explained" with scenarios {
   })
 }
 
+test "a rejection names the gap that's too tight" with scenarios {
+  expected = """
+    18 candidates were rejected:
+      L1 L2: the image would be virtual, 15.000 mm before the last lens
+      L1 L3: L3 to image would be 20.000 mm, and the mounts need 80
+      L2 L1: it fits, but at a length of 998.333 mm (exactly 2995/3)
+      L2 L3: the image would be virtual, 86.667 mm before the last lens
+      L3 L1: L3 to L1 would be 19.444 mm, and the mounts need 82.5
+      L3 L2: L3 to L2 would be 51.389 mm, and the mounts need 110
+      L1 L2 L3: L1 to L2 would be -14.776 mm, and the mounts need 32.5
+      L1 L2 L3: L2 to L3 would be 108.865 mm, and the mounts need 110
+      L1 L3 L2: L1 to L3 would be 61.347 mm, and the mounts need 82.5
+      L1 L3 L2: L3 to L2 would be -22.199 mm, and the mounts need 110
+      L2 L1 L3: L2 to L1 would be 11.465 mm, and the mounts need 32.5
+      L2 L1 L3: L1 to L3 would be -958.259 mm, and the mounts need 82.5
+      L2 L3 L1: L3 to L1 would be -21.741 mm, and the mounts need 82.5
+      L2 L3 L1: L3 to L1 would be -958.259 mm, and the mounts need 82.5
+      L3 L1 L2: L3 to L1 would be -14.365 mm, and the mounts need 82.5
+      L3 L1 L2: L3 to L1 would be 22.193 mm, and the mounts need 82.5
+      L3 L2 L1: L3 to L2 would be -32.052 mm, and the mounts need 110
+      L3 L2 L1: L3 to L2 would be 82.846 mm, and the mounts need 110
+
+    """
+
+  with_tool(() => {
+    ran = run_command("50:25 75:25:60 -100:20:160 -o 80 -m -2 -l 300 --rejected")
+    expect ran.exit_code == 1 and ran.stdout.ends_with(expected)
+  })
+}
+
+test "an image that's behind the last lens, but in its mount, isn't called virtual" with scenarios {
+  expected = """
+    2 candidates were rejected:
+      L1 L2: L2 to image would be 50.000 mm, and the mounts need 60
+      L2 L1: object to L2 would be 50.000 mm, and the mounts need 60
+
+    """
+
+  with_tool(() => {
+    ran = run_command("50:25 50:25:120 -o 50 -m -1 -l 200 --rejected")
+    expect ran.exit_code == 1 and ran.stdout.ends_with(expected)
+  })
+}
+
 test "the length that a pair needs can be typed back in" with scenarios {
   with_tool(() => {
     expect run_command("50:25 50:25 -o 100 -m 3 -l 1400/3").exit_code == 0
