@@ -284,6 +284,7 @@ pub fn least(numbers: [Surd]) -> Surd {
 
   var found = numbers[0]
   for at, other in numbers {
+    // The least so far is one of the numbers, so it can be compared with the rest.
     invariant numbers.has(found)
     invariant if can_be_ordered(numbers) { is_least(found.number(), numbers[..at]) }
 

@@ -92,12 +92,7 @@ pub fn effect_of(built: Arrangement, gap: Size, error: Rational) -> Effect {
 
   var layout = copy built.layout
   layout.gaps[gap] = layout.gaps[gap].plus(error)
-  effect = effect_in(layout, gap, built.target.magnification)
-  prove if effect is :moves(image) and not image.is_virtual and not image.is_in_mount {
-    is_focus_behind_mount(layout, image.shift.number())
-  }
-
-  effect
+  effect_in(layout, gap, built.target.magnification)
 }
 
 fn effect_in(layout: Layout, gap: Size, wanted: NonZero) -> Effect {

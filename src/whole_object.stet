@@ -4,7 +4,7 @@
 // further in step with the beam's width.
 part proofs/allowances
 
-import ./algebra { commute, half_of_product, mix, negate, regroup_sum, zero_and_one }
+import ./algebra { commute, half_of_product, mix, negate, regroup_sum }
 import ./light { Beam, from_object, has_furthest_ray, is_in_light, reach, to_lens }
 import ./number { Number }
 import ./optics { Layout, ModelRay, Ray }
@@ -133,7 +133,7 @@ fn allowances(layout: Layout, field: NonNegative) -> List<Allowance> {
   claim result.size == layout.lenses.size
   claim every at, allowance in result { allowance.describes(layout, field.number(), at) }
 
-  // One ray starts 1 mm off the axis and meets the first lens on it, and the other does the
+  // One ray is 1 mm off the axis at the object, and on it at the first lens. The other is the
   // reverse.
   per_millimeter = layout.gaps[0].reciprocal()
   spec inverse = per_millimeter.number()

@@ -76,7 +76,6 @@ proof fn room_left(used: Number, more: Number, limit: Number) {
 
   negate(limit, used.negated())
   negate(used, more)
-  commute(used, more)
   commute(limit.negated(), used)
   regroup_sum(more, used, limit.negated())
   compare(used.plus(more), limit)
@@ -145,7 +144,6 @@ proof fn allowance_from_room(
       sign_of_negation(room)
       order.sign_of_sum(taken, room.negated())
     } else {
-      sign_of_negation(taken)
       order.sign_of_sum(room, taken.negated())
     }
   }
@@ -158,7 +156,6 @@ proof fn allows_some_beam(allowance: Allowance, layout: Layout, field: Number, a
   spec width = if allowance is :up_to(limit) { limit.number() } else { Number.of(1) }
   order.sign_of_one()
   at_most_itself(width)
-  prove is_width(layout, width) and allowance.is_right_about(layout, field, width, at)
 }
 
 proof fn least_is_widest(
@@ -185,8 +182,6 @@ proof fn least_is_widest(
   claim every at, allowance in allowed { allowance.is_right_about(layout, field, widest, at) }
 
   prove every limit in limits { is_width(layout, limit.number()) }
-  prove is_width(layout, widest) and can_be_ordered(limits)
-  prove every limit in limits { widest.at_most(limit.number()) }
   prove every width: Number {
     if is_width(layout, width) {
       width.at_most(widest)
@@ -211,7 +206,6 @@ proof fn agrees_with_verdicts(limit: Limit, layout: Layout, beam: Beam) {
   claim beam.clears_every_rim(layout)
     == (limit is :widest_beam(width, _) and given.at_most(width.number()))
 
-  prove is_width(layout, given)
   prove every at, lens in layout.lenses {
     beam.stays_within(layout, at, lens.diameter.number().half()) == clears(layout, field, given, at)
   }

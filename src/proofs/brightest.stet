@@ -116,7 +116,6 @@ proof fn reach_from_center(layout: Layout, slope: Number, at: Int) {
   stays_mixed(layout, slope, ModelRay.axial(), Number.of(0), ModelRay.axial(), at)
   zero_and_one(slope)
   zero_and_one(Number.of(0))
-  zero_and_one(Number.of(1))
   zero_and_one(height)
   zero_and_one(slope.times(height))
   if slope.sign() == 0 { order.fraction_with_no_sign(slope) }

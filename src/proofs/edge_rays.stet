@@ -224,7 +224,6 @@ pub proof fn has_furthest_ray(
   spec (from, to) = (toward(top, alpha), toward(edge, beta))
   spec outermost = aimed(from, to, inverse)
   sign_of_half(field)
-  sign_of_half(width)
   adds_its_size(top, alpha)
   adds_its_size(edge, beta)
   meets_its_aim(layout, from, to, inverse)
@@ -245,10 +244,8 @@ proof fn adds_its_size(distance: Number, side: Number) {
 
   negate(distance, side)
   sign_of_negation(distance)
-  sign_of_negation(side)
   order.sign_of_product(distance, side.abs())
   at_most_itself(distance)
-  at_most_itself(distance.negated())
   if distance.sign() == 0 { chain(distance.negated(), Number.of(0), distance) }
 }
 
