@@ -7,6 +7,12 @@ found=$(sed -n 's/^Found \([0-9,]*\) .*/\1/p' out | tr -d ,)
 [ "$found" -gt 10000 ]
 [ "$found" = "$(grep -c '^Arrangement ' out)" ]
 
+# Here every triple is a telescope that's clipped everywhere, and each arrangement has a line on the
+# whole object.
+"$PROGRAM" $(seq -f '50:%g' 10 29) -o 100 -m 1 -l 400 --field 8 --beam 30 > out
+[ "$(grep -c 'clipped wherever' out)" = $((20 * 19 * 18)) ]
+[ "$(grep -cE "the whole object|the object's edge" out)" = "$(grep -c '^Arrangement ' out)" ]
+
 # A change in the 500th decimal place decides whether the mounts fit.
 zeros=$(printf '%0499d' 0)
 "$PROGRAM" 50:25 "100:25:5.${zeros}2" -o 50 -m -2 -l "155.${zeros}1" > out
