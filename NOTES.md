@@ -2,8 +2,9 @@
 
 ## Open questions about the spec
 - **Does a lens at a focus limit the whole object's light, if the image there exactly fills it?**
-  Every beam grazes its rim, and none is clipped by it. It's named, along with the lens that sets the
-  limit, because the widest beam grazes it. See L2 in `50:25 50:25 50:25 -o 100 -m 1 -l 400 --field 25`.
+  Every beam grazes its rim, and none is clipped by it. It's named, along with the lens that sets
+  the limit, because the widest beam grazes it. See L2 in
+  `50:25 50:25 50:25 -o 100 -m 1 -l 400 --field 25`.
 
 ## Rules that must always hold
 1. Every arrangement that I'm offered focuses exactly, at my object distance, magnification and
