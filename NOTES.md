@@ -1,17 +1,19 @@
 # Notes
 
 ## Open questions about the spec
-- **Does a lens at a focus limit the whole object's light, if the image there exactly fills it?**
-  Every beam grazes its rim, and none is clipped by it. It's named, along with the lens that sets
-  the limit, because the widest beam grazes it. See L2 in
-  `50:25 50:25 50:25 -o 100 -m 1 -l 400 --field 25`.
+- **Does an error "close a gap" when two mounts meet, or when the lenses do?** I took it as the error
+  table does: a gap closes once it's 0 or less, from one lens to the next or from the object to the
+  first. So a spacer that's shorter than `--error`, even one of 0, doesn't lose the image, and "At
+  worst" also covers errors that would press the mounts into each other. See
+  `50:25 100:25 -o 50 -m -2 -l 155 --step 1`.
 
 ## Rules that must always hold
 1. Every arrangement that I'm offered focuses exactly, at my object distance, magnification and
    length. Square roots are never rounded on the way.
 2. I'm never offered an upside-down image when I asked for an upright one, nor the reverse.
 3. No gap is smaller than the mounts allow, and the image is never inside or before the last mount.
-4. If my lenses can do the job, I'm told how, and no arrangement uses a lens that I don't have.
+4. If my lenses can do the job, I'm told how, unless `--top` leaves it out. No arrangement uses a
+   lens that I don't have.
 5. When I'm told that the light clears every rim, no ray of it hits one.
 6. The lens that's said to limit the center's light is the first whose rim a widening beam would
    reach. Those that are said to limit the whole object's are the ones that its widest beam grazes.
@@ -24,6 +26,9 @@
     place that I'm given.
 11. Any beam up to the whole object's limit, before rounding, clears every rim, and any wider one is
     clipped.
+12. The spacers that I'm given form a usable image, with the place, size and clearance that I'm told.
+13. Whatever errors up to `--error` I make, in all gaps at once, the image stays inside the unrounded
+    "At worst" ranges.
 
 ## Other rules that a user would notice
 - The overall length runs from the object to the image.
@@ -40,6 +45,8 @@
 - `--length` has to be more than `--object`.
 - A ray that exactly grazes a rim counts as clear, and lenses that tie for limiting the light are
   all named.
+- A lens at a focus that the image exactly fills is named as limiting the whole object's light,
+  though it clips no beam, because the widest beam grazes it.
 - The light's width at a lens is what it would be if no earlier rim had clipped it.
 - Lenses with the same focal length, diameter and mount are used in the order that they're listed,
   so swapping them doesn't make another arrangement.
@@ -48,3 +55,17 @@
 - A rejected candidate gets one reason: its first gap that's too tight, or else its length.
 - Rounding is to the nearest, with ties away from zero. A change that rounds to nothing keeps its
   sign, as in `+0.0000`, and a bare `0` means no change at all.
+- `--step` cuts each spacer, from one mount's face to the next, to the multiple just below or just
+  above its exact length. The object stays where it is, and the screen goes to the focus.
+- An image is usable if it's a finite distance away, the right way up, and no nearer than the last
+  mount's face.
+- Of the cuts with a usable image, one that's within tolerance and clear wins, and then one that's
+  within tolerance. Next come the nearest magnification, the nearest length to the arrangement's own,
+  the shorter first spacer and the shorter second.
+- A cut is within tolerance if there's a limit, it meets or equals each one, and its image isn't lost
+  at worst.
+- With a limit, arrangements that are within tolerance and clear as cut come first, then those that
+  are within tolerance but clipped, and then the rest. Each group keeps the usual order.
+- "No arrangement fits." isn't followed by the counts of those within tolerance.
+- `--top` shortens only the list of arrangements. The counts and the rejections cover everything.
+- `--top` goes by its number's value, so `2.0` and `4/2` are whole numbers, and none is too large.
