@@ -381,3 +381,55 @@ test "a pair in parallel light doesn't use its slack to clear the rims" with sce
     expect run_command("{pair} -l 200").stdout.contains("0 clear of every rim, 1 clipped.")
   })
 }
+
+test "--top shows the first arrangements, and still counts them all" with scenarios {
+  expected = """
+    Found 6 arrangements: 4 clear of every rim, 2 clipped.
+    Showing the first 1 of 6.
+
+    Arrangement 1: L2 L1, the light clears every rim
+
+      gap                mm  exactly
+      object to L2  100.000  100
+      L2 to L1      200.000  200
+      L1 to image   100.000  100
+      overall       400.000  400
+
+      lens   light  diameter  rim
+      L2    12.000        12  clear
+      L1    12.000        25  clear
+      L2 limits the light from the object's center to 12.000 mm at L2.
+
+      spacing error    mm  focus moves, mm  size changes, %
+      object to L2   +0.1          -0.0996          -0.3984
+      object to L2   -0.1          +0.1004          +0.4016
+      L2 to L1       +0.1          -0.0998          -0.1996
+      L2 to L1       -0.1          +0.1002          +0.2004
+
+    """
+
+  with_tool(() => {
+    ran = run_command("50:25 50:12 50:12 -o 100 -m 1 -l 400 --top 1 --rejected")
+    expect ran.exit_code == 0 and ran.stdout.ends_with(expected)
+  })
+}
+
+test "a --top that leaves nothing out changes nothing" with scenarios {
+  (job, top) = each(
+    ("50:25 50:12 50:12 -o 100 -m 1 -l 400", "6"),
+    ("50:25 50:12 50:12 -o 100 -m 1 -l 400", "7"),
+    ("50:25 50:12 50:12 -o 100 -m 1 -l 400", "100000000000000000000000"),
+    ("50:25 75:25 -o 80 -m 2 -l 600", "1"),
+  )
+
+  with_tool(() => { expect run_command("{job} --top {top}") == run_command(job) })
+}
+
+test "--top doesn't shorten the list of rejections" with scenarios {
+  with_tool(() => {
+    job = "50:25 75:25 100:25 -o 80 -m 2 -l 600 --rejected"
+    (_, all) = run_command(job).stdout.cut_text("were rejected:")
+    output = run_command("{job} --top 1").stdout
+    expect output.count("\nArrangement ") == 1 and output.ends_with(all else panic("some are"))
+  })
+}

@@ -8,6 +8,7 @@ import ./numerals { exact, rounded, signed }
 import ./optics { Layout, Lens, Target, total }
 import ./request { Request }
 import ./search { Findings, Offer, Rejection }
+import ./shortlist { shown_count }
 import ./sliding { Travel }
 import ./surd { NonNegative, Positive, Rational, Surd }
 import ./tolerance { MovedImage, leaves_room_for_screen }
@@ -19,8 +20,11 @@ pub fn write<E>(request: Request, findings: Findings, add: fn([u8]) fails E) {
     offer.answers(request.stock, request.target, request.beam)
   }
 
-  // No offer is left out, and each is shown with the user's own object and spacing error.
-  claim if succeeds { describe_offer.calls.size == findings.offers.size }
+  // Only --top leaves an offer out, and each is shown with the user's own object and spacing error.
+  claim if succeeds {
+    describe_offer.calls.size == shown_count(findings.offers.size, request.top)
+  }
+
   claim before describe_offer(number, offer, field, error) {
     number == describe_offer.calls.size + 1
       and findings.offers.get(number - 1) == offer
@@ -30,7 +34,12 @@ pub fn write<E>(request: Request, findings: Findings, add: fn([u8]) fails E) {
 
   add(heading(request))
   add("\n{summary(findings.offers)}\n")
-  for at, offer in findings.offers {
+  shown = shown_count(findings.offers.size, request.top)
+  if shown < findings.offers.size {
+    add("Showing the first {shown.with_commas()} of {findings.offers.size.with_commas()}.\n")
+  }
+
+  for at, offer in findings.offers[..shown] {
     add("\n{describe_offer(at + 1, offer, request.beam.field, request.error)}")
   }
 

@@ -1,11 +1,12 @@
 // The command line, and the checks on each number in it.
+import big { Integer }
 import cli
 import ./light { Beam }
 import ./notation { meaning }
 import ./number as numbers { Number }
 import ./numerals
 import ./optics { Lens, Target }
-import ./surd { NonNegative, NonZero, Positive, Rational }
+import ./surd { NonNegative, NonZero, Positive, Rational, exact_quotient }
 
 // Finds the gaps at which two or three stock lenses relay an image, and checks every rim.
 // Write each LENS as FOCAL:DIAMETER or FOCAL:DIAMETER:MOUNT, such as 50:25.4 or -75:25:8.
@@ -20,6 +21,7 @@ pub data Options {
   field: Text = "0",       // the object's diameter
   beam: Text?,             // the light's diameter at the first lens, if it doesn't just fill it
   error: Text = "0.1",     // the spacing error whose effect is shown
+  top: Text?,              // show only the first N arrangements
   rejected: Bool,          // list what was rejected, and why
 }
 
@@ -32,7 +34,8 @@ pub Options is cli.Cli {
   mount as "--mount MM",
   field as "--field MM",
   beam as "--beam MM",
-  error as "--error MM"
+  error as "--error MM",
+  top as "--top N"
 }
 
 pub data Request {
@@ -40,6 +43,7 @@ pub data Request {
   target: Target,
   beam: Beam,
   error: Positive,
+  top: Integer? = none,
   lists_rejected: Bool,
 }
 
@@ -54,6 +58,7 @@ pub spec fn Request.is_as_typed(self, options: Options) -> Bool {
     and @beam.field.number() == meaning(options.field)
     and @beam.width?.number() == options.beam.map(text => meaning(text))
     and @error.number() == meaning(options.error)
+    and @top.map(most => Number.of(most.value())) == options.top.map(text => meaning(text))
     and @stock.size == options.lenses.size
     and every at, each in @stock {
       is_typed_lens(each, options.lenses[at], meaning(options.mount))
@@ -99,7 +104,8 @@ pub fn Request.of(options: Options) -> Request {
   width: Positive? = if options.beam is some(text) { positive("--beam", text) } else { none }
   beam = Beam { field: non_negative("--field", options.field), width }
   error = positive("--error", options.error)
-  Request { stock, target, beam, error, lists_rejected: options.rejected }
+  top: Integer? = if options.top is some(text) { count("--top", text) } else { none }
+  Request { stock, target, beam, error, top, lists_rejected: options.rejected }
 }
 
 fn lens(name: Str, text: Str, usual_mount: Positive) -> Lens {
@@ -139,4 +145,14 @@ fn non_zero(what: Str, text: Str) -> NonZero {
   claim if succeeds { result.number() == meaning(text) }
 
   NonZero.of(number(what, text)) else fail Mistake { message: "{what} can't be 0" }
+}
+
+fn count(what: Str, text: Str) -> Integer {
+  claim if succeeds { Number.of(result.value()) == meaning(text) }
+
+  if numerals.parse(text) is some(given) and given.sign() > 0 {
+    if exact_quotient(given.whole, given.denominator) is some(whole) { return whole }
+  }
+
+  fail Mistake { message: "{what} has to be a whole number from 1 up, not \"{text}\"" }
 }

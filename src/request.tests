@@ -46,3 +46,12 @@ test "a mistake in an option names the option" {
   expect mistake("{job} --error 0") == "--error has to be more than 0"
   expect mistake("{job} --beam 0") == "--beam has to be more than 0"
 }
+
+test "--top takes a whole number from 1 up, however it's written" {
+  job = "50:25 50:25 -o 100 -m 1 -l 400"
+  expect read("{job} --top {each("2", "+2", "2.0", "4/2")}").top == Integer.from_int(2)
+
+  wrong = each("0", "-1", "1.5", "1/2", "few")
+  expect mistake("{job} --top {wrong}")
+    == "--top has to be a whole number from 1 up, not \"{wrong}\""
+}
