@@ -433,3 +433,47 @@ test "--top doesn't shorten the list of rejections" with scenarios {
     expect output.count("\nArrangement ") == 1 and output.ends_with(all else panic("some are"))
   })
 }
+
+test "--step ends an arrangement with its spacers, and changes nothing else" with scenarios {
+  added = """
+      Spacers: 56.5 mm after L1, 103.5 mm after L3.
+      As cut: magnification -2.0033, image 49.608 mm behind L2, overall 299.608 mm, clear of every rim.
+
+    17 candidates
+    """
+
+  with_tool(() => {
+    job = "50:25 75:25 -100:20 -o 80 -m -2 -l 300"
+    expected = run_command(job).stdout.replace("17 candidates", added)
+    expect run_command("{job} --step 0.5") == CommandResult { stdout: expected }
+  })
+}
+
+test "a cut's line names the lenses that clip it, in the light's order" with scenarios {
+  with_tool(() => {
+    expect run_command("100:25 100:25 50:12.5 -o 25 -m -3 -l 225 --step 2").stdout
+      .contains("overall 227.534 mm, CLIPPED by L3 and L2.\n")
+    expect run_command("50:25 50:25 -o 100 -m 1 -l 400 --beam 26 --step 1").stdout
+      .contains("overall 400.000 mm, CLIPPED by L1 and L2.\n")
+  })
+}
+
+test "a spacer runs between the faces of two mounts, and is written exactly" with scenarios {
+  (job, spacers) = each(
+    ("50:25:8 50:25:3 -o 100 -m 1 -l 400 --step 0.5", "194.5 mm after L1"),
+    ("50:25:8 50:25:3 -o 100 -m 1 -l 400 --step 1/3", "584/3 mm after L1"),
+    ("50:25 100:25 -o 50 -m -2 -l 155 --step 1", "0 mm after L1"),
+  )
+
+  with_tool(() => {
+    expect run_command(job).stdout.contains("\n\n  Spacers: {spacers}.\n")
+  })
+}
+
+test "an arrangement with no usable cut says so, and is still offered" with scenarios {
+  with_tool(() => {
+    ran = run_command("50:25 -50:50 -25:12.5 -o 200 -m -3 -l 400 --step 5")
+    expect ran.exit_code == 0
+    expect ran.stdout.contains("\n\n  No spacers form a usable image.\n\nArrangement 2")
+  })
+}

@@ -10,7 +10,7 @@ import ./notation {
 }
 import ./number { Number }
 import ./order
-import ./surd { Rational, Surd, exact_quotient }
+import ./surd { Rational, Surd, exact_quotient, floor }
 import ./value { Value }
 
 // Reads a decimal such as -12.5, or a fraction such as 1/3.
@@ -168,17 +168,6 @@ fn multiple_of_root(count: Integer, radicand: Integer) -> Text {
 pub fn rounded_units(number: Surd, places: Size) -> Integer {
   scale = Surd.fraction(power_of_ten(places), Integer.from_int(1))
   floor(number.abs().times(scale).plus(Surd.of(1).half()))
-}
-
-fn floor(number: Surd) -> Integer {
-  square = number.roots.mul(number.roots).mul(number.radicand)
-  root = square.magnitude.sqrt().to_integer()
-
-  // The root is irrational, so its negation rounds down to the whole number below.
-  root_floor = if number.roots.negative { root.neg().sub_int(1) } else { root }
-  division = number.whole.add(root_floor).div_rem_floor(number.denominator)
-    else panic("a denominator is positive")
-  division.quotient
 }
 
 // Writes a number to so many decimal places. A negative one keeps its sign, however small it is.

@@ -62,6 +62,12 @@ pub fn Ray.axial() -> Ray { Ray { height: Surd.of(0), slope: Surd.of(1) } }
 // A ray that leaves the object parallel to the axis.
 pub fn Ray.parallel() -> Ray { Ray { height: Surd.of(1), slope: Surd.of(0) } }
 
+// The ray as it leaves a lens that's this far ahead.
+pub fn Ray.through(self, distance: Surd, lens: Lens) -> Ray {
+  height = @height.plus(@slope.times(distance))
+  Ray { height, slope: @slope.minus(height.times(lens.power)) }
+}
+
 pub spec data ModelRay { height: Number, slope: Number }
 
 pub spec fn Ray.model(self) -> ModelRay {

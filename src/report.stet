@@ -10,6 +10,7 @@ import ./request { Request }
 import ./search { Findings, Offer, Rejection }
 import ./shortlist { shown_count }
 import ./sliding { Travel }
+import ./spacers { Cut, Cutting, best_cut }
 import ./surd { NonNegative, Positive, Rational, Surd }
 import ./tolerance { MovedImage, leaves_room_for_screen }
 import ./whole_object
@@ -41,6 +42,9 @@ pub fn write<E>(request: Request, findings: Findings, add: fn([u8]) fails E) {
 
   for at, offer in findings.offers[..shown] {
     add("\n{describe_offer(at + 1, offer, request.beam.field, request.error)}")
+    if request.cutting is some(cutting) {
+      add("\n{describe_cut(best_cut(offer.arrangement, request.beam, cutting))}")
+    }
   }
 
   if findings.rejections.is_empty() { return }
@@ -195,12 +199,17 @@ fn limit_note(layout: Layout, is_named: [Bool], source: Str, width: Surd) -> Tex
 
 // Gives "L1 limits", or "L1 and L2 limit".
 fn lenses_that(verb: Str, layout: Layout, is_named: [Bool]) -> Text {
+  named = picked_names(layout, is_named)
+  "{named.join(" and ")} {verb}{if named.size == 1 { "s" } else { "" }}"
+}
+
+fn picked_names(layout: Layout, is_named: [Bool]) -> List<Text> {
   var named = List<Text>()
   for at, lens in layout.lenses {
     if is_named[at] { named.push(lens.name) }
   }
 
-  "{named.join(" and ")} {verb}{if named.size == 1 { "s" } else { "" }}"
+  named
 }
 
 fn error_table(built: Arrangement, error: Positive) -> Text {
@@ -242,6 +251,26 @@ fn moved_cells(image: MovedImage, target: Target) -> List<Text> {
   var cells: List<Text> = [signed(image.shift, 4), signed(image.growth.times(Surd.of(100)), 4)]
   if not warnings.is_empty() { cells.push(warnings.join(", ")) }
   cells
+}
+
+fn describe_cut(best: Cut?) -> Text {
+  cut = best else return "  No spacers form a usable image.\n"
+  lens_names = names(cut.layout.lenses)
+  last = lens_names[lens_names.size - 1]
+  lengths =
+    List.filled_by(cut.spacers.size, at => { "{exact(cut.spacers[at])} mm after {lens_names[at]}" })
+
+  "  Spacers: {lengths.join(", ")}.\n"
+    + "  As cut: magnification {rounded(cut.magnification, 4)}, "
+    + "image {millimeters(cut.layout.gaps[lens_names.size])} mm behind {last}, "
+    + "overall {millimeters(cut.layout.length())} mm, {clearance(cut.layout, cut.light)}.\n"
+}
+
+fn clearance(layout: Layout, lit: Light) -> Text {
+  if lit.clears() { return "clear of every rim" }
+
+  clipping = picked_names(layout, lit.passages.map(passage => not passage.clears))
+  "CLIPPED by {clipping.join(" and ")}"
 }
 
 fn explanation(rejection: Rejection) -> Text {

@@ -6,6 +6,7 @@ import ./notation { meaning }
 import ./number as numbers { Number }
 import ./numerals
 import ./optics { Lens, Target }
+import ./spacers { Cutting }
 import ./surd { NonNegative, NonZero, Positive, Rational, exact_quotient }
 
 // Finds the gaps at which two or three stock lenses relay an image, and checks every rim.
@@ -21,6 +22,7 @@ pub data Options {
   field: Text = "0",       // the object's diameter
   beam: Text?,             // the light's diameter at the first lens, if it doesn't just fill it
   error: Text = "0.1",     // the spacing error whose effect is shown
+  step: Text?,             // choose spacers that are whole multiples of this
   top: Text?,              // show only the first N arrangements
   rejected: Bool,          // list what was rejected, and why
 }
@@ -35,6 +37,7 @@ pub Options is cli.Cli {
   field as "--field MM",
   beam as "--beam MM",
   error as "--error MM",
+  step as "--step MM",
   top as "--top N"
 }
 
@@ -43,6 +46,7 @@ pub data Request {
   target: Target,
   beam: Beam,
   error: Positive,
+  cutting: Cutting? = none,
   top: Integer? = none,
   lists_rejected: Bool,
 }
@@ -58,6 +62,7 @@ pub spec fn Request.is_as_typed(self, options: Options) -> Bool {
     and @beam.field.number() == meaning(options.field)
     and @beam.width?.number() == options.beam.map(text => meaning(text))
     and @error.number() == meaning(options.error)
+    and @cutting?.step.number() == options.step.map(text => meaning(text))
     and @top.map(most => Number.of(most.value())) == options.top.map(text => meaning(text))
     and @stock.size == options.lenses.size
     and every at, each in @stock {
@@ -104,8 +109,14 @@ pub fn Request.of(options: Options) -> Request {
   width: Positive? = if options.beam is some(text) { positive("--beam", text) } else { none }
   beam = Beam { field: non_negative("--field", options.field), width }
   error = positive("--error", options.error)
+  cutting = cutting_of(options)
   top: Integer? = if options.top is some(text) { count("--top", text) } else { none }
-  Request { stock, target, beam, error, top, lists_rejected: options.rejected }
+  Request { stock, target, beam, error, cutting, top, lists_rejected: options.rejected }
+}
+
+fn cutting_of(options: Options) -> Cutting? {
+  step = try options.step
+  Cutting { step: positive("--step", step) }
 }
 
 fn lens(name: Str, text: Str, usual_mount: Positive) -> Lens {

@@ -266,6 +266,17 @@ pub fn Surd.at_most(self, other: Surd) -> Bool {
   @minus(other).sign() <= 0
 }
 
+pub fn floor(number: Surd) -> Integer {
+  square = number.roots.mul(number.roots).mul(number.radicand)
+  root = square.magnitude.sqrt().to_integer()
+
+  // The root is irrational, so its negation rounds down to the whole number below.
+  root_floor = if number.roots.negative { root.neg().sub_int(1) } else { root }
+  division = number.whole.add(root_floor).div_rem_floor(number.denominator)
+    else panic("a denominator is positive")
+  division.quotient
+}
+
 // Only numbers that share a square root can be put in order.
 pub spec fn can_be_ordered(numbers: [Surd]) -> Bool {
   every a in numbers {

@@ -1,0 +1,85 @@
+// Chooses spacers that can be cut, and works out what an arrangement does with them.
+import big { Integer }
+import ./arrangement { Arrangement }
+import ./focus { usable_image }
+import ./light { Beam, Light }
+import ./optics { Layout, Ray, room_needed }
+import ./surd { NonNegative, Positive, Surd, floor }
+
+// Spacers are cut in whole multiples of `step`.
+pub data Cutting { step: Positive }
+
+// An arrangement as it's built with these spacers, with the screen moved to the focus.
+pub type Cut {
+  pub readonly spacers: List<NonNegative>,  // One after each lens but the last.
+  pub readonly layout: Layout,
+  pub readonly magnification: Surd,
+  pub readonly light: Light,
+}
+
+// Returns none if no cut has a usable image.
+pub fn best_cut(planned: Arrangement, beam: Beam, cutting: Cutting) -> Cut? {
+  var best: Cut? = none
+  for spacers in combinations(planned.layout, cutting.step) {
+    cut = Cut.of(planned, spacers, beam) else continue
+
+    // A tie goes to the earlier cut, which has the shorter spacers.
+    if best is some(rival) and not cut.beats(rival, planned) { continue }
+    best = cut
+  }
+
+  best
+}
+
+// Every choice of spacers, in order of the first one's length, and then the second's.
+fn combinations(layout: Layout, step: Positive) -> List<List<NonNegative>> {
+  var found: List<List<NonNegative>> = [[]]
+  for gap in 1..layout.lenses.size {
+    choices = nearest_multiples(layout.gaps[gap].minus(room_needed(layout.lenses, gap)), step)
+    found = found.flat_map(earlier => choices.map(spacer => earlier + [spacer]))
+  }
+
+  found
+}
+
+// The multiples just below and just above a length, or that length alone if it's a multiple.
+fn nearest_multiples(length: Surd, step: Positive) -> List<NonNegative> {
+  count = floor(length.over(step))
+  below = multiple(count, step)
+  if below.equals(length) { [below] } else { [below, multiple(count.add_int(1), step)] }
+}
+
+fn multiple(count: Integer, step: Positive) -> NonNegative {
+  Surd.fraction(count, Integer.from_int(1)).times(step)
+}
+
+// Returns none if these spacers don't form a usable image.
+fn Cut.of(planned: Arrangement, spacers: [NonNegative], beam: Beam) -> Cut? {
+  require spacers.size == planned.layout.lenses.size - 1
+
+  lenses = planned.layout.lenses
+  var gaps: List<Surd> = [planned.target.object_distance]
+  for at, spacer in spacers {
+    gaps.push(room_needed(lenses, at + 1).plus(spacer).reduced())
+  }
+
+  var axial = Ray.axial()
+  for at, lens in lenses { axial = axial.through(gaps[at], lens) }
+
+  image = try usable_image(axial, lenses[lenses.size - 1], planned.target.magnification)
+  layout = Layout { lenses, gaps: gaps + [image.behind] }
+  Cut { spacers, layout, magnification: image.magnification, light: Light.through(layout, beam) }
+}
+
+fn Cut.beats(self, rival: Cut, planned: Arrangement) -> Bool {
+  wanted = planned.target.magnification
+  (miss, rival_miss) = (@magnification.minus(wanted).abs(), rival.magnification.minus(wanted).abs())
+  if not miss.equals(rival_miss) { return miss.at_most(rival_miss) }
+
+  not length_miss(rival.layout, planned).at_most(length_miss(@layout, planned))
+}
+
+// How far a layout's overall length is from the arrangement's own, which may have used its slack.
+fn length_miss(layout: Layout, planned: Arrangement) -> Surd {
+  layout.length().minus(planned.layout.length()).abs()
+}
