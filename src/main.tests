@@ -438,6 +438,7 @@ test "--step ends an arrangement with its spacers, and changes nothing else" wit
   added = """
       Spacers: 56.5 mm after L1, 103.5 mm after L3.
       As cut: magnification -2.0033, image 49.608 mm behind L2, overall 299.608 mm, clear of every rim.
+      At worst: size -0.3525% to +0.6894%, image 49.048 to 50.162 mm behind L2.
 
     17 candidates
     """
@@ -475,5 +476,19 @@ test "an arrangement with no usable cut says so, and is still offered" with scen
     ran = run_command("50:25 -50:50 -25:12.5 -o 200 -m -3 -l 400 --step 5")
     expect ran.exit_code == 0
     expect ran.stdout.contains("\n\n  No spacers form a usable image.\n\nArrangement 2")
+  })
+}
+
+test "a cut that errors could ruin says that its image is lost" with scenarios {
+  expected = """
+      Spacers: 40 mm after L1, 140 mm after L3.
+      As cut: magnification -3.8462, image 26.923 mm behind L2, overall 416.923 mm, clear of every rim.
+      At worst: the image is lost.
+
+    """
+
+  with_tool(() => {
+    expect run_command("50:25 -50:50 -25:12.5 -o 200 -m -3 -l 400 --step 5 --error 25").stdout
+      .contains(expected)
   })
 }

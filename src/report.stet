@@ -14,6 +14,7 @@ import ./spacers { Cut, Cutting, best_cut }
 import ./surd { NonNegative, Positive, Rational, Surd }
 import ./tolerance { MovedImage, leaves_room_for_screen }
 import ./whole_object
+import ./worst_case { Spread }
 
 // Passes the report to `add` a piece at a time, since a large stock makes it long.
 pub fn write<E>(request: Request, findings: Findings, add: fn([u8]) fails E) {
@@ -43,7 +44,7 @@ pub fn write<E>(request: Request, findings: Findings, add: fn([u8]) fails E) {
   for at, offer in findings.offers[..shown] {
     add("\n{describe_offer(at + 1, offer, request.beam.field, request.error)}")
     if request.cutting is some(cutting) {
-      add("\n{describe_cut(best_cut(offer.arrangement, request.beam, cutting))}")
+      add("\n{describe_cut(best_cut(offer.arrangement, request.beam, request.error, cutting))}")
     }
   }
 
@@ -248,7 +249,7 @@ fn moved_cells(image: MovedImage, target: Target) -> List<Text> {
   if not changes.is_empty() { warnings.push("turns {changes.join(" and ")}") }
   if image.is_in_mount { warnings.push("inside the mount") }
 
-  var cells: List<Text> = [signed(image.shift, 4), signed(image.growth.times(Surd.of(100)), 4)]
+  var cells: List<Text> = [signed(image.shift, 4), percentage(image.growth)]
   if not warnings.is_empty() { cells.push(warnings.join(", ")) }
   cells
 }
@@ -264,6 +265,14 @@ fn describe_cut(best: Cut?) -> Text {
     + "  As cut: magnification {rounded(cut.magnification, 4)}, "
     + "image {millimeters(cut.layout.gaps[lens_names.size])} mm behind {last}, "
     + "overall {millimeters(cut.layout.length())} mm, {clearance(cut.layout, cut.light)}.\n"
+    + "  At worst: {at_worst(cut.worst, last)}.\n"
+}
+
+fn at_worst(worst: Spread?, last_lens: Str) -> Text {
+  spread = worst else return "the image is lost"
+  "size {percentage(spread.growth.least)}% to {percentage(spread.growth.greatest)}%, "
+    + "image {millimeters(spread.behind.least)} to {millimeters(spread.behind.greatest)} mm "
+    + "behind {last_lens}"
 }
 
 fn clearance(layout: Layout, lit: Light) -> Text {
@@ -298,6 +307,8 @@ fn gap_name(lens_names: [Text], gap: Size) -> Text {
 }
 
 fn millimeters(length: Surd) -> Text { rounded(length, 3) }
+
+fn percentage(share: Surd) -> Text { signed(share.times(Surd.of(100)), 4) }
 
 fn indented_table(rows: [List<Text>], alignments: [unicode.Align]) -> Text {
   unicode.format_table(rows, alignments).lines().map(line => "  {line}\n").join("")

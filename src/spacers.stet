@@ -5,6 +5,7 @@ import ./focus { usable_image }
 import ./light { Beam, Light }
 import ./optics { Layout, Ray, room_needed }
 import ./surd { NonNegative, Positive, Surd, floor }
+import ./worst_case { Spread, spread_of }
 
 // Spacers are cut in whole multiples of `step`.
 pub data Cutting { step: Positive }
@@ -15,13 +16,14 @@ pub type Cut {
   pub readonly layout: Layout,
   pub readonly magnification: Surd,
   pub readonly light: Light,
+  pub readonly worst: Spread?,  // This is none if the image is lost at worst.
 }
 
 // Returns none if no cut has a usable image.
-pub fn best_cut(planned: Arrangement, beam: Beam, cutting: Cutting) -> Cut? {
+pub fn best_cut(planned: Arrangement, beam: Beam, error: Positive, cutting: Cutting) -> Cut? {
   var best: Cut? = none
   for spacers in combinations(planned.layout, cutting.step) {
-    cut = Cut.of(planned, spacers, beam) else continue
+    cut = Cut.of(planned, spacers, beam, error) else continue
 
     // A tie goes to the earlier cut, which has the shorter spacers.
     if best is some(rival) and not cut.beats(rival, planned) { continue }
@@ -54,10 +56,11 @@ fn multiple(count: Integer, step: Positive) -> NonNegative {
 }
 
 // Returns none if these spacers don't form a usable image.
-fn Cut.of(planned: Arrangement, spacers: [NonNegative], beam: Beam) -> Cut? {
+fn Cut.of(planned: Arrangement, spacers: [NonNegative], beam: Beam, error: Positive) -> Cut? {
   require spacers.size == planned.layout.lenses.size - 1
 
   lenses = planned.layout.lenses
+  wanted = planned.target.magnification
   var gaps: List<Surd> = [planned.target.object_distance]
   for at, spacer in spacers {
     gaps.push(room_needed(lenses, at + 1).plus(spacer).reduced())
@@ -66,9 +69,15 @@ fn Cut.of(planned: Arrangement, spacers: [NonNegative], beam: Beam) -> Cut? {
   var axial = Ray.axial()
   for at, lens in lenses { axial = axial.through(gaps[at], lens) }
 
-  image = try usable_image(axial, lenses[lenses.size - 1], planned.target.magnification)
+  image = try usable_image(axial, lenses[lenses.size - 1], wanted)
   layout = Layout { lenses, gaps: gaps + [image.behind] }
-  Cut { spacers, layout, magnification: image.magnification, light: Light.through(layout, beam) }
+  Cut {
+    spacers,
+    layout,
+    magnification: image.magnification,
+    light: Light.through(layout, beam),
+    worst: spread_of(layout, wanted, error),
+  }
 }
 
 fn Cut.beats(self, rival: Cut, planned: Arrangement) -> Bool {

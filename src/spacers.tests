@@ -9,7 +9,7 @@ fn planned(magnification: Str, focal_lengths: [Int], gaps: [Int]) -> Arrangement
 }
 
 fn chosen(built: Arrangement, step: Str) -> Text {
-  cut = best_cut(built, center, Cutting { step: number(step) }) else return "none"
+  cut = best_cut(built, center, number("0.1"), Cutting { step: number(step) }) else return "none"
   written(cut.spacers)
 }
 
