@@ -492,3 +492,55 @@ test "a cut that errors could ruin says that its image is lost" with scenarios {
       .contains(expected)
   })
 }
+
+test "a limit on the length chooses another cut, and goes by a pair's own length" with scenarios {
+  expected = each(
+    """
+        Spacers: 24 mm after L3, 34 mm after L1.
+        As cut: magnification -3.0216, image 131.727 mm behind L2, overall 224.727 mm, clear of every rim.
+        At worst: size -2.0287% to +3.6717%, image 128.007 to 135.691 mm behind L2.
+        It's within tolerance.
+
+      Arrangement 2: L1 L3 L2,
+      """,
+    """
+        Spacers: 8 mm after L1, 66 mm after L3.
+        As cut: magnification -3.0161, image 116.589 mm behind L2, overall 225.589 mm, CLIPPED by L3 and L2.
+        At worst: size -2.2963% to +3.5830%, image 111.985 to 121.490 mm behind L2.
+        It's within tolerance.
+
+      Arrangement 3: L1 L3,
+      """,
+    """
+        Spacers: 34 mm after L1.
+        As cut: magnification -2.9851, image 161.940 mm behind L3, overall 225.940 mm, CLIPPED by L3.
+        At worst: size -4.0430% to +3.3343%, image 157.472 to 166.768 mm behind L3.
+        It's within tolerance.
+
+      6 candidates
+      """,
+  )
+
+  with_tool(() => {
+    job = "100:25 100:25 50:12.5 -o 25 -m -3 -l 225 --pair-slack 50 --error 1/3"
+    expect run_command("{job} --step 2 --length-within 1 --top 3").stdout.contains(expected)
+  })
+}
+
+test "an arrangement with no usable cut, or a lost image, isn't within tolerance" with scenarios {
+  with_tool(() => {
+    stock = "50:12.5:1 -50:50 100:25 -25:12.5 50:25"
+    ran = run_command("{stock} -o 200 -m -3 -l 400 --error 25 --step 5 --size-within 2")
+    expect ran.exit_code == 0
+    expect ran.stdout.count("  No spacers form a usable image.\n  It's NOT within tolerance.\n")
+      == 3
+    expect ran.stdout.count("  At worst: the image is lost.\n  It's NOT within tolerance.\n") == 1
+  })
+}
+
+test "a limit without --step exits with 2" with scenarios {
+  with_tool(() => {
+    expect run_command("50:25 75:25 -100:20 -o 80 -m -2 -l 300 --size-within 1")
+      == CommandResult { exit_code: 2, stderr: "spacing: --size-within needs --step\n" }
+  })
+}

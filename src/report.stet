@@ -10,7 +10,7 @@ import ./request { Request }
 import ./search { Findings, Offer, Rejection }
 import ./shortlist { shown_count }
 import ./sliding { Travel }
-import ./spacers { Cut, Cutting, best_cut }
+import ./spacers { Cut, best_cut }
 import ./surd { NonNegative, Positive, Rational, Surd }
 import ./tolerance { MovedImage, leaves_room_for_screen }
 import ./whole_object
@@ -44,7 +44,9 @@ pub fn write<E>(request: Request, findings: Findings, add: fn([u8]) fails E) {
   for at, offer in findings.offers[..shown] {
     add("\n{describe_offer(at + 1, offer, request.beam.field, request.error)}")
     if request.cutting is some(cutting) {
-      add("\n{describe_cut(best_cut(offer.arrangement, request.beam, request.error, cutting))}")
+      cut = best_cut(offer.arrangement, request.beam, request.error, cutting)
+      add("\n{describe_cut(cut)}")
+      if cutting.has_limit() { add("  {tolerance_verdict(cut)}\n") }
     }
   }
 
@@ -280,6 +282,11 @@ fn clearance(layout: Layout, lit: Light) -> Text {
 
   clipping = picked_names(layout, lit.passages.map(passage => not passage.clears))
   "CLIPPED by {clipping.join(" and ")}"
+}
+
+fn tolerance_verdict(best: Cut?) -> Str {
+  is_within = best is some(cut) and cut.is_within
+  if is_within { "It's within tolerance." } else { "It's NOT within tolerance." }
 }
 
 fn explanation(rejection: Rejection) -> Text {

@@ -23,6 +23,8 @@ pub data Options {
   beam: Text?,             // the light's diameter at the first lens, if it doesn't just fill it
   error: Text = "0.1",     // the spacing error whose effect is shown
   step: Text?,             // choose spacers that are whole multiples of this
+  size_within: Text?,      // with --step, how far off the size may be at worst
+  length_within: Text?,    // with --step, how far the length as cut may be from the exact one
   top: Text?,              // show only the first N arrangements
   rejected: Bool,          // list what was rejected, and why
 }
@@ -38,6 +40,8 @@ pub Options is cli.Cli {
   beam as "--beam MM",
   error as "--error MM",
   step as "--step MM",
+  size_within as "--size-within PERCENT",
+  length_within as "--length-within MM",
   top as "--top N"
 }
 
@@ -63,6 +67,8 @@ pub spec fn Request.is_as_typed(self, options: Options) -> Bool {
     and @beam.width?.number() == options.beam.map(text => meaning(text))
     and @error.number() == meaning(options.error)
     and @cutting?.step.number() == options.step.map(text => meaning(text))
+    and @cutting?.size_within?.number() == options.size_within.map(text => meaning(text))
+    and @cutting?.length_within?.number() == options.length_within.map(text => meaning(text))
     and @top.map(most => Number.of(most.value())) == options.top.map(text => meaning(text))
     and @stock.size == options.lenses.size
     and every at, each in @stock {
@@ -115,8 +121,15 @@ pub fn Request.of(options: Options) -> Request {
 }
 
 fn cutting_of(options: Options) -> Cutting? {
-  step = try options.step
-  Cutting { step: positive("--step", step) }
+  size_within = limit("--size-within", options.size_within, options.step)
+  length_within = limit("--length-within", options.length_within, options.step)
+  Cutting { step: positive("--step", try options.step), size_within, length_within }
+}
+
+fn limit(what: Str, given: Text?, step: Text?) -> NonNegative? {
+  text = try given
+  if step is none { fail Mistake { message: "{what} needs --step" } }
+  non_negative(what, text)
 }
 
 fn lens(name: Str, text: Str, usual_mount: Positive) -> Lens {

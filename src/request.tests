@@ -56,3 +56,11 @@ test "--top takes a whole number from 1 up, however it's written" {
   expect mistake("{job} --top {wrong}")
     == "--top has to be a whole number from 1 up, not \"{wrong}\""
 }
+
+test "a limit may be 0, can't be negative, and needs --step" {
+  job = "50:25 50:25 -o 100 -m 1 -l 400"
+  option = each("--size-within", "--length-within")
+  expect mistake("{job} --step 1 {option} 0") == "none"
+  expect mistake("{job} --step 1 {option} -0.1") == "{option} can't be negative"
+  expect mistake("{job} {option} 1") == "{option} needs --step"
+}

@@ -7,8 +7,16 @@ import ./optics { Layout, Ray, room_needed }
 import ./surd { NonNegative, Positive, Surd, floor }
 import ./worst_case { Spread, spread_of }
 
-// Spacers are cut in whole multiples of `step`.
-pub data Cutting { step: Positive }
+pub data Cutting {
+  step: Positive,                    // Spacers are cut in whole multiples of this.
+  size_within: NonNegative? = none,  // In percent.
+  length_within: NonNegative? = none,
+}
+
+pub fn Cutting.has_limit(self) -> Bool { @size_within is not none or @length_within is not none }
+
+// How a cut meets the limits, from best to worst.
+pub type Standing = within_and_clear | within_but_clipped | not_within
 
 // An arrangement as it's built with these spacers, with the screen moved to the focus.
 pub type Cut {
@@ -17,13 +25,14 @@ pub type Cut {
   pub readonly magnification: Surd,
   pub readonly light: Light,
   pub readonly worst: Spread?,  // This is none if the image is lost at worst.
+  pub readonly is_within: Bool,
 }
 
 // Returns none if no cut has a usable image.
 pub fn best_cut(planned: Arrangement, beam: Beam, error: Positive, cutting: Cutting) -> Cut? {
   var best: Cut? = none
   for spacers in combinations(planned.layout, cutting.step) {
-    cut = Cut.of(planned, spacers, beam, error) else continue
+    cut = Cut.of(planned, spacers, beam, error, cutting) else continue
 
     // A tie goes to the earlier cut, which has the shorter spacers.
     if best is some(rival) and not cut.beats(rival, planned) { continue }
@@ -56,7 +65,13 @@ fn multiple(count: Integer, step: Positive) -> NonNegative {
 }
 
 // Returns none if these spacers don't form a usable image.
-fn Cut.of(planned: Arrangement, spacers: [NonNegative], beam: Beam, error: Positive) -> Cut? {
+fn Cut.of(
+  planned: Arrangement,
+  spacers: [NonNegative],
+  beam: Beam,
+  error: Positive,
+  cutting: Cutting,
+) -> Cut? {
   require spacers.size == planned.layout.lenses.size - 1
 
   lenses = planned.layout.lenses
@@ -71,16 +86,37 @@ fn Cut.of(planned: Arrangement, spacers: [NonNegative], beam: Beam, error: Posit
 
   image = try usable_image(axial, lenses[lenses.size - 1], wanted)
   layout = Layout { lenses, gaps: gaps + [image.behind] }
+  worst = spread_of(layout, wanted, error)
   Cut {
     spacers,
     layout,
     magnification: image.magnification,
     light: Light.through(layout, beam),
-    worst: spread_of(layout, wanted, error),
+    worst,
+    is_within: cutting.accepts(worst, length_miss(layout, planned)),
   }
 }
 
+fn Cutting.accepts(self, worst: Spread?, miss: Surd) -> Bool {
+  spread = worst else return false
+  growths = [spread.growth.least, spread.growth.greatest]
+  @has_limit()
+    and growths.all(growth => meets(growth.times(Surd.of(100)).abs(), @size_within))
+    and meets(miss, @length_within)
+}
+
+fn meets(amount: Surd, limit: NonNegative?) -> Bool {
+  if limit is some(most) { amount.at_most(most) } else { true }
+}
+
+pub fn Cut.standing(self) -> Standing {
+  if not @is_within { return :not_within }
+  if @light.clears() { :within_and_clear } else { :within_but_clipped }
+}
+
 fn Cut.beats(self, rival: Cut, planned: Arrangement) -> Bool {
+  if @standing() != rival.standing() { return Int(@standing()) < Int(rival.standing()) }
+
   wanted = planned.target.magnification
   (miss, rival_miss) = (@magnification.minus(wanted).abs(), rival.magnification.minus(wanted).abs())
   if not miss.equals(rival_miss) { return miss.at_most(rival_miss) }
