@@ -544,3 +544,105 @@ test "a limit without --step exits with 2" with scenarios {
       == CommandResult { exit_code: 2, stderr: "spacing: --size-within needs --step\n" }
   })
 }
+
+// A report's counts and titles, and its lines on spacers.
+fn outline(job: Str) -> Text {
+  starts = ["Found", "Within", "Showing", "Arrangement", "  Spacers", "  As", "  At", "  It's"]
+  lines = run_command(job).stdout.lines()
+  lines.filter(line => starts.any(start => line.starts_with(start))).join("\n")
+}
+
+test "a shortlist has those that are within tolerance and clear, out of all 204" with scenarios {
+  expected = """
+    Found 204 arrangements: 28 clear of every rim, 176 clipped.
+    Within tolerance: 2 clear of every rim, 6 clipped.
+    Showing the first 2 of 204.
+    Arrangement 1: L6 L9 L7, the light clears every rim
+      Spacers: 98 mm after L6, 148.5 mm after L9.
+      As cut: magnification -1.9999, image 13.539 mm behind L7, overall 350.039 mm, clear of every rim.
+      At worst: size -0.2993% to +0.2878%, image 13.061 to 14.014 mm behind L7.
+      It's within tolerance.
+    Arrangement 2: L6 L9 L8, the light clears every rim
+      Spacers: 99 mm after L6, 140.5 mm after L9.
+      As cut: magnification -1.9997, image 20.418 mm behind L8, overall 349.918 mm, clear of every rim.
+      At worst: size -0.1251% to +0.0976%, image 19.941 to 20.894 mm behind L8.
+      It's within tolerance.
+    """
+
+  with_tool(() => {
+    stock = "25:12.7 30:25.4 40:25.4 50:25.4 60:25.4 75:25.4 100:25.4 150:25.4 200:50.8 "
+      + "-25:12.7 -50:25.4 -100:25.4"
+    limits = "--step 0.5 --size-within 0.6 --length-within 1"
+    expect outline("{stock} -o 80 -m -2 -l 350 --field 5 {limits} --top 2") == expected
+  })
+}
+
+test "a telescope is cut from its printed place, and the rest keep their order" with scenarios {
+  expected = """
+    Found 4 arrangements: 1 clear of every rim, 3 clipped.
+    Within tolerance: 1 clear of every rim, 0 clipped.
+    Arrangement 1: L1 L2 L5, the light clears every rim
+      Spacers: 137 mm after L1, 95 mm after L2.
+      As cut: magnification 1.0000, image 58.000 mm behind L5, overall 400.000 mm, clear of every rim.
+      At worst: size -0.2315% to +0.2333%, image 57.798 to 58.203 mm behind L5.
+      It's within tolerance.
+    Arrangement 2: L1 L2, the light is CLIPPED
+      Spacers: 195 mm after L1.
+      As cut: magnification 1.0000, image 100.000 mm behind L2, overall 400.000 mm, CLIPPED by L2.
+      At worst: size -0.5968% to +0.6032%, image 99.801 to 100.201 mm behind L2.
+      It's NOT within tolerance.
+    Arrangement 3: L1 L3 L2, the light is CLIPPED
+      Spacers: 95 mm after L1, 95 mm after L3.
+      As cut: magnification 1.0000, image 100.000 mm behind L2, overall 400.000 mm, CLIPPED by L2.
+      At worst: size -0.9915% to +1.0087%, image 99.702 to 100.302 mm behind L2.
+      It's NOT within tolerance.
+    Arrangement 4: L1 L4 L2, the light is CLIPPED
+      Spacers: 95 mm after L1, 95 mm after L4.
+      As cut: magnification 1.0000, image 100.000 mm behind L2, overall 400.000 mm, CLIPPED by L2.
+      At worst: size -1.1877% to +1.2125%, image 99.703 to 100.303 mm behind L2.
+      It's NOT within tolerance.
+    """
+
+  with_tool(() => {
+    job = "50:12.5 50:12.5 -100:25 -50:12.5 50:12.5 -o 100 -m 1 -l 400 --pair-slack 5 --field 1"
+    expect outline("{job} --step 1 --size-within 0.5") == expected
+  })
+}
+
+test "a cut may be clipped where the exact gaps clear" with scenarios {
+  expected = """
+    Found 3 arrangements: 3 clear of every rim, 0 clipped.
+    Within tolerance: 1 clear of every rim, 0 clipped.
+    Arrangement 1: L5 L4, the light clears every rim
+      Spacers: 299 mm after L5.
+      As cut: magnification 1.0050, image 200.503 mm behind L4, overall 600.003 mm, clear of every rim.
+      At worst: size +0.1009% to +0.9070%, image 200.301 to 200.705 mm behind L4.
+      It's within tolerance.
+    Arrangement 2: L5 L1 L4, the light clears every rim
+      Spacers: 100 mm after L5, 199 mm after L1.
+      As cut: magnification 0.9805, image 200.010 mm behind L4, overall 600.010 mm, CLIPPED by L4.
+      At worst: size -3.1889% to -0.6853%, image 199.720 to 200.305 mm behind L4.
+      It's NOT within tolerance.
+    Arrangement 3: L5 L2 L4, the light clears every rim
+      Spacers: 100 mm after L5, 199 mm after L2.
+      As cut: magnification 0.9805, image 200.010 mm behind L4, overall 600.010 mm, CLIPPED by L4.
+      At worst: size -3.1889% to -0.6853%, image 199.720 to 200.305 mm behind L4.
+      It's NOT within tolerance.
+    """
+
+  with_tool(() => {
+    job = "-25:50 -25:12.5 -25:12.5 100:25 50:25 -o 100 -m 1 -l 600 --mount 0.5 --beam 12.5"
+    expect outline("{job} --step 1 --size-within 2 --length-within 2") == expected
+  })
+}
+
+test "the counts within tolerance need a limit, and a line on what was found" with scenarios {
+  with_tool(() => {
+    expect not run_command("{relay} --step 1").stdout.contains("tolerance")
+    expect run_command("{relay} --step 1 --size-within 0").stdout
+      .contains("clipped.\nWithin tolerance: 0 clear of every rim, 0 clipped.\n\n")
+
+    misfit = "50:25 75:25 -o 80 -m 2 -l 600"
+    expect run_command("{misfit} --step 1 --size-within 1") == run_command(misfit)
+  })
+}

@@ -8,9 +8,9 @@ import ./numerals { exact, rounded, signed }
 import ./optics { Layout, Lens, Target, total }
 import ./request { Request }
 import ./search { Findings, Offer, Rejection }
-import ./shortlist { shown_count }
+import ./shortlist { rank, shown_count }
 import ./sliding { Travel }
-import ./spacers { Cut, best_cut }
+import ./spacers { Cut, Standing, best_cut }
 import ./surd { NonNegative, Positive, Rational, Surd }
 import ./tolerance { MovedImage, leaves_room_for_screen }
 import ./whole_object
@@ -29,19 +29,25 @@ pub fn write<E>(request: Request, findings: Findings, add: fn([u8]) fails E) {
 
   claim before describe_offer(number, offer, field, error) {
     number == describe_offer.calls.size + 1
-      and findings.offers.get(number - 1) == offer
+      and findings.offers.get(rank(findings.offers, request).order[number - 1]) == offer
       and field == request.beam.field
       and error == request.error
   }
 
   add(heading(request))
   add("\n{summary(findings.offers)}\n")
+  ranking = rank(findings.offers, request)
+  if ranking.standings is some(standings) and not standings.is_empty() {
+    add("{tolerance_summary(standings)}\n")
+  }
+
   shown = shown_count(findings.offers.size, request.top)
   if shown < findings.offers.size {
     add("Showing the first {shown.with_commas()} of {findings.offers.size.with_commas()}.\n")
   }
 
-  for at, offer in findings.offers[..shown] {
+  for at, position in ranking.order[..shown] {
+    offer = findings.offers[position]
     add("\n{describe_offer(at + 1, offer, request.beam.field, request.error)}")
     if request.cutting is some(cutting) {
       cut = best_cut(offer.arrangement, request.beam, request.error, cutting)
@@ -91,6 +97,13 @@ fn summary(offers: [Offer]) -> Text {
   clipped_count = offers.size - clear_count
   "Found {offers.size.with_noun("arrangement", "arrangements")}: "
     + "{clear_count.with_commas()} clear of every rim, {clipped_count.with_commas()} clipped."
+}
+
+fn tolerance_summary(standings: [Standing]) -> Text {
+  clear_count = standings.count(standing => standing is :within_and_clear)
+  clipped_count = standings.count(standing => standing is :within_but_clipped)
+  "Within tolerance: {clear_count.with_commas()} clear of every rim, "
+    + "{clipped_count.with_commas()} clipped."
 }
 
 fn describe_offer(number: Int, offer: Offer, field: NonNegative, error: Positive) -> Text {

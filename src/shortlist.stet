@@ -1,5 +1,29 @@
-// Decides which arrangements are shown.
+// Decides which arrangements are shown, and in what order.
 import big { Integer }
+import ./request { Request }
+import ./search { Offer }
+import ./spacers { Standing, best_cut }
+
+pub data Ranking {
+  order: List<Size>,           // Positions among the offers, best first.
+  standings: List<Standing>?,  // One for each offer, if the user gave a limit.
+}
+
+// The cuts aren't kept, since that would take as much memory again as the offers do.
+pub fn rank(offers: [Offer], request: Request) -> Ranking {
+  var order = List.filled_by(offers.size, at => Size(at))
+  if request.cutting is some(cutting) and cutting.has_limit() {
+    standings: List<Standing> = offers.map(offer => {
+      best_cut(offer.arrangement, request.beam, request.error, cutting)?.standing() else :not_within
+    })
+
+    // The sort is stable, so each group keeps the search's order.
+    order.sort_by_int(at => Int(standings[at]))
+    return Ranking { order, standings }
+  }
+
+  Ranking { order, standings: none }
+}
 
 // How many of the arrangements that were found are shown.
 pub fn shown_count(found: Size, top: Integer?) -> Size {
