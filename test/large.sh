@@ -7,6 +7,15 @@ found=$(sed -n 's/^Found \([0-9,]*\) .*/\1/p' out | tr -d ,)
 [ "$found" -gt 10000 ]
 [ "$found" = "$(grep -c '^Arrangement ' out)" ]
 
+# Every one of those is cut and judged, though only the best are shown.
+"$PROGRAM" $(seq -f '%g.3:25.4' 20 7 293) --object 80.5 --magnification 2.5 --length 900 \
+  --step 0.5 --size-within 1 --top 1000 > best
+[ "$(grep '^Found' out)" = "$(grep '^Found' best)" ]
+grep -q '^Showing the first 1,000 of 23,812\.$' best
+[ "$(grep -c "^  It's within tolerance" best)" = 1000 ]
+clear=$(sed -n 's/^Within tolerance: \([0-9]*\) .*/\1/p' best)
+[ "$clear" = "$(grep -c '^  As cut.*clear of every rim' best)" ]
+
 # Here every triple is a telescope that's clipped everywhere, and each arrangement has a line on the
 # whole object.
 "$PROGRAM" $(seq -f '50:%g' 10 29) -o 100 -m 1 -l 400 --field 8 --beam 30 > out
@@ -21,6 +30,11 @@ grep -q 'No arrangement fits' out
 
 "$PROGRAM" "50.${zeros}1:25" "75.${zeros}3:25" 100:25 -o "80.${zeros}7" -m 2 -l 600 > out
 grep -q 'L2 to L3  *222.651 .*√' out
+
+# A step that's finer than a float holds gives spacers that are still written in full.
+"$PROGRAM" 50:25 75:25 -100:20 -o 80 -m -2 -l 300 --step "0.${zeros}1" --length-within "0.${zeros}9" > out
+grep -qE '^  Spacers: 56\.[0-9]{499,500} mm after L1' out
+grep -q "It's within tolerance" out
 
 # Sixty of each of five kinds of lens give the same arrangements as three of each.
 copies() {
