@@ -27,6 +27,10 @@ pub fn write<E>(request: Request, findings: Findings, add: fn([u8]) fails E) {
     describe_offer.calls.size == shown_count(findings.offers.size, request.top)
   }
 
+  claim before describe_offer(number, offer, _, _) {
+    request.cutting?.has_limit() == true or findings.offers.get(number - 1) == offer
+  }
+
   claim before describe_offer(number, offer, field, error) {
     number == describe_offer.calls.size + 1
       and findings.offers.get(rank(findings.offers, request).order[number - 1]) == offer

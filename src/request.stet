@@ -8,6 +8,7 @@ import ./numerals
 import ./optics { Lens, Target }
 import ./spacers { Cutting }
 import ./surd { NonNegative, NonZero, Positive, Rational, exact_quotient }
+import ./value { Value }
 
 // Finds the gaps at which two or three stock lenses relay an image, and checks every rim.
 // Write each LENS as FOCAL:DIAMETER or FOCAL:DIAMETER:MOUNT, such as 50:25.4 or -75:25:8.
@@ -175,7 +176,10 @@ fn count(what: Str, text: Str) -> Integer {
   claim if succeeds { Number.of(result.value()) == meaning(text) }
 
   if numerals.parse(text) is some(given) and given.sign() > 0 {
-    if exact_quotient(given.whole, given.denominator) is some(whole) { return whole }
+    if exact_quotient(given.whole, given.denominator) is some(whole) {
+      proof numbers.equal_values(given.value(), Value.of(whole.value()))
+      return whole
+    }
   }
 
   fail Mistake { message: "{what} has to be a whole number from 1 up, not \"{text}\"" }

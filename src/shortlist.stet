@@ -11,6 +11,11 @@ pub data Ranking {
 
 // The cuts aren't kept, since that would take as much memory again as the offers do.
 pub fn rank(offers: [Offer], request: Request) -> Ranking {
+  // Each offer has one place, which only a limit can change.
+  claim is_permutation(result.order, range_list(0, offers.size))
+  claim (result.standings is none) == (request.cutting?.has_limit() != true)
+  claim if result.standings is none { result.order == range_list(0, offers.size) }
+
   var order = List.filled_by(offers.size, at => Size(at))
   if request.cutting is some(cutting) and cutting.has_limit() {
     standings: List<Standing> = offers.map(offer => {
