@@ -2,7 +2,7 @@ import ./samples { number, stock, written }
 
 fn described(height: Str, slope: Str, wanted: Str) -> Text {
   axial = Ray { height: number(height), slope: number(slope) }
-  image = usable_image(axial, stock([50])[0], number(wanted)) else return "none"
+  image = usable_image(axial, stock([50]), number(wanted)) else return "none"
   written([image.behind, image.magnification])
 }
 

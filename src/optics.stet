@@ -64,6 +64,8 @@ pub fn Ray.parallel() -> Ray { Ray { height: Surd.of(1), slope: Surd.of(0) } }
 
 // The ray as it leaves a lens that's this far ahead.
 pub fn Ray.through(self, distance: Surd, lens: Lens) -> Ray {
+  claim result.model() == @model().after_gap(distance.number()).after_lens(lens)
+
   height = @height.plus(@slope.times(distance))
   Ray { height, slope: @slope.minus(height.times(lens.power)) }
 }

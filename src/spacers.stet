@@ -1,11 +1,12 @@
 // Chooses spacers that can be cut, and works out what an arrangement does with them.
 import big { Integer }
-import ./arrangement { Arrangement }
-import ./focus { usable_image }
+import ./arrangement { Arrangement, has_room, imaged, room_at }
+import ./focus { agrees_with_layout, are_fractions, has_usable_image, image_behind }
 import ./light { Beam, Light }
-import ./optics { Layout, Ray, room_needed }
+import ./number { Number }
+import ./optics { Layout, ModelRay, room_needed }
 import ./surd { NonNegative, Positive, Surd, floor }
-import ./worst_case { Spread, spread_of }
+import ./worst_case { Spread, is_worst, spread_of }
 
 pub data Cutting {
   step: Positive,                    // Spacers are cut in whole multiples of this.
@@ -28,8 +29,63 @@ pub type Cut {
   pub readonly is_within: Bool,
 }
 
+// The gap before each lens, with these spacers between the mounts and the object where it was.
+spec fn gaps_with(planned: Arrangement, spacers: [NonNegative]) -> [Number] {
+  claim are_fractions(result)
+
+  [planned.target.object_distance.number()] + range_list(0, spacers.size).map(at => {
+    room_at(planned.layout.lenses, at + 1).plus(spacers[at].number())
+  })
+}
+
+spec fn are_multiples(spacers: [NonNegative], step: Positive) -> Bool {
+  every spacer in spacers { is_multiple(spacer.number(), step.number()) }
+}
+
+spec fn is_multiple(length: Number, step: Number) -> Bool {
+  opaque
+
+  any count: Integer { length == Number.of(count.value()).times(step) }
+}
+
+// Whether all that this says is true of the planned lenses, when they're built with its spacers.
+pub spec fn Cut.is_true(
+  self,
+  planned: Arrangement,
+  beam: Beam,
+  error: Positive,
+  cutting: Cutting,
+) -> Bool {
+  opaque
+
+  lenses = planned.layout.lenses
+  wanted = planned.target.magnification.number()
+  @layout.lenses == lenses
+    and @spacers.size == lenses.size - 1
+    and are_multiples(@spacers, cutting.step)
+    and @layout.gaps[..lenses.size].map(gap => gap.number()) == gaps_with(planned, @spacers)
+    and imaged(@layout, ModelRay.axial()) == Number.of(0)
+    and imaged(@layout, ModelRay.parallel()) == @magnification.number()
+    and @magnification.number().sign() == wanted.sign()
+    and has_room(@layout, lenses.size)
+    and @light.describes(@layout, beam)
+    and is_worst(@worst, @layout, wanted, error.number())
+}
+
+spec fn is_unusable(planned: Arrangement, spacers: [NonNegative]) -> Bool {
+  opaque
+
+  wanted = planned.target.magnification.number()
+  not has_usable_image(planned.layout.lenses, gaps_with(planned, spacers), wanted)
+}
+
 // Returns none if no cut has a usable image.
 pub fn best_cut(planned: Arrangement, beam: Beam, error: Positive, cutting: Cutting) -> Cut? {
+  claim if result is some(cut) { cut.is_true(planned, beam, error, cutting) }
+  claim if result is none {
+    every spacers in combinations(planned.layout, cutting.step) { is_unusable(planned, spacers) }
+  }
+
   var best: Cut? = none
   for spacers in combinations(planned.layout, cutting.step) {
     cut = Cut.of(planned, spacers, beam, error, cutting) else continue
@@ -44,6 +100,8 @@ pub fn best_cut(planned: Arrangement, beam: Beam, error: Positive, cutting: Cutt
 
 // Every choice of spacers, in order of the first one's length, and then the second's.
 fn combinations(layout: Layout, step: Positive) -> List<List<NonNegative>> {
+  claim every spacers in result { are_multiples(spacers, step) }
+
   var found: List<List<NonNegative>> = [[]]
   for gap in 1..layout.lenses.size {
     choices = nearest_multiples(layout.gaps[gap].minus(room_needed(layout.lenses, gap)), step)
@@ -55,12 +113,16 @@ fn combinations(layout: Layout, step: Positive) -> List<List<NonNegative>> {
 
 // The multiples just below and just above a length, or that length alone if it's a multiple.
 fn nearest_multiples(length: Surd, step: Positive) -> List<NonNegative> {
+  claim are_multiples(result, step)
+
   count = floor(length.over(step))
   below = multiple(count, step)
   if below.equals(length) { [below] } else { [below, multiple(count.add_int(1), step)] }
 }
 
 fn multiple(count: Integer, step: Positive) -> NonNegative {
+  claim is_multiple(result.number(), step.number())
+
   Surd.fraction(count, Integer.from_int(1)).times(step)
 }
 
@@ -73,6 +135,11 @@ fn Cut.of(
   cutting: Cutting,
 ) -> Cut? {
   require spacers.size == planned.layout.lenses.size - 1
+  proved require are_multiples(spacers, cutting.step)
+  claim match result {
+    some(cut) => cut.is_true(planned, beam, error, cutting)
+    none => is_unusable(planned, spacers)
+  }
 
   lenses = planned.layout.lenses
   wanted = planned.target.magnification
@@ -81,11 +148,15 @@ fn Cut.of(
     gaps.push(room_needed(lenses, at + 1).plus(spacer).reduced())
   }
 
-  var axial = Ray.axial()
-  for at, lens in lenses { axial = axial.through(gaps[at], lens) }
-
-  image = try usable_image(axial, lenses[lenses.size - 1], wanted)
+  spec model_gaps = gaps_with(planned, spacers)
+  prove gaps.map(gap => gap.number()) == model_gaps
+  image = try image_behind(lenses, gaps, wanted)
   layout = Layout { lenses, gaps: gaps + [image.behind] }
+  proof {
+    agrees_with_layout(layout, model_gaps, ModelRay.axial())
+    agrees_with_layout(layout, model_gaps, ModelRay.parallel())
+  }
+
   worst = spread_of(layout, wanted, error)
   Cut {
     spacers,

@@ -322,4 +322,24 @@ proof fn least_of_one_more(found: Surd, numbers: [Surd], at: Int) {
   }
 }
 
-pub fn greatest(numbers: [Surd]) -> Surd { least(numbers.map(each => each.negated())).negated() }
+pub fn greatest(numbers: [Surd]) -> Surd {
+  claim any each in numbers { each.number() == result.number() }
+  claim if can_be_ordered(numbers) {
+    every each in numbers { each.number().at_most(result.number()) }
+  }
+
+  negations = numbers.map(each => each.negated())
+  lowest = least(negations)
+  prove every at, each in numbers { negations[at].number().negated() == each.number() } by {
+    algebra.negate(each.number(), each.number())
+  }
+
+  proof if can_be_ordered(numbers) {
+    prove can_be_ordered(negations)
+    prove every at, each in numbers { each.number().at_most(lowest.number().negated()) } by {
+      order.compare(lowest.number(), negations[at].number())
+    }
+  }
+
+  lowest.negated()
+}

@@ -1,7 +1,7 @@
 // Every ray matrix has determinant 1, so the axial ray alone gives an image's magnification.
 part of tolerance
 
-spec fn determinant(a: ModelRay, b: ModelRay) -> Number {
+pub spec fn determinant(a: ModelRay, b: ModelRay) -> Number {
   a.height.times(b.slope).minus(b.height.times(a.slope))
 }
 
@@ -58,7 +58,7 @@ proof fn determinant_is_one(layout: Layout, gap: Int) {
   }
 }
 
-proof fn kept_by_gap(a: ModelRay, b: ModelRay, distance: Number, k: Int) {
+pub proof fn kept_by_gap(a: ModelRay, b: ModelRay, distance: Number, k: Int) {
   require a.is_in(k), b.is_in(k), distance.is_in(k)
   claim determinant(a.after_gap(distance), b.after_gap(distance)) == determinant(a, b)
 
@@ -69,7 +69,7 @@ proof fn kept_by_gap(a: ModelRay, b: ModelRay, distance: Number, k: Int) {
   common_term(a.height.times(b.slope), b.height.times(a.slope), common, k)
 }
 
-proof fn kept_by_lens(a: ModelRay, b: ModelRay, lens: Lens, k: Int) {
+pub proof fn kept_by_lens(a: ModelRay, b: ModelRay, lens: Lens, k: Int) {
   require a.is_in(k), b.is_in(k)
   claim determinant(a.after_lens(lens), b.after_lens(lens)) == determinant(a, b)
 
@@ -92,7 +92,7 @@ proof fn swap_factors(a: Number, middle: Number, b: Number, k: Int) {
   commute(middle, b)
 }
 
-proof fn common_term(a: Number, b: Number, common: Number, k: Int) {
+pub proof fn common_term(a: Number, b: Number, common: Number, k: Int) {
   require a.is_in(k), b.is_in(k), common.is_in(k)
   claim a.plus(common).minus(b.plus(common)) == a.minus(b)
 
