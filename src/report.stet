@@ -1,7 +1,7 @@
 // Words what the search found.
 import unicode
 import ./arrangement { Arrangement }
-import ./light { Light }
+import ./light { Beam, Light }
 import ./notation { printed_meaning }
 import ./number as numbers { Number }
 import ./numerals { exact, rounded, signed }
@@ -10,7 +10,7 @@ import ./request { Request }
 import ./search { Findings, Offer, Rejection }
 import ./shortlist { rank, shown_count }
 import ./sliding { Travel }
-import ./spacers { Cut, Standing, best_cut }
+import ./spacers { Cut, Cutting, Standing, best_cut }
 import ./surd { NonNegative, Positive, Rational, Surd }
 import ./tolerance { MovedImage, leaves_room_for_screen }
 import ./whole_object
@@ -38,6 +38,15 @@ pub fn write<E>(request: Request, findings: Findings, add: fn([u8]) fails E) {
       and error == request.error
   }
 
+  // The spacers are for the offer that they follow, with the user's own light, error and limits.
+  claim before spacer_note(planned, beam, error, cutting) {
+    latest = rank(findings.offers, request).order[describe_offer.calls.size - 1]
+    beam == request.beam
+      and error == request.error
+      and request.cutting == cutting
+      and findings.offers.get(latest)?.arrangement == planned
+  }
+
   add(heading(request))
   add("\n{summary(findings.offers)}\n")
   ranking = rank(findings.offers, request)
@@ -54,9 +63,7 @@ pub fn write<E>(request: Request, findings: Findings, add: fn([u8]) fails E) {
     offer = findings.offers[position]
     add("\n{describe_offer(at + 1, offer, request.beam.field, request.error)}")
     if request.cutting is some(cutting) {
-      cut = best_cut(offer.arrangement, request.beam, request.error, cutting)
-      add("\n{describe_cut(cut)}")
-      if cutting.has_limit() { add("  {tolerance_verdict(cut)}\n") }
+      add("\n{spacer_note(offer.arrangement, request.beam, request.error, cutting)}")
     }
   }
 
@@ -273,7 +280,21 @@ fn moved_cells(image: MovedImage, target: Target) -> List<Text> {
   cells
 }
 
+fn spacer_note(planned: Arrangement, beam: Beam, error: Positive, cutting: Cutting) -> Text {
+  claim before describe_cut(shown) {
+    if shown is some(cut) { cut.is_true(planned, beam, error, cutting) } else { true }
+  }
+
+  claim before tolerance_verdict(judged) { describe_cut(judged) returned _ }
+
+  best = best_cut(planned, beam, error, cutting)
+  lines = describe_cut(best)
+  if cutting.has_limit() { "{lines}  {tolerance_verdict(best)}\n" } else { lines }
+}
+
 fn describe_cut(best: Cut?) -> Text {
+  claim before clearance(layout, lit) { best?.layout == layout and best?.light == lit }
+
   cut = best else return "  No spacers form a usable image.\n"
   lens_names = names(cut.layout.lenses)
   last = lens_names[lens_names.size - 1]
@@ -295,6 +316,8 @@ fn at_worst(worst: Spread?, last_lens: Str) -> Text {
 }
 
 fn clearance(layout: Layout, lit: Light) -> Text {
+  claim (result == "clear of every rim") == lit.clears()
+
   if lit.clears() { return "clear of every rim" }
 
   clipping = picked_names(layout, lit.passages.map(passage => not passage.clears))
@@ -302,6 +325,8 @@ fn clearance(layout: Layout, lit: Light) -> Text {
 }
 
 fn tolerance_verdict(best: Cut?) -> Str {
+  claim (result == "It's within tolerance.") == (best?.is_within == true)
+
   is_within = best is some(cut) and cut.is_within
   if is_within { "It's within tolerance." } else { "It's NOT within tolerance." }
 }

@@ -1,12 +1,14 @@
 // Chooses spacers that can be cut, and works out what an arrangement does with them.
 import big { Integer }
 import ./arrangement { Arrangement, has_room, imaged, room_at }
-import ./focus { agrees_with_layout, are_fractions, has_usable_image, image_behind }
+import ./focus { ModelImage, agrees_with_layout, are_fractions, has_usable_image, image_behind }
 import ./light { Beam, Light }
 import ./number { Number }
-import ./optics { Layout, ModelRay, room_needed }
+import ./optics { Layout, ModelRay, room_needed, total }
+import ./order { cancel_sides, chain, compare, within }
 import ./surd { NonNegative, Positive, Surd, floor }
-import ./worst_case { Spread, is_worst, spread_of }
+import ./value { Value }
+import ./worst_case { Build, Spread, growth_of, is_worst, spread_of }
 
 pub data Cutting {
   step: Positive,                    // Spacers are cut in whole multiples of this.
@@ -70,6 +72,20 @@ pub spec fn Cut.is_true(
     and has_room(@layout, lenses.size)
     and @light.describes(@layout, beam)
     and is_worst(@worst, @layout, wanted, error.number())
+    and @is_within == cutting.allows(@worst, total(@layout.gaps).minus(total(planned.layout.gaps)))
+}
+
+spec fn Cutting.allows(self, worst: Spread?, extra_length: Number) -> Bool {
+  spread = worst else return false
+  (@size_within is not none or @length_within is not none)
+    and @allows_growth(spread.growth.least.number())
+    and @allows_growth(spread.growth.greatest.number())
+    and if @length_within is some(most) { extra_length.abs().at_most(most.number()) } else { true }
+}
+
+spec fn Cutting.allows_growth(self, growth: Number) -> Bool {
+  percent = @size_within else return true
+  growth.times(Number.of(100)).abs().at_most(percent.number())
 }
 
 spec fn is_unusable(planned: Arrangement, spacers: [NonNegative]) -> Bool {
@@ -198,4 +214,59 @@ fn Cut.beats(self, rival: Cut, planned: Arrangement) -> Bool {
 // How far a layout's overall length is from the arrangement's own, which may have used its slack.
 fn length_miss(layout: Layout, planned: Arrangement) -> Surd {
   layout.length().minus(planned.layout.length()).abs()
+}
+
+// If a cut is said to be within tolerance, then no errors up to `error` lose its image, or take its
+// size past the limit.
+pub proof fn stays_within_tolerance(
+  cut: Cut,
+  planned: Arrangement,
+  beam: Beam,
+  error: Positive,
+  cutting: Cutting,
+  build: Build,
+  image: ModelImage,
+) {
+  spec (lenses, wanted) = (planned.layout.lenses, planned.target.magnification.number())
+
+  require cut.is_true(planned, beam, error, cutting), cut.is_within
+  require build.is_near(cut.layout, error.number())
+
+  claim build.keeps_image(lenses, wanted)
+  claim if image.is_formed_by(lenses, build.gaps) {
+    cutting.allows_growth(growth_of(image, wanted))
+  }
+
+  some(spread) = cut.worst else return
+  prove spread.covers(cut.layout, wanted, error.number())
+  some(percent) = cutting.size_within else return
+  if not image.is_formed_by(lenses, build.gaps) { return }
+
+  focus.axial_ray_shows_image(image, lenses, build.gaps)
+  within_between(
+    spread.growth.least.number(),
+    growth_of(image, wanted),
+    spread.growth.greatest.number(),
+    percent.number(),
+  )
+}
+
+proof fn within_between(low: Number, x: Number, high: Number, percent: Number) {
+  spec hundred = Number.of(100)
+
+  require every n in [low, x, high, percent] { n.is_in(0) }
+  require low.at_most(x), x.at_most(high)
+  require low.times(hundred).abs().at_most(percent), high.times(hundred).abs().at_most(percent)
+
+  claim x.times(hundred).abs().at_most(percent)
+
+  number.sign_of_value(Value.of(100))
+  cancel_sides(hundred, low, x)
+  cancel_sides(hundred, x, high)
+  within(low.times(hundred), percent)
+  within(x.times(hundred), percent)
+  within(high.times(hundred), percent)
+  compare(low.times(hundred), x.times(hundred))
+  chain(x.times(hundred), high.times(hundred), percent)
+  chain(x.times(hundred).negated(), low.times(hundred).negated(), percent)
 }

@@ -22,7 +22,8 @@ import ./order {
 import ./surd { NonZero, Positive, Surd, greatest, least }
 import ./tolerance { common_term }
 
-pub data Range { least: Surd, greatest: Surd }
+pub type Range { pub readonly least: Surd, pub readonly greatest: Surd }
+  claim @least.number().is_in(0) and @greatest.number().is_in(0)
 
 pub spec fn Range.includes(self, x: Number) -> Bool {
   @least.number().at_most(x) and x.at_most(@greatest.number())
