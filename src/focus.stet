@@ -102,7 +102,6 @@ pub fn usable_image(axial: Ray, lenses: [Lens], wanted: NonZero) -> Image? {
     }
   } by {
     only_one_image(image, axial.model())
-    if result is some(found) { only_one_image(found.model(), axial.model()) }
   }
 
   if axial.slope.sign() != wanted.sign() { return none }

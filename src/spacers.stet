@@ -7,7 +7,6 @@ import ./number { Number }
 import ./optics { Layout, ModelRay, room_needed, total }
 import ./order { cancel_sides, chain, compare, within }
 import ./surd { NonNegative, Positive, Surd, floor }
-import ./value { Value }
 import ./worst_case { Build, Spread, growth_of, is_worst, spread_of }
 
 pub data Cutting {
@@ -260,11 +259,9 @@ proof fn within_between(low: Number, x: Number, high: Number, percent: Number) {
 
   claim x.times(hundred).abs().at_most(percent)
 
-  number.sign_of_value(Value.of(100))
   cancel_sides(hundred, low, x)
   cancel_sides(hundred, x, high)
   within(low.times(hundred), percent)
-  within(x.times(hundred), percent)
   within(high.times(hundred), percent)
   compare(low.times(hundred), x.times(hundred))
   chain(x.times(hundred), high.times(hundred), percent)

@@ -128,9 +128,7 @@ pub fn spread_of(layout: Layout, wanted: NonZero, error: Positive) -> Spread? {
 
   rays = extreme_rays(layout, error)
   var images = List<Image>()
-  for at, ray in rays {
-    invariant are_usable_images(images, rays[..at], layout.lenses, wanted.number())
-
+  for ray in rays {
     image = usable_image(ray, layout.lenses, wanted) else {
       proof lost_with_ray(ray.model(), layout, wanted.number(), error.number())
       return none

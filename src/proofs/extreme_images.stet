@@ -33,9 +33,6 @@ proof fn lost_when_all_are_short(layout: Layout, wanted: Number, error: Number) 
   } by {
     ends_are_in_order(layout.gaps[at].number(), error)
   }
-
-  prove build.is_near(layout, error)
-  prove not build.keeps_image(layout.lenses, wanted)
 }
 
 proof fn lost_with_ray(ray: ModelRay, layout: Layout, wanted: Number, error: Number) {
@@ -54,8 +51,6 @@ proof fn lost_with_ray(ray: ModelRay, layout: Layout, wanted: Number, error: Num
     } by {
       axial_ray_shows_image(image, layout.lenses, build.gaps)
     }
-
-    prove build.is_near(layout, error) and not build.keeps_image(layout.lenses, wanted)
   }
 }
 
@@ -84,7 +79,6 @@ proof fn forms_with_ray(image: ModelImage, ray: ModelRay, layout: Layout, error:
     if makes(build, ray, layout, error, layout.lenses.size) { can_form(image, layout, error) }
   } by {
     axial_ray_shows_image(image, layout.lenses, build.gaps)
-    prove build.is_near(layout, error)
   }
 }
 
@@ -120,7 +114,6 @@ proof fn covers_every_build(
     prove every image: ModelImage {
       if image.is_formed_by(layout.lenses, build.gaps) { image == image_of(ray) }
     } by {
-      axial_ray_shows_image(image, layout.lenses, build.gaps)
       only_one_image(image, ray)
     }
   }
@@ -164,7 +157,6 @@ proof fn image_is_among(
       and place_against(each.model(), wanted, nearest).at_most(zero)
       and zero.at_most(place_against(each.model(), wanted, furthest))
   } by {
-    prove spread.includes(images[at].model(), wanted)
     compare_sizes(images[at].model(), each.model(), wanted, smallest)
     compare_sizes(images[at].model(), each.model(), wanted, largest)
     compare_places(images[at].model(), each.model(), wanted, room)
@@ -199,7 +191,6 @@ proof fn slope_has_weights_sign(ray: ModelRay, weight: Number) {
 
   zero_and_one(ray.height)
   zero_and_one(ray.slope.times(weight))
-  sign_of_one()
   stays_positive(Number.of(1), ray.slope.times(weight))
   sign_of_product(ray.slope, weight)
 }
@@ -238,7 +229,6 @@ proof fn compare_sizes(image: ModelImage, ray: ModelRay, wanted: Number, limit: 
     zero_and_one(ray.height)
     regroup_product(ray.slope, wanted, limit.plus(one))
     zero_and_one(rate.times(limit.plus(one)))
-    commute(rate, limit.plus(one))
   }
 
   move_term(size, one)
@@ -273,7 +263,6 @@ proof fn compare_places(image: ModelImage, ray: ModelRay, wanted: Number, limit:
     zero_and_one(zero)
   }
 
-  common_term(limit.times(rate), image.behind.times(rate), start, 0)
   common_term(image.behind.times(rate), limit.times(rate), start, 0)
   cancel_sides(rate, limit, image.behind)
   cancel_sides(rate, image.behind, limit)

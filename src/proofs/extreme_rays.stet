@@ -55,7 +55,6 @@ proof fn first_extreme(rays: [Ray], layout: Layout, error: Number) {
   require rays.size == 1, rays[0].model() == ModelRay.axial()
   claim are_extremes(rays, layout, error, 0)
 
-  prove is_among(ModelRay.axial(), rays)
   prove makes(Build { gaps: [] }, ModelRay.axial(), layout, error, 0)
 }
 
@@ -101,7 +100,6 @@ proof fn one_more_gap(rays: [Ray], earlier: [Ray], layout: Layout, error: Number
     spec start = Build { gaps: build.gaps[..at] }
     spec ray = leaving(layout.lenses, start.gaps, ModelRay.axial())
     prove are_near(start.gaps, layout, error)
-    prove is_among(ray, earlier)
     stays_among(ray, rays, earlier, short, build.gaps[at], long, lens)
   }
 }
@@ -116,7 +114,6 @@ proof fn ends_are_in_order(gap: Number, error: Number) {
   at_most_itself(gap)
   at_most_itself(short)
   at_most_itself(long)
-  sign_of_negation(error)
   sign_of_sum(error, error)
   compare(error.negated(), error)
   negate(error, error)
@@ -135,7 +132,6 @@ proof fn can_go_on(ray: ModelRay, gap: Number, layout: Layout, error: Number, at
     if makes(build, ray, layout, error, at) { can_leave(next, layout, error, at + 1) }
   } by {
     spec longer = Build { gaps: build.gaps + [gap] }
-    prove longer.gaps[..at] == build.gaps
     prove makes(longer, next, layout, error, at + 1)
   }
 }

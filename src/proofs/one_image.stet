@@ -62,7 +62,6 @@ pub proof fn axial_ray_shows_image(image: ModelImage, lenses: [Lens], gaps: [Num
 
   claim image.is_formed_by(lenses, gaps) == image.is_shown_by(axial)
 
-  unfold image.is_formed_by(lenses, gaps)
   if not image.behind.is_in(0) or axial.after_gap(image.behind).height != Number.of(0) { return }
 
   spec parallel = leaving(lenses, gaps, ModelRay.parallel())
@@ -72,7 +71,6 @@ pub proof fn axial_ray_shows_image(image: ModelImage, lenses: [Lens], gaps: [Num
   zero_and_one(parallel.slope)
   move_term(height.times(axial.slope), Number.of(0))
   zero_and_one(height.times(axial.slope))
-  prove height.times(axial.slope) == Number.of(1)
   if image.is_shown_by(axial) {
     only_one_image(image, axial)
     only_one_image(ModelImage { behind: image.behind, magnification: height }, axial)
@@ -91,7 +89,6 @@ proof fn determinant_is_one(lenses: [Lens], gaps: [Number]) {
   if gaps.is_empty() {
     zero_and_one(Number.of(0))
     zero_and_one(Number.of(1))
-    move_term(Number.of(1), Number.of(0))
     return
   }
 
