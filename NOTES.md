@@ -19,7 +19,8 @@
    reach. Those that are said to limit the whole object's are the ones that its widest beam grazes.
 7. Rules 1, 2 and 3 hold wherever I'm told that a telescope may slide, and rule 5 wherever I'm told
    that it clears.
-8. These rules are about the numbers that I typed, and the gaps in the report's "exactly" column.
+8. These rules are about the numbers that I typed, the gaps in the report's "exactly" column and the
+   spacers as they're written.
 9. A spacing error's row gives the image's true place and size, and tells me if it turns the other
    way up. It warns me whenever the image ends up where a screen can't go.
 10. No place in a clipped telescope's range passes a wider beam from the object's center than the
@@ -55,17 +56,5 @@
 - A rejected candidate gets one reason: its first gap that's too tight, or else its length.
 - Rounding is to the nearest, with ties away from zero. A change that rounds to nothing keeps its
   sign, as in `+0.0000`, and a bare `0` means no change at all.
-- `--step` cuts each spacer, from one mount's face to the next, to the multiple just below or just
-  above its exact length. The object stays where it is, and the screen goes to the focus.
-- An image is usable if it's a finite distance away, the right way up, and no nearer than the last
-  mount's face.
-- Of the cuts with a usable image, one that's within tolerance and clear wins, and then one that's
-  within tolerance. Next come the nearest magnification, the nearest length to the arrangement's own,
-  the shorter first spacer and the shorter second.
-- A cut is within tolerance if there's a limit, it meets or equals each one, and its image isn't lost
-  at worst.
-- With a limit, arrangements that are within tolerance and clear as cut come first, then those that
-  are within tolerance but clipped, and then the rest. Each group keeps the usual order.
 - "No arrangement fits." isn't followed by the counts of those within tolerance.
-- `--top` shortens only the list of arrangements. The counts and the rejections cover everything.
 - `--top` goes by its number's value, so `2.0` and `4/2` are whole numbers, and none is too large.
