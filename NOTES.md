@@ -1,11 +1,12 @@
 # Notes
 
 ## Open questions about the spec
-- **Does an error "close a gap" when two mounts meet, or when the lenses do?** I took it as the error
-  table does: a gap closes once it's 0 or less, from one lens to the next or from the object to the
-  first. So a spacer that's shorter than `--error`, even one of 0, doesn't lose the image, and "At
-  worst" also covers errors that would press the mounts into each other. See
-  `50:25 100:25 -o 50 -m -2 -l 155 --step 1`.
+- **Should the iris's setting ever be rounded up?** The ticket asks for the multiple nearest to the
+  widest beam, in a line that says "the light clears every rim". When the nearest is above that beam,
+  the light is clipped there (rule 11), so the line would break rule 5. I kept the rule: in just those
+  cases you're given the multiple below, or `no setting will do` if that's 0. For example,
+  `40:25.4 -50:25.4 100:25.4 -o 80 -m -2 -l 350 --field 5 --top 1 --iris 2` passes 15.24 mm. It says
+  14 mm and not 16, which L3 clips. If you want the nearest even so, its line needs other words.
 
 ## Rules that must always hold
 1. Every arrangement that I'm offered focuses exactly, at my object distance, magnification and
@@ -19,8 +20,8 @@
    reach. Those that are said to limit the whole object's are the ones that its widest beam grazes.
 7. Rules 1, 2 and 3 hold wherever I'm told that a telescope may slide, and rule 5 wherever I'm told
    that it clears.
-8. These rules are about the numbers that I typed, the gaps in the report's "exactly" column and the
-   spacers as they're written.
+8. These rules are about the numbers that I typed, the gaps in the report's "exactly" column, and the
+   spacers and the iris's settings as they're written.
 9. A spacing error's row gives the image's true place and size, and tells me if it turns the other
    way up. It warns me whenever the image ends up where a screen can't go.
 10. No place in a clipped telescope's range passes a wider beam from the object's center than the
@@ -30,6 +31,9 @@
 12. The spacers that I'm given form a usable image, with the place, size and clearance that I'm told.
 13. Whatever errors up to `--error` I make, in all gaps at once, the image stays inside the unrounded
     "At worst" ranges.
+14. Every setting that I'm given is a whole multiple of my iris's MM, and more than 0.
+15. Apart from the iris lines and their blank lines, the report is the same with `--iris` as without
+    it.
 
 ## Other rules that a user would notice
 - The overall length runs from the object to the image.
@@ -58,3 +62,9 @@
   sign, as in `+0.0000`, and a bare `0` means no change at all.
 - "No arrangement fits." isn't followed by the counts of those within tolerance.
 - `--top` goes by its number's value, so `2.0` and `4/2` are whole numbers, and none is too large.
+- An error closes a gap when the lenses meet, or the object and the first lens do, and not when their
+  mounts do. So a spacer that's shorter than `--error`, even one of 0, doesn't lose the image.
+- The iris's setting is the widest multiple that clears every rim, at the exact gaps or, with
+  `--step`, at the chosen cut's. A telescope's is for its printed place, and not for its whole range.
+- `--beam` has no part in working out the setting. But it can still move a telescope, or decide which
+  cut is chosen, and the setting is then for those gaps.
