@@ -43,7 +43,7 @@ spec fn are_multiples(spacers: [NonNegative], step: Positive) -> Bool {
   every spacer in spacers { is_multiple(spacer.number(), step.number()) }
 }
 
-spec fn is_multiple(length: Number, step: Number) -> Bool {
+pub spec fn is_multiple(length: Number, step: Number) -> Bool {
   opaque
 
   any count: Integer { length == Number.of(count.value()).times(step) }
@@ -135,7 +135,7 @@ fn nearest_multiples(length: Surd, step: Positive) -> List<NonNegative> {
   if below.equals(length) { [below] } else { [below, multiple(count.add_int(1), step)] }
 }
 
-fn multiple(count: Integer, step: Positive) -> NonNegative {
+pub fn multiple(count: Integer, step: Positive) -> NonNegative {
   claim is_multiple(result.number(), step.number())
 
   Surd.fraction(count, Integer.from_int(1)).times(step)
