@@ -1,6 +1,7 @@
 // Words what the search found.
 import unicode
 import ./arrangement { Arrangement }
+import ./iris
 import ./light { Beam, Light }
 import ./notation { printed_meaning }
 import ./number as numbers { Number }
@@ -38,13 +39,10 @@ pub fn write<E>(request: Request, findings: Findings, add: fn([u8]) fails E) {
       and error == request.error
   }
 
-  // The spacers are for the offer that they follow, with the user's own light, error and limits.
-  claim before spacer_note(planned, beam, error, cutting) {
+  // The spacers and the iris are for the offer that they follow, with the user's own request.
+  claim before building_notes(planned, asked) {
     latest = rank(findings.offers, request).order[describe_offer.calls.size - 1]
-    beam == request.beam
-      and error == request.error
-      and request.cutting == cutting
-      and findings.offers.get(latest)?.arrangement == planned
+    asked == request and findings.offers.get(latest)?.arrangement == planned
   }
 
   add(heading(request))
@@ -62,9 +60,7 @@ pub fn write<E>(request: Request, findings: Findings, add: fn([u8]) fails E) {
   for at, position in ranking.order[..shown] {
     offer = findings.offers[position]
     add("\n{describe_offer(at + 1, offer, request.beam.field, request.error)}")
-    if request.cutting is some(cutting) {
-      add("\n{spacer_note(offer.arrangement, request.beam, request.error, cutting)}")
-    }
+    add(building_notes(offer.arrangement, request))
   }
 
   if findings.rejections.is_empty() { return }
@@ -280,14 +276,27 @@ fn moved_cells(image: MovedImage, target: Target) -> List<Text> {
   cells
 }
 
-fn spacer_note(planned: Arrangement, beam: Beam, error: Positive, cutting: Cutting) -> Text {
+// What ends an arrangement: its spacers and its iris, if they were asked for.
+fn building_notes(planned: Arrangement, request: Request) -> Text {
+  // The spacers are for the user's own light, error and limits.
   claim before describe_cut(shown) {
-    if shown is some(cut) { cut.is_true(planned, beam, error, cutting) } else { true }
+    request.cutting is some(cutting)
+      and if shown is some(cut) {
+        cut.is_true(planned, request.beam, request.error, cutting)
+      } else {
+        true
+      }
   }
 
   claim before tolerance_verdict(judged) { describe_cut(judged) returned _ }
 
-  best = best_cut(planned, beam, error, cutting)
+  cutting = request.cutting else return iris_note(planned.layout, request)
+  best = best_cut(planned, request.beam, request.error, cutting)
+  spacers = "\n{spacer_note(best, cutting)}"
+  if best is some(cut) { spacers + iris_note(cut.layout, request) } else { spacers }
+}
+
+fn spacer_note(best: Cut?, cutting: Cutting) -> Text {
   lines = describe_cut(best)
   if cutting.has_limit() { "{lines}  {tolerance_verdict(best)}\n" } else { lines }
 }
@@ -329,6 +338,14 @@ fn tolerance_verdict(best: Cut?) -> Str {
 
   is_within = best is some(cut) and cut.is_within
   if is_within { "It's within tolerance." } else { "It's NOT within tolerance." }
+}
+
+fn iris_note(layout: Layout, request: Request) -> Text {
+  click = request.iris else return ""
+  match iris.setting_for(layout, request.beam.field, click) {
+    some(setting) => "\n  Iris: at {exact(setting)} mm, the light clears every rim.\n"
+    none => "\n  Iris: no setting will do.\n"
+  }
 }
 
 fn explanation(rejection: Rejection) -> Text {

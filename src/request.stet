@@ -26,6 +26,7 @@ pub data Options {
   step: Text?,             // choose spacers that are whole multiples of this
   size_within: Text?,      // with --step, how far off the size may be at worst
   length_within: Text?,    // with --step, how far the length as cut may be from the exact one
+  iris: Text?,             // say where to set an iris that opens to whole multiples of this
   top: Text?,              // show only the first N arrangements
   rejected: Bool,          // list what was rejected, and why
 }
@@ -43,6 +44,7 @@ pub Options is cli.Cli {
   step as "--step MM",
   size_within as "--size-within PERCENT",
   length_within as "--length-within MM",
+  iris as "--iris MM",
   top as "--top N"
 }
 
@@ -52,6 +54,7 @@ pub data Request {
   beam: Beam,
   error: Positive,
   cutting: Cutting? = none,
+  iris: Positive? = none,  // From one click stop to the next.
   top: Integer? = none,
   lists_rejected: Bool,
 }
@@ -70,6 +73,7 @@ pub spec fn Request.is_as_typed(self, options: Options) -> Bool {
     and @cutting?.step.number() == options.step.map(text => meaning(text))
     and @cutting?.size_within?.number() == options.size_within.map(text => meaning(text))
     and @cutting?.length_within?.number() == options.length_within.map(text => meaning(text))
+    and @iris?.number() == options.iris.map(text => meaning(text))
     and @top.map(most => Number.of(most.value())) == options.top.map(text => meaning(text))
     and @stock.size == options.lenses.size
     and every at, each in @stock {
@@ -117,8 +121,9 @@ pub fn Request.of(options: Options) -> Request {
   beam = Beam { field: non_negative("--field", options.field), width }
   error = positive("--error", options.error)
   cutting = cutting_of(options)
+  iris: Positive? = if options.iris is some(text) { positive("--iris", text) } else { none }
   top: Integer? = if options.top is some(text) { count("--top", text) } else { none }
-  Request { stock, target, beam, error, cutting, top, lists_rejected: options.rejected }
+  Request { stock, target, beam, error, cutting, iris, top, lists_rejected: options.rejected }
 }
 
 fn cutting_of(options: Options) -> Cutting? {

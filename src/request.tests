@@ -46,6 +46,7 @@ test "a mistake in an option names the option" {
   expect mistake("{job} --error 0") == "--error has to be more than 0"
   expect mistake("{job} --beam 0") == "--beam has to be more than 0"
   expect mistake("{job} --step {each("0", "-1")}") == "--step has to be more than 0"
+  expect mistake("{job} --iris {each("0", "-1")}") == "--iris has to be more than 0"
 }
 
 test "--top takes a whole number from 1 up, however it's written" {
