@@ -7,6 +7,12 @@ found=$(sed -n 's/^Found \([0-9,]*\) .*/\1/p' out | tr -d ,)
 [ "$found" -gt 10000 ]
 [ "$found" = "$(grep -c '^Arrangement ' out)" ]
 
+# Each of them gets a line on the iris, and nothing else changes.
+"$PROGRAM" $(seq -f '%g.3:25.4' 20 7 293) --object 80.5 --magnification 2.5 --length 900 \
+  --iris 0.5 > iris
+[ "$found" = "$(grep -c '^  Iris: ' iris)" ]
+tac iris | sed '/^  Iris: /,+1d' | tac | cmp - out
+
 # Every one of those is cut and judged, though only the best are shown.
 "$PROGRAM" $(seq -f '%g.3:25.4' 20 7 293) --object 80.5 --magnification 2.5 --length 900 \
   --step 0.5 --size-within 1 --top 1000 > best
@@ -35,6 +41,10 @@ grep -q 'L2 to L3  *222.651 .*√' out
 "$PROGRAM" 50:25 75:25 -100:20 -o 80 -m -2 -l 300 --step "0.${zeros}1" --length-within "0.${zeros}9" > out
 grep -qE '^  Spacers: 56\.[0-9]{499,500} mm after L1' out
 grep -q "It's within tolerance" out
+
+# The setting of an iris that's as fine is written in full too, and stops short of the limit.
+"$PROGRAM" 50:25 50:50/3 -o 100 -m 1 -l 400 --iris "0.${zeros}1" > out
+grep -qE '^  Iris: at 16\.6{500} mm' out
 
 # Sixty of each of five kinds of lens give the same arrangements as three of each.
 copies() {

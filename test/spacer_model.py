@@ -183,10 +183,15 @@ def options(names, values):
     return [f"--{name}={value}" for name, value in pairs if value is not None]
 
 
-def check(job):
+def command_lines(job):
+    """Returns the job's arguments without the options for spacers and --top, and with them."""
     plain = [f"{lens.focal}:{lens.diameter}:{lens.mount}" for lens in job.stock] + ["--pair-slack=50"]
     plain += options("object magnification length field beam error", job[1:7])
-    whole = plain + options("step size-within length-within top", job[7:])
+    return plain, plain + options("step size-within length-within top", job[7:])
+
+
+def check(job):
+    plain, whole = command_lines(job)
     exit_code, report = run(plain)
     assert run(whole) == (exit_code, expected_report(job, report)), " ".join(whole)
 
@@ -208,7 +213,8 @@ def random_job():
     return Job(stock, *target, *light, *cutting, *limits, rng.choice((None, None, None, 1, 3)))
 
 
-for _ in range(600):
-    check(random_job())
-assert len(+seen) == 10, f"only these kinds of case were compared: {+seen}"
-print(f"the reports agree, and met {dict(seen)}")
+if __name__ == "__main__":
+    for _ in range(600):
+        check(random_job())
+    assert len(+seen) == 10, f"only these kinds of case were compared: {+seen}"
+    print(f"the reports agree, and met {dict(seen)}")
