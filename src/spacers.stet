@@ -136,6 +136,7 @@ fn nearest_multiples(length: Surd, step: Positive) -> List<NonNegative> {
 }
 
 pub fn multiple(count: Integer, step: Positive) -> NonNegative {
+  claim result.number() == Number.of(count.value()).times(step.number())
   claim is_multiple(result.number(), step.number())
 
   Surd.fraction(count, Integer.from_int(1)).times(step)
