@@ -290,6 +290,16 @@ fn building_notes(planned: Arrangement, request: Request) -> Text {
 
   claim before tolerance_verdict(judged) { describe_cut(judged) returned _ }
 
+  // The iris is set for the cut that was just described, or for the exact gaps without --step.
+  claim before iris_note(built, asked) {
+    asked == request
+      and if request.cutting is none {
+        built == planned.layout
+      } else {
+        any describe_cut(shown) returned _ { shown?.layout == built }
+      }
+  }
+
   cutting = request.cutting else return iris_note(planned.layout, request)
   best = best_cut(planned, request.beam, request.error, cutting)
   spacers = "\n{spacer_note(best, cutting)}"
@@ -341,10 +351,37 @@ fn tolerance_verdict(best: Cut?) -> Str {
 }
 
 fn iris_note(layout: Layout, request: Request) -> Text {
+  // Any setting that's written will do, and the line says that none will only if that's so.
+  claim match request.iris {
+    none => result == ""
+    some(click) => if result == "\n  Iris: no setting will do.\n" {
+      every width: Positive { not iris.will_do(width, layout, request.beam.field, click) }
+    } else {
+      any setting: Positive {
+        iris.will_do(setting, layout, request.beam.field, click)
+          and result == "\n  Iris: at {exact(setting)} mm, the light clears every rim.\n"
+      }
+    }
+  }
+
   click = request.iris else return ""
   match iris.setting_for(layout, request.beam.field, click) {
     some(setting) => "\n  Iris: at {exact(setting)} mm, the light clears every rim.\n"
     none => "\n  Iris: no setting will do.\n"
+  }
+}
+
+// Of the report's parts that are given the whole request, --iris changes only the end of an
+// arrangement, and only by adding its note.
+pub proof fn iris_only_adds_its_note(request: Request, offers: [Offer], planned: Arrangement) {
+  spec without = Request { ..request, iris: none }
+
+  claim heading(request) == heading(without)
+  claim rank(offers, request) == rank(offers, without)
+  claim if building_notes(planned, without) returns plain {
+    if building_notes(planned, request) returns notes {
+      notes == plain or any built: Layout { notes == plain + iris_note(built, request) }
+    }
   }
 }
 
