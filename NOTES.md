@@ -64,7 +64,3 @@
 - `--top` goes by its number's value, so `2.0` and `4/2` are whole numbers, and none is too large.
 - An error closes a gap when the lenses meet, or the object and the first lens do, and not when their
   mounts do. So a spacer that's shorter than `--error`, even one of 0, doesn't lose the image.
-- The iris's setting is the widest multiple that clears every rim, at the exact gaps or, with
-  `--step`, at the chosen cut's. A telescope's is for its printed place, and not for its whole range.
-- `--beam` has no part in working out the setting. But it can still move a telescope, or decide which
-  cut is chosen, and the setting is then for those gaps.
