@@ -36,3 +36,41 @@ Each of these slips was planted, and `stet prove` passed.
 - Still left to the tests, as README.md now says: two lenses with one name, a gap with the wrong
   label, a wrong width in the rim table, an error's effect in the wrong row, and a telescope that's
   offered without its range, outside its clear range, or as clipped everywhere when it isn't.
+
+## 2027-01-09: second review, after spacers and the iris
+**No bug was found.**
+
+**Tried:** 20,000 jobs, each built from a known answer, against a new model in fractions and 120
+digits. The known answer was always offered. The 198,000 arrangements included 5,800 telescopes,
+touching mounts, lost images and ones with no usable cut. Their gaps, rims, error rows, cuts, "At
+worst" ranges, tolerances, iris settings, ranking and `--top` all agreed, with no panic. Each report
+was the same without `--iris`, apart from its lines. Also the 24 given cases, odd and malformed
+numbers, repeated options, a full and a closed output, 3,000 spare lenses, 100 different ones, and 30
+with 15-place decimals. Skew rays and the rejections' words weren't compared.
+
+### For the owner to decide
+These work as README.md describes them.
+- **A telescope can be told that no setting will do, when sliding it would allow a wide one.** For
+  `50:25 50:12 50:20 -o 100 -m 1 -l 400 --field 10 --iris 1`, L1 L2 L3 is put at 134 mm, with "The
+  light is clipped wherever they are" and `Iris: no setting will do.` At 250/3 mm, the whole object
+  clears with the iris at 15 mm. A user could drop a good arrangement. Should a clipped telescope go
+  where the whole object gets the most light, when there's a `--field`?
+- **`--beam` can change the setting,** though the ticket says that it doesn't, since it can change the
+  gaps. That telescope is given 11 mm with `--beam 1`, and 15 mm with `--beam 11`. And
+  `50:25 75:25 -100:12 -o 80 -m -2 -l 300 --step 5 --size-within 10 --iris 1` is given 21 mm with
+  `--beam 1`, and another cut and 23 mm with `--beam 22`. Each setting is right for its own gaps.
+- **A telescope's setting doesn't hold across the range that's printed with it,** and the report
+  doesn't say so. With `--beam 1`, that telescope "clears from 5 to 1300/11 mm", and "at 11 mm, the
+  light clears every rim". But 11 mm clears only from 400/7 to 2300/21 mm.
+- **The setting is never rounded up,** though the ticket asks for the nearest multiple. This is the
+  open question in NOTES.md. Its example does give 14 mm for a 15.24 mm limit, where the nearest is
+  16. I'd keep it, since 16 is clipped.
+- **`--top` saves no memory.** A hundred different lenses took 2.7 GB with `--top 5`, as without it.
+
+### What the claims permitted
+Each of these slips in the report was planted, and `stet prove` passed. README.md now says that these
+parts are only tested.
+- The iris's line gives the first click whenever that clears, and not the widest.
+- Every pair is told `No spacers form a usable image.`
+- "CLIPPED by" names the lenses that clear.
+- Each error's row shows the effect of half of the error that it names.
