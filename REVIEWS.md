@@ -74,3 +74,44 @@ parts are only tested.
 - Every pair is told `No spacers form a usable image.`
 - "CLIPPED by" names the lenses that clear.
 - Each error's row shows the effect of half of the error that it names.
+
+## 2027-01-09: third review, of what the second left out
+**One slight bug was found, in an exit code. No report was wrong.**
+
+**Tried:**
+- The rejections, word for word, in 12,000 jobs with round numbers, against a computer algebra
+  system's solutions of the imaging equations. All 127,000 agreed, with every kind of reason among
+  them, and so did the 11,000 arrangements' gaps.
+- Skew rays, traced in three dimensions through 52,000 arrangements, 10,000 of them telescopes. They
+  agreed with each verdict, exact or as cut. At all 43,000 iris settings they cleared, and at the next
+  click they didn't. A sample of the settings, given back as `--beam`, cleared too.
+- Those 5,000 jobs with the stock shuffled, with a lens added, and in other units. Each kept its
+  arrangements, verdicts and warnings.
+- Other ways to write options, mistyped ones, text that isn't UTF-8, a slow reader, a limit on the
+  file's size, and signals. Thirty kinds of lens with 100 of each, interleaved, took 9 s.
+
+### Bugs
+1. **Help that can't be written exits with 101, and not 3.** `spacing --help > /dev/full` should exit
+   with 3, which README.md gives for lost output, and which a lost report does give. It exits with 101,
+   which README.md doesn't list. It does say that it couldn't write, so only a script would be misled.
+
+### For the owner to decide
+These work as the tickets, README.md or NOTES.md describe them.
+- **With `--field`, `--top` can hide the only arrangement that an iris can clear,** since the ranking
+  goes by the object's center. `40:25 40:25 60:25 -o 80 -m 3 -l 500 --field 10 --iris 1 --top 3` says
+  `Iris: no setting will do.` three times. The fourth arrangement clears at 22 mm, and nothing hints at
+  it. This is common. In 999 of 2,302 random jobs with a field of 5 to 15 mm, 25 mm lenses and several
+  arrangements, the first had no setting and a later one had. Adding `--beam 1` puts the fourth
+  first. Should clipped arrangements be ranked by the whole object's light, when there's a `--field`?
+- **"It's NOT within tolerance" is only about the nearest multiples,** and a cut one step further can
+  be within it. README.md's own lenses show it:
+  `50:25 75:25 -100:20 -o 80 -m -2 -l 300 --step 1 --size-within 1 --length-within 2` gives spacers of
+  56 and 104 mm, 1.19% off at worst, and finds nothing within tolerance. But 56 and 105 mm are 0.76%
+  off at worst, 1.16 mm too long, and clear. With those limits, a cut up to three steps further would
+  have saved 52 of 5,030 refused arrangements.
+- **A pair in parallel light isn't told the length that it needs.**
+  `50:25 100:25 -o 50 -m -2 -l 140 --rejected` says "L1 to L2 would be -10.000 mm, and the mounts need
+  5", just as for a pair that could never fit. This one fits at 155 mm, with `--pair-slack 15`.
+- **The "exactly" column isn't always in its simplest form.** For
+  `25.4:25.4 50.2:25.4 100.3:25.4 -o 60.5 -m 2.5 -l 500`, the first arrangement has 35 digits under its
+  square root, where 18 would do. The values are right.
