@@ -1,12 +1,7 @@
 # Notes
 
 ## Open questions about the spec
-- **Should the iris's setting ever be rounded up?** The ticket asks for the multiple nearest to the
-  widest beam, in a line that says "the light clears every rim". When the nearest is above that beam,
-  the light is clipped there (rule 11), so the line would break rule 5. I kept the rule: in just those
-  cases you're given the multiple below, or `no setting will do` if that's 0. For example,
-  `40:25.4 -50:25.4 100:25.4 -o 80 -m -2 -l 350 --field 5 --top 1 --iris 2` passes 15.24 mm. It says
-  14 mm and not 16, which L3 clips. If you want the nearest even so, its line needs other words.
+None.
 
 ## Rules that must always hold
 1. Every arrangement that I'm offered focuses exactly, at my object distance, magnification and
@@ -31,7 +26,8 @@
 12. The spacers that I'm given form a usable image, with the place, size and clearance that I'm told.
 13. Whatever errors up to `--error` I make, in all gaps at once, the image stays inside the unrounded
     "At worst" ranges.
-14. Every setting that I'm given is a whole multiple of my iris's MM, and more than 0.
+14. Every setting that I'm given is a whole multiple of my iris's MM, and more than 0. It's never
+    rounded up.
 15. Apart from the iris lines and their blank lines, the report is the same with `--iris` as without
     it.
 
