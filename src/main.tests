@@ -723,3 +723,29 @@ test "an --iris of 0 or less exits with 2" with scenarios {
       == CommandResult { exit_code: 2, stderr: "spacing: --iris has to be more than 0\n" }
   })
 }
+
+// Each arrangement's lenses, and the gap after the first of them.
+fn placings(job: Str) -> List<Text> {
+  run_command(job).stdout.split_text("\nArrangement ").list()[1..].map(arrangement => {
+    lines = arrangement.lines()
+    lenses = lines[0].cut(',').0.words().list()[1..]
+    "{lenses.join(" ")} at {lines[4].words().list()[4..].join(" ")}"
+  })
+}
+
+test "with --field, --top shows the arrangement that the whole object gets through" with scenarios {
+  job = "40:25 40:25 60:25 -o 80 -m 3 -l 500 --field 10 --top 3"
+  with_tool(() => {
+    expect placings(job)
+      == ["L1 L2 L3 at (700 - 20√77)/7", "L1 L2 L3 at (700 + 20√77)/7", "L1 L3 L2 at 70 + 10√77"]
+  })
+
+  expect_iris(job, "1", [clears_at("22"), no_setting, no_setting])
+}
+
+test "with --field, those that clear are ranked by the whole object's beam too" with scenarios {
+  with_tool(() => {
+    expect placings("50:25 50:12 50:20 -o 100 -m 1 -l 400 --field 10 --beam 1 --top 3")
+      == ["L3 L2 L1 at 1355/22", "L3 L1 L2 at 101.25", "L2 L1 L3 at 101.25"]
+  })
+}
