@@ -1,5 +1,6 @@
 import ./sliding { Span }
 import ./samples { number, stock, target_of, written }
+import ./whole_object
 
 fn from_center() -> Beam { Beam { field: Surd.of(0), width: none } }
 
@@ -65,6 +66,33 @@ test "spare lenses change nothing, however many there are" (pattern: [Kind; 5]) 
 
 type Millimeters = Int where 1 <= it <= 30
 data Glass { diameter: Millimeters, mount: Millimeters }
+
+// To the micrometer, as the report gives it.
+fn printed(beam: Surd) -> F64 {
+  numerals.rounded(beam, 3).to_float() else panic("it's a number")
+}
+
+test "no offer comes before one that gets more of the user's light through" (
+  glass: [Glass; 4],
+  field: Millimeters,
+  width: Millimeters,
+) {
+  (focal_lengths, target) =
+    each(([40, 40, 60, -50], target_of(80, "3", 500)), ([50, 50, 50, 75], target_of(100, "1", 400)))
+  lenses = List.filled_by(4, at => {
+    (diameter, mount) = (Surd.of(glass[at].diameter + 10), Surd.of(glass[at].mount))
+    Lens("L{at + 1}", Surd.of(focal_lengths[at]), diameter, mount)
+  })
+
+  beam = Beam { field: Surd.of(field - 1).half(), width: Surd.of(width) }
+  merits = search(lenses, target, beam).offers.map(offer => {
+    limit = whole_object.limit_of(offer.arrangement.layout, beam.field)
+    whole = if limit is :widest_beam(widest, _) { printed(widest) } else { 0.0 }
+    (offer.light.clears(), whole, printed(offer.light.widest_beam))
+  })
+
+  expect merits.reversed().is_sorted()
+}
 
 // The widest beam from the object's center, with the telescope moved this far along its range.
 fn beam_after_sliding(layout: Layout, range: Span, distance: Surd) -> Surd? {

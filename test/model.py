@@ -171,6 +171,13 @@ def check_errors(job, lenses, gaps, section):
         warnings_seen.update(warning)
 
 
+def merit(title, light_table):
+    """Reads what an arrangement is ranked by. `check_light` checks these same numbers."""
+    center = re.search(r"object's center to (\S+) mm", light_table)
+    whole = re.search(r"whole object to (\S+) mm", light_table)
+    return "CLIPPED" not in title, Decimal(whole[1] if whole else 0), Decimal(center[1])
+
+
 def check(job):
     """Returns how many arrangements there were."""
     arguments = [f"{lens.focal}:{lens.diameter}:{lens.mount}" for lens in job.stock]
@@ -187,6 +194,8 @@ def check(job):
         if fits(lenses, gaps)
     )
     offers = [text.split("\n\n")[:4] for text in ran.stdout.split("\nArrangement ")[1:]]
+    merits = [merit(title, light_table) for title, _, light_table, _ in offers]
+    assert merits == sorted(merits, reverse=True), merits
     offers.sort(key=lambda o: (re.findall(r"L\d", o[0]), float(o[1].splitlines()[2].split()[3])))
     assert ran.returncode == (0 if expected else 1), ran.stderr
     assert [re.findall(r"L\d", offer[0]) for offer in offers] == [each[0] for each in expected]
