@@ -51,7 +51,8 @@ None.
 - The light's width at a lens is what it would be if no earlier rim had clipped it.
 - Lenses with the same focal length, diameter and mount are used in the order that they're listed,
   so swapping them doesn't make another arrangement.
-- Beams that are equal to the micrometer tie in the ranking. Pairs then come first, in the stock's
+- The ranking goes by the beams at the exact gaps, even with `--step`, and those that are equal to the
+  micrometer tie. If both the whole object's and the center's do, pairs come first, in the stock's
   order.
 - A rejected candidate gets one reason: its first gap that's too tight, or else its length.
 - Rounding is to the nearest, with ties away from zero. A change that rounds to nothing keeps its

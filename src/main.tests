@@ -673,7 +673,7 @@ fn expect_iris(job: Str, click: Str, expected: [Text]) {
 }
 
 test "--iris ends each arrangement with its setting" with scenarios {
-  expect_iris("{triple} --field 5 --top 1", "0.5", [clears_at("15")])
+  expect_iris("{triple} --field 5 --top 1", "0.5", [clears_at("15.5")])
   expect_iris("50:25 50:30 -o 100 -m 1 -l 400 --field 10", "4", [clears_at("8"), clears_at("4")])
 }
 
@@ -696,7 +696,7 @@ test "a cut whose image is lost at worst still gets its setting" with scenarios 
 }
 
 test "no setting will do if no beam passes, or the first click is too wide" with scenarios {
-  expect_iris("50:25 50:15 -o 100 -m 1 -l 400 --field 10", "1", [no_setting, clears_at("5")])
+  expect_iris("50:25 50:15 -o 100 -m 1 -l 400 --field 10", "1", [clears_at("5"), no_setting])
   expect_iris("50:25 75:25 -100:20 -o 80 -m -2 -l 300", "60", [no_setting])
 }
 

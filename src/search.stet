@@ -14,7 +14,8 @@ import ./orders {
 import ./slide_check
 import ./sliding { Travel }
 import ./solver { can_do }
-import ./surd { Surd }
+import ./surd { NonNegative, Surd }
+import ./whole_object
 
 pub data Offer { arrangement: Arrangement, light: Light, travel: Travel? }
 
@@ -78,7 +79,7 @@ pub fn search(stock: [Lens], target: Target, beam: Beam) -> Findings {
   }
 
   spec found = findings.offers
-  findings.offers = ranked(take findings.offers)
+  findings.offers = ranked(take findings.offers, beam.field)
   proof in_any_order(findings.offers, found, stock, target)
   findings
 }
@@ -146,11 +147,13 @@ fn Findings.reject(edit self, lenses: [Lens], reason: Reason) {
   @rejections.push(Rejection { names: lenses.map(lens => lens.name), reason })
 }
 
-data Ranked { offer: Offer, clears: Bool, micrometers: Integer }
+// The widest beams from the whole object and from its center are in micrometers, since two offers
+// have different square roots.
+data Ranked { offer: Offer, clears: Bool, whole: Integer, center: Integer }
 
-// Those that clear come first, and then those that pass a wider beam. Two offers have different
-// square roots, so their beams are compared to the micrometer.
-fn ranked(take offers: List<Offer>) -> List<Offer> {
+// Those that clear come first. Next come those that pass a wider beam from the whole object, and
+// then from its center.
+fn ranked(take offers: List<Offer>, field: NonNegative) -> List<Offer> {
   claim is_permutation(result, old offers)
 
   var entries = List<Ranked>()
@@ -158,12 +161,20 @@ fn ranked(take offers: List<Offer>) -> List<Offer> {
     invariant entries.map(entry => entry.offer) == (old offers)[..at]
 
     clears = offer.light.clears()
-    micrometers = numerals.rounded_units(offer.light.widest_beam, 3)
-    entries.push(Ranked { offer, clears, micrometers })
+    center = numerals.rounded_units(offer.light.widest_beam, 3)
+    whole = if field.is_zero() {
+      center
+    } else {
+      numerals.rounded_units(whole_object.limit_of(offer.arrangement.layout, field).width(), 3)
+    }
+
+    entries.push(Ranked { offer, clears, whole, center })
   }
 
   entries.sort_with((a, b) => {
-    if a.clears != b.clears { a.clears } else { a.micrometers.compare(b.micrometers) > 0 }
+    if a.clears != b.clears { return a.clears }
+    wider = a.whole.compare(b.whole)
+    if wider != 0 { wider > 0 } else { a.center.compare(b.center) > 0 }
   })
 
   var sorted = List<Offer>()

@@ -18,6 +18,11 @@ pub type Limit =
   | widest_beam(width: Surd, is_grazed: List<Bool>)  // The width is measured at the first lens.
   | no_beam(always_clips: List<Bool>)
 
+// No beam counts as one of no width.
+pub fn Limit.width(self) -> Surd {
+  if self is :widest_beam(width, _) { width } else { Surd.of(0) }
+}
+
 // Unlike a Beam's, this width may use the layout's square root, as the limit itself often does.
 spec fn is_width(layout: Layout, width: Number) -> Bool {
   width.is_in(layout.radicand()) and width.sign() > 0
