@@ -749,3 +749,36 @@ test "with --field, those that clear are ranked by the whole object's beam too" 
       == ["L3 L2 L1 at 1355/22", "L3 L1 L2 at 101.25", "L2 L1 L3 at 101.25"]
   })
 }
+
+test "a spacer one step further is given if that's within tolerance, and only then" with scenarios {
+  (limit, expected) = each(
+    (
+      "2",
+      """
+        Found 1 arrangement: 1 clear of every rim, 0 clipped.
+        Within tolerance: 1 clear of every rim, 0 clipped.
+        Arrangement 1: L1 L3 L2, the light clears every rim
+          Spacers: 56 mm after L1, 105 mm after L3.
+          As cut: magnification -1.9952, image 50.160 mm behind L2, overall 301.160 mm, clear of every rim.
+          At worst: size -0.7589% to +0.2884%, image 49.604 to 50.708 mm behind L2.
+          It's within tolerance.
+        """,
+    ),
+    (
+      "1",
+      """
+        Found 1 arrangement: 1 clear of every rim, 0 clipped.
+        Within tolerance: 0 clear of every rim, 0 clipped.
+        Arrangement 1: L1 L3 L2, the light clears every rim
+          Spacers: 56 mm after L1, 104 mm after L3.
+          As cut: magnification -1.9864, image 50.269 mm behind L2, overall 300.269 mm, clear of every rim.
+          At worst: size -1.1856% to -0.1623%, image 49.718 to 50.813 mm behind L2.
+          It's NOT within tolerance.
+        """,
+    ),
+  )
+
+  job = "50:25 75:25 -100:20 -o 80 -m -2 -l 300 --step 1 --size-within 1 --length-within {limit}"
+  with_tool(() => { expect outline(job) == expected })
+  expect_iris(job, "0.5", [clears_at("25")])
+}
