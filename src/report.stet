@@ -11,7 +11,7 @@ import ./request { Request }
 import ./search { Findings, Offer, Rejection }
 import ./shortlist { rank, shown_count }
 import ./sliding { Travel }
-import ./spacers { Cut, Cutting, Standing, best_cut }
+import ./spacers { Cut, Cutting, Standing, best_cut, has_no_cut_within }
 import ./surd { NonNegative, Positive, Rational, Surd }
 import ./tolerance { MovedImage, leaves_room_for_screen }
 import ./whole_object
@@ -289,6 +289,13 @@ fn building_notes(planned: Arrangement, request: Request) -> Text {
   }
 
   claim before tolerance_verdict(judged) { describe_cut(judged) returned _ }
+
+  // The user is told that it's not within tolerance only if no cut nearby is.
+  claim before tolerance_verdict(judged) {
+    request.cutting is some(cutting)
+      and (judged?.is_within == true
+        or has_no_cut_within(planned, request.beam, request.error, cutting))
+  }
 
   // The iris is set for the cut that was just described, or for the exact gaps without --step.
   claim before iris_note(built, asked) {

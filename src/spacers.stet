@@ -94,11 +94,68 @@ spec fn is_unusable(planned: Arrangement, spacers: [NonNegative]) -> Bool {
   not has_usable_image(planned.layout.lenses, gaps_with(planned, spacers), wanted)
 }
 
+// Whether a spacer is a whole multiple of the step, and less than so many steps from this length.
+// One step reaches the multiples on each side of the length, and two reach the next ones out.
+spec fn is_in_reach(spacer: Number, length: Number, step: Number, steps: Int) -> Bool {
+  opaque
+
+  any count: Integer {
+    spacer == Number.of(count.value()).times(step)
+      and not length.at_most(Number.of(count.value() - steps).times(step))
+      and not Number.of(count.value() + steps).times(step).at_most(length)
+  }
+}
+
+// The same, for the spacers after the first few lenses.
+spec fn are_in_reach(spacers: [NonNegative], layout: Layout, step: Positive, steps: Int) -> Bool {
+  spacers.size < layout.lenses.size and every at, spacer in spacers {
+    length = layout.gaps[at + 1].number().minus(room_at(layout.lenses, at + 1))
+    is_in_reach(spacer.number(), length, step.number(), steps)
+  }
+}
+
+spec fn misses_tolerance(
+  spacers: [NonNegative],
+  planned: Arrangement,
+  beam: Beam,
+  error: Positive,
+  cutting: Cutting,
+) -> Bool {
+  opaque
+
+  is_unusable(planned, spacers) or any cut: Cut {
+    gaps_with(planned, cut.spacers) == gaps_with(planned, spacers)
+      and cut.is_true(planned, beam, error, cutting)
+      and not cut.is_within
+  }
+}
+
+// Whether no cut is within tolerance, of all those that are less than two steps from the exact one.
+pub spec fn has_no_cut_within(
+  planned: Arrangement,
+  beam: Beam,
+  error: Positive,
+  cutting: Cutting,
+) -> Bool {
+  opaque
+
+  every spacers: List<NonNegative> {
+    if spacers.size == planned.layout.lenses.size - 1
+        and are_in_reach(spacers, planned.layout, cutting.step, 2) {
+      misses_tolerance(spacers, planned, beam, error, cutting)
+    }
+  }
+}
+
 // Returns none if no cut has a usable image.
 pub fn best_cut(planned: Arrangement, beam: Beam, error: Positive, cutting: Cutting) -> Cut? {
   claim if result is some(cut) { cut.is_true(planned, beam, error, cutting) }
   claim if result is none {
     every spacers in combinations(planned.layout, cutting.step) { is_unusable(planned, spacers) }
+  }
+
+  claim if cutting.has_limit() and result?.is_within != true {
+    has_no_cut_within(planned, beam, error, cutting)
   }
 
   var best: Cut? = none

@@ -97,10 +97,12 @@ def has_limit(job):
     return job.size_limit is not None or job.length_limit is not None
 
 
-def cuts(job, lenses, exact_gaps, own_length):
+def cuts(job, lenses, exact_gaps, own_length, further):
+    """Tries each spacer from `further` steps below its lowest multiple to as many above its highest."""
     rooms = [(a.mount + b.mount) / 2 for a, b in zip(lenses, lenses[1:])]
     counts = [(gap - room) / job.step for gap, room in zip(exact_gaps[1:], rooms)]
-    for chosen in itertools.product(*({math.floor(n), math.ceil(n)} for n in counts)):
+    choices = [range(max(math.floor(n) - further, 0), math.ceil(n) + further + 1) for n in counts]
+    for chosen in itertools.product(*choices):
         spacers = [count * job.step for count in chosen]
         gaps = [job.object] + [spacer + room for spacer, room in zip(spacers, rooms)]
         if not (image := usable_image(job, lenses, gaps)):
@@ -133,14 +135,22 @@ def cuts(job, lenses, exact_gaps, own_length):
         )
 
 
+def within_tolerance(tried):
+    return [cut for cut in tried if cut.preference[0] != OUTSIDE]
+
+
 def with_spacers(job, sections):
     """Returns an arrangement's standing, and its text without its number."""
     lenses = [job.stock[int(at) - 1] for at in re.findall(r"L(\d+)", sections[0])]
     rows = sections[1].splitlines()[1 : len(lenses) + 3]
     *gaps, own_length = [exact_value(re.split(r"\s\s+", row)[-1]) for row in rows]
-    best, *others = sorted(cuts(job, lenses, gaps, own_length)) or [
-        Cut((OUTSIDE,), "  No spacers form a usable image.\n")
-    ]
+    tried = list(cuts(job, lenses, gaps, own_length, 0))
+    if has_limit(job) and not within_tolerance(tried):
+        further = within_tolerance(cuts(job, lenses, gaps, own_length, 1))
+        seen["a step further"] += bool(further)
+        tried = further or tried
+
+    best, *others = sorted(tried) or [Cut((OUTSIDE,), "  No spacers form a usable image.\n")]
     if others:
         decider = next(at for at in range(4) if best.preference[at] != others[0].preference[at])
         seen[f"a choice by {('standing', 'magnification', 'length', 'spacers')[decider]}"] += 1
@@ -216,5 +226,5 @@ def random_job():
 if __name__ == "__main__":
     for _ in range(600):
         check(random_job())
-    assert len(+seen) == 10, f"only these kinds of case were compared: {+seen}"
+    assert len(+seen) == 11, f"only these kinds of case were compared: {+seen}"
     print(f"the reports agree, and met {dict(seen)}")
