@@ -30,6 +30,8 @@ None.
     rounded up.
 15. Apart from the iris lines and their blank lines, the report is the same with `--iris` as without
     it.
+16. With a limit, I'm told `It's NOT within tolerance.` only if no cut is within it, of all those
+    whose spacers are less than two steps from their exact lengths.
 
 ## Other rules that a user would notice
 - The overall length runs from the object to the image.

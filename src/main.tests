@@ -555,7 +555,7 @@ fn outline(job: Str) -> Text {
 test "a shortlist has those that are within tolerance and clear, out of all 204" with scenarios {
   expected = """
     Found 204 arrangements: 28 clear of every rim, 176 clipped.
-    Within tolerance: 2 clear of every rim, 6 clipped.
+    Within tolerance: 2 clear of every rim, 9 clipped.
     Showing the first 2 of 204.
     Arrangement 1: L6 L9 L7, the light clears every rim
       Spacers: 98 mm after L6, 148.5 mm after L9.

@@ -94,8 +94,10 @@ spec fn is_unusable(planned: Arrangement, spacers: [NonNegative]) -> Bool {
   not has_usable_image(planned.layout.lenses, gaps_with(planned, spacers), wanted)
 }
 
+// A number of steps. One reaches the multiples on each side of a length, and two the next ones out.
+type Reach = Int where 1 <= it <= 2
+
 // Whether a spacer is a whole multiple of the step, and less than so many steps from this length.
-// One step reaches the multiples on each side of the length, and two reach the next ones out.
 spec fn is_in_reach(spacer: Number, length: Number, step: Number, steps: Int) -> Bool {
   opaque
 
@@ -147,19 +149,44 @@ pub spec fn has_no_cut_within(
   }
 }
 
-// Returns none if no cut has a usable image.
+// Chooses among the nearest multiples. If none of those cuts is within tolerance, one that's a step
+// further out may take their place, but only if it is. Returns none if there's no cut to give.
 pub fn best_cut(planned: Arrangement, beam: Beam, error: Positive, cutting: Cutting) -> Cut? {
   claim if result is some(cut) { cut.is_true(planned, beam, error, cutting) }
   claim if result is none {
-    every spacers in combinations(planned.layout, cutting.step) { is_unusable(planned, spacers) }
+    every spacers in combinations(planned.layout, cutting.step, 1) { is_unusable(planned, spacers) }
   }
 
   claim if cutting.has_limit() and result?.is_within != true {
     has_no_cut_within(planned, beam, error, cutting)
   }
 
+  nearest = combinations(planned.layout, cutting.step, 1)
+  best = best_of(nearest, planned, beam, error, cutting)
+  if not cutting.has_limit() or best?.is_within == true { return best }
+
+  in_reach = combinations(planned.layout, cutting.step, 2)
+  untried = in_reach.filter(spacers => not nearest.has(spacers))
+  further = best_of(untried, planned, beam, error, cutting)
+  if further?.is_within == true { further } else { best }
+}
+
+// Returns none if no choice has a usable image.
+fn best_of(
+  choices: [List<NonNegative>],
+  planned: Arrangement,
+  beam: Beam,
+  error: Positive,
+  cutting: Cutting,
+) -> Cut? {
+  proved require every spacers in choices { are_multiples(spacers, cutting.step) }
+  claim if result is some(cut) { cut.is_true(planned, beam, error, cutting) }
+  claim if result is none {
+    every spacers in choices { is_unusable(planned, spacers) }
+  }
+
   var best: Cut? = none
-  for spacers in combinations(planned.layout, cutting.step) {
+  for spacers in choices {
     cut = Cut.of(planned, spacers, beam, error, cutting) else continue
 
     // A tie goes to the earlier cut, which has the shorter spacers.
@@ -170,26 +197,32 @@ pub fn best_cut(planned: Arrangement, beam: Beam, error: Positive, cutting: Cutt
   best
 }
 
-// Every choice of spacers, in order of the first one's length, and then the second's.
-fn combinations(layout: Layout, step: Positive) -> List<List<NonNegative>> {
+// Every choice of spacers in reach, in order of the first one's length, and then the second's.
+fn combinations(layout: Layout, step: Positive, reach: Reach) -> List<List<NonNegative>> {
   claim every spacers in result { are_multiples(spacers, step) }
 
   var found: List<List<NonNegative>> = [[]]
   for gap in 1..layout.lenses.size {
-    choices = nearest_multiples(layout.gaps[gap].minus(room_needed(layout.lenses, gap)), step)
+    choices = multiples_near(layout.gaps[gap].minus(room_needed(layout.lenses, gap)), step, reach)
     found = found.flat_map(earlier => choices.map(spacer => earlier + [spacer]))
   }
 
   found
 }
 
-// The multiples just below and just above a length, or that length alone if it's a multiple.
-fn nearest_multiples(length: Surd, step: Positive) -> List<NonNegative> {
+// The multiples from 0 up that are less than `reach` steps from a length.
+fn multiples_near(length: Surd, step: Positive, reach: Reach) -> List<NonNegative> {
   claim are_multiples(result, step)
 
-  count = floor(length.over(step))
-  below = multiple(count, step)
-  if below.equals(length) { [below] } else { [below, multiple(count.add_int(1), step)] }
+  below = floor(length.over(step))
+  last = if multiple(below, step).equals(length) { reach - 1 } else { reach }
+  var found = List<NonNegative>()
+  for offset in (1 - reach)..(last + 1) {
+    count = below.add_int(offset)
+    if count.sign() >= 0 { found.push(multiple(count, step)) }
+  }
+
+  found
 }
 
 pub fn multiple(count: Integer, step: Positive) -> NonNegative {
