@@ -4,9 +4,8 @@ import ./light { Beam }
 import ./number { Number }
 import ./optics { Layout }
 import ./order
-import ./spacers { is_multiple, multiple }
-import ./surd { NonNegative, Positive, Surd, floor }
-import ./value { Value }
+import ./spacers { is_multiple, multiple, multiples_keep_order, steps_in }
+import ./surd { NonNegative, Positive, Surd }
 import ./whole_object
 
 // Whether the iris can be set to this width, and no ray from the whole object then hits a rim.
@@ -50,12 +49,9 @@ fn multiple_below(limit: Surd, click: Positive) -> NonNegative {
     }
   }
 
-  count = floor(limit.over(click))
-  (below, above) = (multiple(count, click), multiple(count.add_int(1), click))
-
-  // `floor` isn't proved, since the whole-number square root that it uses isn't.
-  if not below.at_most(limit) or above.at_most(limit) { panic("the limit is between two clicks") }
-
+  count = steps_in(limit, click)
+  below = multiple(count, click)
+  spec above = Number.of(count.value() + 1).times(click.number())
   prove every other: Integer {
     if Number.of(other.value()).times(click.number()).at_most(limit.number()) {
       Number.of(other.value()).times(click.number()).at_most(below.number())
@@ -64,19 +60,9 @@ fn multiple_below(limit: Surd, click: Positive) -> NonNegative {
     multiples_keep_order(other.value(), count.value(), click.number())
     multiples_keep_order(count.value() + 1, other.value(), click.number())
     if other.value() > count.value() {
-      order.chain(above.number(), Number.of(other.value()).times(click.number()), limit.number())
+      order.chain(above, Number.of(other.value()).times(click.number()), limit.number())
     }
   }
 
   below
-}
-
-proof fn multiples_keep_order(a: Int, b: Int, click: Number) {
-  require click.is_in(0), click.sign() > 0
-  claim Number.of(a).times(click).at_most(Number.of(b).times(click)) == (a <= b)
-
-  order.cancel_sides(click, Number.of(a), Number.of(b))
-  number.negation_of_value(Value.of(b))
-  number.sum_of_values(Value.of(a), Value.of(b).negated())
-  number.sign_of_value(Value.of(a).minus(Value.of(b)))
 }

@@ -1,4 +1,6 @@
 // Chooses spacers that can be cut, and works out what an arrangement does with them.
+part proofs/reach
+
 import big { Integer }
 import ./arrangement { Arrangement, has_room, imaged, room_at }
 import ./focus { ModelImage, agrees_with_layout, are_fractions, has_usable_image, image_behind }
@@ -7,6 +9,7 @@ import ./number { Number }
 import ./optics { Layout, ModelRay, room_needed, total }
 import ./order { cancel_sides, chain, compare, within }
 import ./surd { NonNegative, Positive, Surd, floor }
+import ./value { Value }
 import ./worst_case { Build, Spread, growth_of, is_worst, spread_of }
 
 pub data Cutting {
@@ -168,7 +171,10 @@ pub fn best_cut(planned: Arrangement, beam: Beam, error: Positive, cutting: Cutt
   in_reach = combinations(planned.layout, cutting.step, 2)
   untried = in_reach.filter(spacers => not nearest.has(spacers))
   further = best_of(untried, planned, beam, error, cutting)
-  if further?.is_within == true { further } else { best }
+  if further?.is_within == true { return further }
+
+  proof none_in_reach(in_reach, planned, beam, error, cutting)
+  best
 }
 
 // Returns none if no choice has a usable image.
@@ -185,9 +191,18 @@ fn best_of(
     every spacers in choices { is_unusable(planned, spacers) }
   }
 
+  claim if result?.is_within != true {
+    every spacers in choices { misses_tolerance(spacers, planned, beam, error, cutting) }
+  }
+
   var best: Cut? = none
-  for spacers in choices {
+  for at, spacers in choices {
+    invariant if best?.is_within != true {
+      every tried in choices[..at] { misses_tolerance(tried, planned, beam, error, cutting) }
+    }
+
     cut = Cut.of(planned, spacers, beam, error, cutting) else continue
+    prove cut.is_within or misses_tolerance(spacers, planned, beam, error, cutting)
 
     // A tie goes to the earlier cut, which has the shorter spacers.
     if best is some(rival) and not cut.beats(rival, planned) { continue }
@@ -200,11 +215,16 @@ fn best_of(
 // Every choice of spacers in reach, in order of the first one's length, and then the second's.
 fn combinations(layout: Layout, step: Positive, reach: Reach) -> List<List<NonNegative>> {
   claim every spacers in result { are_multiples(spacers, step) }
+  claim has_every_choice(result, layout, step, reach, layout.lenses.size - 1)
 
   var found: List<List<NonNegative>> = [[]]
   for gap in 1..layout.lenses.size {
+    invariant has_every_choice(found, layout, step, reach, gap - 1)
+
     choices = multiples_near(layout.gaps[gap].minus(room_needed(layout.lenses, gap)), step, reach)
+    spec before = found
     found = found.flat_map(earlier => choices.map(spacer => earlier + [spacer]))
+    proof one_more_spacer(found, before, choices, layout, step, reach, gap)
   }
 
   found
@@ -213,16 +233,38 @@ fn combinations(layout: Layout, step: Positive, reach: Reach) -> List<List<NonNe
 // The multiples from 0 up that are less than `reach` steps from a length.
 fn multiples_near(length: Surd, step: Positive, reach: Reach) -> List<NonNegative> {
   claim are_multiples(result, step)
+  claim has_every_multiple(result, length.number(), step.number(), reach)
 
-  below = floor(length.over(step))
+  below = steps_in(length, step)
   last = if multiple(below, step).equals(length) { reach - 1 } else { reach }
   var found = List<NonNegative>()
   for offset in (1 - reach)..(last + 1) {
+    invariant has_counts(found, step.number(), below.value() + 1 - reach, below.value() + offset)
+
     count = below.add_int(offset)
+    spec before = found
+    prove (count.sign() >= 0) == (count.value() >= 0)
     if count.sign() >= 0 { found.push(multiple(count, step)) }
+    proof one_more_count(found, before, step.number(), below.value() + 1 - reach, count.value())
   }
 
+  proof counts_cover_reach(found, length.number(), step.number(), reach, below.value(), last)
   found
+}
+
+// How many whole steps fit in a length.
+pub fn steps_in(length: Surd, step: Positive) -> Integer {
+  claim Number.of(result.value()).times(step.number()).at_most(length.number())
+  claim not Number.of(result.value() + 1).times(step.number()).at_most(length.number())
+
+  count = floor(length.over(step))
+
+  // `floor` isn't proved, since the whole-number square root that it uses isn't.
+  if not multiple(count, step).at_most(length) or multiple(count.add_int(1), step).at_most(length) {
+    panic("the length is between two multiples")
+  }
+
+  count
 }
 
 pub fn multiple(count: Integer, step: Positive) -> NonNegative {
@@ -243,7 +285,7 @@ fn Cut.of(
   require spacers.size == planned.layout.lenses.size - 1
   proved require are_multiples(spacers, cutting.step)
   claim match result {
-    some(cut) => cut.is_true(planned, beam, error, cutting)
+    some(cut) => cut.spacers == spacers and cut.is_true(planned, beam, error, cutting)
     none => is_unusable(planned, spacers)
   }
 
