@@ -99,8 +99,9 @@ test "a telescope that's clipped everywhere goes where it's brightest" with scen
 
 test "the brightest place may be a stretch's middle, or an end of the range" with scenarios {
   (job, gap) = each(
-    // L1 limits the beam from 100 to 197.5 mm.
-    ("{relay} --field 4 --beam 26", "148.750  148.75"),
+    // L1 limits the beam from 100 to 197.5 mm, and the whole object's from 100 to 5000/29 mm.
+    ("{relay} --beam 26", "148.750  148.75"),
+    ("{relay} --field 4 --beam 26", "136.207  3950/29"),
 
     // Both would be brightest at 150 mm, but for a thick mount.
     ("50:25 50:12 50:12:120 -o 100 -m 1 -l 400", "140.000  140"),
@@ -781,4 +782,62 @@ test "a spacer one step further is given if that's within tolerance, and only th
   job = "50:25 75:25 -100:20 -o 80 -m -2 -l 300 --step 1 --size-within 1 --length-within {limit}"
   with_tool(() => { expect outline(job) == expected })
   expect_iris(job, "0.5", [clears_at("25")])
+}
+
+test "with --field, a clipped telescope goes where the whole object's beam is widest"
+    with scenarios {
+  expected = """
+    Arrangement 4: L1 L2 L3, the light is CLIPPED
+
+      gap                mm  exactly
+      object to L1  100.000  100
+      L1 to L2      106.515  180 - 30√6
+      L2 to L3      100.000  100
+      L3 to image    93.485  20 + 30√6
+      overall       400.000  400
+      L2 and L3 can slide together: L1 to L2 may be 5 to 197.5 mm.
+      The light is clipped wherever they are.
+
+      lens   light  diameter  rim
+      L1    25.000        25  clear
+      L2    12.280        12  CLIPS
+      L3    24.023        20  CLIPS
+      L3 limits the light from the object's center to 21.394 mm at L1.
+      L2 and L3 limit the light from the whole object to 20.697 mm at L1.
+
+    """
+
+  job = "50:25 50:12 50:20 -o 100 -m 1 -l 400 --field 10 --step 0.5 --top 5"
+  with_tool(() => {
+    output = run_command(job).stdout
+    expect output.contains(expected)
+    expect output.contains("  Spacers: 101.5 mm after L1, 95 mm after L2.\n")
+
+    // The first three have clear ranges, and are in the middle of those.
+    expect placings(job) == [
+      "L3 L2 L1 at 95",
+      "L2 L1 L3 at 1275/11",
+      "L2 L3 L1 at 1025/11",
+      "L1 L2 L3 at 180 - 30√6",
+      "L3 L1 L2 at 160",
+    ]
+  })
+
+  expect_iris(job, "1", ["20", "12", "12", "20", "15"].map(setting => clears_at(setting)))
+}
+
+test "a telescope that passes no beam from the whole object goes by its center" with scenarios {
+  job = "50:25 50:8 50:8 -o 100 -m 1 -l 400 --field 20"
+  with_tool(() => {
+    expect placings(job) == [
+      "L2 L1 L3 at 100",
+      "L2 L3 L1 at 20",
+      "L1 L2 L3 at 150",  // This is the one.
+      "L1 L2 at 200",
+      "L2 L1 at 200",
+      "L2 L3 at 200",
+    ]
+  })
+
+  expect_iris(job, "1", [clears_at("8"), clears_at("5")] + List.filled(4, Text(no_setting)))
 }
