@@ -94,13 +94,27 @@ test "no offer comes before one that gets more of the user's light through" (
   expect merits.reversed().is_sorted()
 }
 
-// The widest beam from the object's center, with the telescope moved this far along its range.
-fn beam_after_sliding(layout: Layout, range: Span, distance: Surd) -> Surd? {
+// The widest beam from an object of this size, with the telescope moved this far along its range.
+fn beam_after_sliding(layout: Layout, range: Span, distance: Surd, field: Surd) -> Surd? {
   var moved = copy layout
   moved.gaps[1] = moved.gaps[1].plus(distance)
   moved.gaps[3] = moved.gaps[3].minus(distance)
   if not range.low.at_most(moved.gaps[1]) or not moved.gaps[1].at_most(range.high) { return none }
-  Light.through(moved, from_center()).widest_beam
+  whole_object.limit_of(moved, field).width()
+}
+
+fn expect_widest_here(layout: Layout, range: Span, field: Surd) {
+  given = whole_object.limit_of(layout, field).width()
+  to_ends = [layout.gaps[1].minus(range.low), range.high.minus(layout.gaps[1])]
+  for distance in ["0.000000001", "1", "5", "20", "50"].map(text => number(text)) + to_ends {
+    before = beam_after_sliding(layout, range, distance.negated(), field)
+    after = beam_after_sliding(layout, range, distance, field)
+    expect (before?.at_most(given) else true) and (after?.at_most(given) else true)
+    expect given.is_zero()
+      or (before?.equals(given) else false) == (after?.equals(given) else false)
+  }
+
+  if given.is_zero() { expect_widest_here(layout, range, Surd.of(0)) }
 }
 
 test "a clipped telescope is in the middle of the places that pass the widest beam" (
@@ -121,18 +135,11 @@ test "a clipped telescope is in the middle of the places that pass the widest be
     Lens("L{at + 1}", focal_length, Surd.of(glass[at].diameter), Surd.of(glass[at].mount))
   })
 
-  beam = Beam { field: Surd.of(field - 1), width: Surd.of(width) }
+  beam = Beam { field: Surd.of(each(0, field)), width: Surd.of(width) }
   for offer in search(lenses, target, beam).offers {
     travel = offer.travel else continue
-    if travel.clears is not none { continue }
-
-    (layout, given) = (offer.arrangement.layout, offer.light.widest_beam)
-    to_ends = [layout.gaps[1].minus(travel.fits.low), travel.fits.high.minus(layout.gaps[1])]
-    for distance in ["0.000000001", "1", "5", "20", "50"].map(text => number(text)) + to_ends {
-      before = beam_after_sliding(layout, travel.fits, distance.negated())
-      after = beam_after_sliding(layout, travel.fits, distance)
-      expect (before?.at_most(given) else true) and (after?.at_most(given) else true)
-      expect (before?.equals(given) else false) == (after?.equals(given) else false)
+    if travel.clears is none {
+      expect_widest_here(offer.arrangement.layout, travel.fits, beam.field)
     }
   }
 }

@@ -16,7 +16,8 @@ import ./order {
   add_sides, at_most_itself, chain, compare, scale_sides, sign_of_negation, sign_of_product, within,
 }
 import ./sliding { Span, Travel }
-import ./surd { Surd }
+import ./surd { NonNegative, Positive, Surd }
+import ./whole_object { passes_no_beam }
 
 // Whether `moved` is these three lenses with the last two slid together, by any fraction, and with
 // the object, the first lens and the image left where they are.
@@ -76,10 +77,31 @@ spec fn lets_through(layout: Layout, slope: Number) -> Bool {
   }
 }
 
+// A beam from the whole object that clears every rim anywhere in the span does so here too.
+pub spec fn passes_the_widest(span: Span, field: NonNegative, layout: Layout) -> Bool {
+  opaque
+
+  every moved: Layout {
+    every width: Positive {
+      beam = Beam { field, width }
+      if is_slid_within(moved, layout, span) and beam.clears_every_rim(moved) {
+        beam.clears_every_rim(layout)
+      }
+    }
+  }
+}
+
+// The object's center decides only if there's no field, or no beam from all of it gets through.
+spec fn is_best_placed(span: Span, field: NonNegative, layout: Layout) -> Bool {
+  if field.number() == Number.of(0) { return is_brightest(span, layout) }
+  passes_the_widest(span, field, layout)
+    and (not passes_no_beam(layout, field.number()) or is_brightest(span, layout))
+}
+
 pub spec fn is_safe(offered: Travel?, target: Target, beam: Beam, layout: Layout) -> Bool {
   travel = offered else return true
   if not works_throughout(travel.fits, target, layout) { return false }
-  span = travel.clears else return is_brightest(travel.fits, layout)
+  span = travel.clears else return is_best_placed(travel.fits, beam.field, layout)
   works_throughout(span, target, layout) and clears_throughout(span, beam, layout)
 }
 

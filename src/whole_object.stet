@@ -63,6 +63,10 @@ spec fn clips_every_beam(layout: Layout, field: Number, at: Int) -> Bool {
   }
 }
 
+pub spec fn passes_no_beam(layout: Layout, field: Number) -> Bool {
+  any at in 0..layout.lenses.size { clips_every_beam(layout, field, at) }
+}
+
 // Any beam up to this one clears every rim, and any wider one is clipped.
 spec fn is_widest(layout: Layout, field: Number, widest: Number) -> Bool {
   opaque
