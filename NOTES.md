@@ -19,8 +19,9 @@ None.
    spacers and the iris's settings as they're written.
 9. A spacing error's row gives the image's true place and size, and tells me if it turns the other
    way up. It warns me whenever the image ends up where a screen can't go.
-10. No place in a clipped telescope's range passes a wider beam from the object's center than the
-    place that I'm given.
+10. If any place in a clipped telescope's range passes a beam from the whole object, none passes a
+    wider one than the place that I'm given. If none does, or there's no `--field`, the same is true
+    of the beam from the object's center.
 11. Any beam up to the whole object's limit, before rounding, clears every rim, and any wider one is
     clipped.
 12. The spacers that I'm given form a usable image, with the place, size and clearance that I'm told.

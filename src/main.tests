@@ -163,7 +163,7 @@ test "the lens that limits the whole object's light is named after the center's"
       "L2 clips the light from the object's edge, however narrow the beam.",
     ),
     (
-      "{relay} --field 30",
+      "{relay} --field 51",
       "L1 limits the light from the object's center to 25.000 mm at L1.",
       "L2 clips the light from the object's edge, however narrow the beam.",
     ),

@@ -155,6 +155,11 @@ pub fn Polynomial.at(self, x: Surd) -> Surd {
   sum.reduced()
 }
 
+// The coefficient of x, which is a straight line's slope.
+pub fn Polynomial.slope(self) -> Rational {
+  if @coefficients.size < 2 { Surd.of(0) } else { @coefficients[1] }
+}
+
 // Where a polynomial is zero. Roots are real, distinct and in rising order.
 pub type Zeros = everywhere | roots(List<Surd>)
 

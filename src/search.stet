@@ -116,7 +116,7 @@ fn Findings.try_order(edit self, lenses: [Lens], target: Target, beam: Beam) {
     }
     :sliding(family) => {
       travel = Travel.of(target, beam, family) else return @reject(lenses, :never_fits)
-      layout = family.at(travel.best_position(family))
+      layout = family.at(travel.best_position(family, beam.field))
       if not slide_check.passes(travel, target, beam, layout) {
         panic("the lenses can't slide as far as was worked out")
       }

@@ -143,3 +143,20 @@ test "a clipped telescope is in the middle of the places that pass the widest be
     }
   }
 }
+
+// Round sizes make lenses tie, and make the image just fill a lens at a focus.
+test "a clipped telescope is best placed where its limits tie or jump, too" {
+  (first, target) = each((50, target_of(100, "1", 360)), (50, target_of(75, "2", 385)))
+  diameters = [each(10, 20), each(10, 20, 30), each(10, 20, 30)]
+  lenses = List.filled_by(3, at => {
+    Lens("L{at + 1}", Surd.of(if at == 0 { first } else { 40 }), Surd.of(diameters[at]), Surd.of(5))
+  })
+
+  beam = Beam { field: Surd.of(each(5, 10, 20, 30, 40)), width: Surd.of(100) }
+  offers = search(lenses, target, beam).offers
+  expect offers.any(offer => offer.travel is not none)
+  for offer in offers {
+    travel = offer.travel else continue
+    expect_widest_here(offer.arrangement.layout, travel.fits, beam.field)
+  }
+}

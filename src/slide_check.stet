@@ -1,5 +1,6 @@
 // Checks the ranges that a sliding telescope is offered with. Like `judge`, it doesn't trust the
-// code that found them. It only tries the ends of a range, and it's proved that the rest follows.
+// code that found them. It only tries a few places in a range, and it's proved that the rest
+// follows.
 part proofs/between_ends, proofs/brightest
 
 import ./algebra {
@@ -15,6 +16,7 @@ import ./optics {
 import ./order {
   add_sides, at_most_itself, chain, compare, scale_sides, sign_of_negation, sign_of_product, within,
 }
+import ./rim_bounds
 import ./sliding { Span, Travel }
 import ./surd { NonNegative, Positive, Surd }
 import ./whole_object { passes_no_beam }
@@ -113,7 +115,7 @@ pub fn passes(travel: Travel, target: Target, beam: Beam, layout: Layout) -> Boo
 
   if judge(target, layout) is not :accepted(_) { return false }
   if not works_at_ends(travel.fits, target, layout) { return false }
-  span = travel.clears else return is_dimmer_at_ends(travel.fits, layout)
+  span = travel.clears else return is_in_best_place(travel.fits, beam.field, layout)
   works_at_ends(span, target, layout) and clears_at_ends(span, beam, layout)
 }
 
@@ -160,6 +162,25 @@ fn clears_at_ends(span: Span, beam: Beam, layout: Layout) -> Bool {
   true
 }
 
+fn is_in_best_place(span: Span, field: NonNegative, layout: Layout) -> Bool {
+  require layout.lenses.size == 3
+  claim if result { is_best_placed(span, field, layout) }
+
+  if field.is_zero() { return is_dimmer_at_ends(span, layout) }
+
+  limit = whole_object.limit_of(layout, field)
+  if limit is :no_beam(_) and not is_dimmer_at_ends(span, layout) { return false }
+
+  // The telescope's own place usually shows it. If no beam passes, or the image just fills a lens
+  // at a focus, it takes a place where that lens's room runs out.
+  bounds = rim_bounds.bounds_for(layout, field)
+  radius = limit.width().half()
+  rim_bounds.stop_wider_beams(bounds, radius, layout.gaps[1], span.low, span.high)
+    or rim_bounds.closings(bounds).any(pivot => {
+      rim_bounds.stop_wider_beams(bounds, radius, pivot, span.low, span.high)
+    })
+}
+
 fn is_dimmer_at_ends(span: Span, layout: Layout) -> Bool {
   require layout.lenses.size == 3
   claim if result { is_brightest(span, layout) }
@@ -196,7 +217,7 @@ fn slid_to(first_gap: Surd, layout: Layout) -> Layout? {
   var gaps: List<Surd> = [layout.gaps[0], first_gap, layout.gaps[2]]
   ahead = Surd.of(0).plus(gaps[0]).plus(gaps[1]).plus(gaps[2])
   length = layout.length()
-  gaps.push(length.minus(ahead))
+  gaps.push(length.minus(ahead).reduced())
   moved = Layout { lenses: layout.lenses, gaps }
   proof {
     total_of_four(moved.gaps)

@@ -11,8 +11,10 @@ import ./number { Number }
 import ./optics { Layout, Ray, Target, room_needed, total }
 import ./order { at_most_itself, chain, compare }
 import ./polynomial { Polynomial }
+import ./rim_bounds
 import ./solver { Family }
-import ./surd { Rational, Surd, greatest, least }
+import ./surd { NonNegative, Positive, Rational, Surd, greatest, least }
+import ./whole_object
 
 // The values of x from `low` to `high`, including both.
 pub data Span { low: Rational, high: Rational }
@@ -99,10 +101,34 @@ spec fn margin_at(x: Number, at_zero: Number, at_one: Number) -> Number {
   at_one.minus(at_zero).times(x).plus(at_zero)
 }
 
+pub fn Travel.best_position(self, family: Family, field: NonNegative) -> Surd {
+  if @clears is some(span) { return span.middle() }
+  best_for_whole_object(@fits, family, field) else brightest_part(@fits, family).middle()
+}
+
 // The middle leaves the most room for error.
-pub fn Travel.best_position(self, family: Family) -> Rational {
-  span = @clears else brightest_part(@fits, family)
-  span.low.plus(span.high).half()
+fn Span.middle(self) -> Rational { @low.plus(@high).half() }
+
+// Where the widest beam from the whole object passes, if there's a field and any beam does. That
+// begins and ends where two bounds tie, or where the span does. Those places have different square
+// roots, so their beams aren't compared: the best is the one that the bounds show can't be beaten.
+fn best_for_whole_object(fits: Span, family: Family, field: NonNegative) -> Surd? {
+  if field.is_zero() { return none }
+
+  bounds = rim_bounds.bounds_for(family.at(fits.low), field)
+  var places: List<Surd> = [fits.low, fits.high]
+  places.append(rim_bounds.ties(bounds).filter(x => fits.low.at_most(x) and x.at_most(fits.high)))
+  for x in places {
+    :widest_beam(widest, _) = whole_object.limit_of(family.at(x), field) else continue
+    if not rim_bounds.stop_wider_beams(bounds, widest.half(), x, fits.low, fits.high) { continue }
+
+    // A beam that stays the same along a stretch has no square root.
+    width = Positive.of(widest.reduced()) else return x
+    stretch = clear_part(fits, Beam { field, width }, family) else panic("the beam clears at x")
+    return stretch.middle()
+  }
+
+  none
 }
 
 // The part of the span that passes the widest beam from the object's center. That's where the

@@ -19,7 +19,7 @@ test "a relay slides between its mounts, and clears in part of that" {
   travel = Travel.of(target, beam, family) else panic("it fits")
   expect travel.fits.ends() == "5, 197.5"
   expect travel.clears?.ends() == "100, 197.5"
-  expect written([travel.best_position(family)]) == "148.75"
+  expect written([travel.best_position(family, beam.field)]) == "148.75"
 }
 
 test "a telescope of diverging lenses never fits" {
@@ -67,17 +67,22 @@ test "the light is clipped just outside the clear range, and everywhere if there
   :sliding(family) = solver.solve(target, lenses) else panic("it doesn't slide")
   beam = Beam { field: Surd.of(field - 1), width: Surd.of(width) }
   travel = Travel.of(target, beam, family) else return
-  expect slide_check.passes(travel, target, beam, family.at(travel.best_position(family)))
+  expect slide_check.passes(
+    travel,
+    target,
+    beam,
+    family.at(travel.best_position(family, beam.field)),
+  )
 
   var positions = List.filled_by(21, step => {
     travel.fits.low.plus(travel.fits.high.minus(travel.fits.low).times(number("{step}/20")))
   })
 
-  positions.push(travel.best_position(family))
+  positions.push(travel.best_position(family, beam.field))
   if travel.clears is some(span) {
     hair = number("0.000000001")
     positions.extend([span.low.minus(hair), span.high.plus(hair)])
-    expect span.has(travel.best_position(family))
+    expect span.has(travel.best_position(family, beam.field))
   }
 
   for x in positions.filter(x => travel.fits.has(x)) {
