@@ -190,6 +190,17 @@ pub fn Layout.length(self) -> Surd {
   length
 }
 
+// Whether `moved` is these three lenses with the last two slid together, by any fraction, and with
+// the object, the first lens and the image left where they are.
+pub spec fn is_slid(moved: Layout, layout: Layout) -> Bool {
+  layout.lenses.size == 3
+    and moved.lenses == layout.lenses
+    and moved.radicand() == 0
+    and moved.gaps[0].number() == layout.gaps[0].number()
+    and moved.gaps[2].number() == layout.gaps[2].number()
+    and total(moved.gaps) == total(layout.gaps)
+}
+
 // The smallest that a gap can be, which is half of the mount at each of its ends.
 pub fn room_needed(lenses: [Lens], gap: Size) -> Surd {
   require gap <= lenses.size

@@ -251,7 +251,7 @@ proof fn sign_by_squares(a: Number, b: Number) {
   sign_of_product(a.plus(b), a.minus(b))
 }
 
-proof fn terms_agree(a: Number, b: Number) {
+pub proof fn terms_agree(a: Number, b: Number) {
   require a.can_combine(b)
   claim if a.sign() >= 0 and b.sign() >= 0 { a.plus(b).sign() == max(a.sign(), b.sign()) }
   claim if a.sign() <= 0 and b.sign() <= 0 { a.plus(b).sign() == min(a.sign(), b.sign()) }

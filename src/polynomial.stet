@@ -155,8 +155,22 @@ pub fn Polynomial.at(self, x: Surd) -> Surd {
   sum.reduced()
 }
 
+pub spec fn Polynomial.has_slope(self, slope: Number) -> Bool {
+  opaque
+
+  every x: Number {
+    every from: Number {
+      if x.can_combine(from) {
+        @value_at(x) == @value_at(from).plus(slope.times(x.minus(from)))
+      }
+    }
+  }
+}
+
 // The coefficient of x, which is a straight line's slope.
 pub fn Polynomial.slope(self) -> Rational {
+  claim if @size() <= 2 { @has_slope(result.number()) } by { slope_of_line(self) }
+
   if @coefficients.size < 2 { Surd.of(0) } else { @coefficients[1] }
 }
 

@@ -2,18 +2,50 @@
 //
 // A ray's height at each lens is a straight-line function of x, the gap before the telescope. So is
 // the room that the object's edge leaves at a rim, and so is the rate at which a beam takes it up.
-import ./optics { Layout, Ray }
-import ./polynomial { Polynomial }
-import ./surd { NonNegative, Rational, Surd }
+part proofs/wider_beams
 
-// A beam clears the rim only if its radius, times the size of the rate, is within the room.
+import ./algebra { commute, distribute, mix, negate, swap_middle_terms, zero_and_one }
+import ./light {
+  Beam, from_object, has_furthest_ray, is_in_light, product_is_within, reach, to_lens,
+}
+import ./number { Number }
+import ./optics { Layout, ModelRay, Ray, is_slid }
+import ./order {
+  add_sides, at_most_itself, cancel_sides, chain, compare, sign_of_half, sign_of_negation,
+  sign_of_product,
+}
+import ./polynomial { Polynomial }
+import ./surd { NonNegative, Positive, Rational, Surd }
+import ./whole_object { room_left }
+
 pub data Bound { room: Polynomial, rate: Polynomial }
+
+spec fn Bound.allows(self, radius: Number, x: Number) -> Bool {
+  radius.times(@rate.value_at(x).abs()).at_most(@room.value_at(x))
+}
+
+spec fn Bound.is_straight(self) -> Bool { @room.size() <= 2 and @rate.size() <= 2 }
+
+// Whether it allows each beam that clears every rim, wherever the telescope is.
+pub spec fn Bound.is_true(self, layout: Layout, field: NonNegative) -> Bool {
+  opaque
+
+  @is_straight() and every moved: Layout {
+    every width: Positive {
+      if is_slid(moved, layout) and Beam { field, width }.clears_every_rim(moved) {
+        @allows(width.number().half(), moved.gaps[1].number())
+      }
+    }
+  }
+}
 
 // Each lens has a bound for the top of the object and one for its bottom, unless they're the same.
 pub fn bounds_for(layout: Layout, field: NonNegative) -> List<Bound> {
   require layout.lenses.size == 3
+  claim every bound in result { bound.is_true(layout, field) }
 
   per_millimeter = layout.gaps[0].reciprocal()
+  spec inverse = per_millimeter.number()
   for_field = heights(layout, Ray { height: Surd.of(1), slope: per_millimeter.negated() })
   for_beam = heights(layout, Ray { height: Surd.of(0), slope: per_millimeter })
   edges = [field.half(), field.half().negated()]
@@ -21,7 +53,9 @@ pub fn bounds_for(layout: Layout, field: NonNegative) -> List<Bound> {
   for at, lens in layout.lenses {
     for edge in edges {
       room = Polynomial.constant(lens.diameter.half()).minus(for_field[at].scaled(edge))
-      bounds.push_unique(Bound { room, rate: for_beam[at] })
+      bound = Bound { room, rate: for_beam[at] }
+      proof bound_from_rays(bound, for_field[at], edge.number(), layout, field, inverse, at)
+      bounds.push_unique(bound)
     }
   }
 
@@ -31,6 +65,7 @@ pub fn bounds_for(layout: Layout, field: NonNegative) -> List<Bound> {
 // A ray's height at each of the three lenses.
 fn heights(layout: Layout, ray: Ray) -> [Polynomial; 3] {
   require layout.lenses.size == 3
+  claim every at in 0..3 { is_height(result[at], layout, ray.model(), at) }
 
   leaving = ray.through(layout.gaps[0], layout.lenses[0])
   (first, slope) = (Polynomial.constant(leaving.height), Polynomial.constant(leaving.slope))
@@ -55,8 +90,37 @@ pub fn ties(bounds: [Bound]) -> List<Surd> {
 }
 
 // The places at which the object's edge leaves some bound no room.
-pub fn closings(bounds: [Bound]) -> List<Rational> {
-  bounds.filter_map(bound => if bound.room.zeros() is :roots([x]) { Rational(x) } else { none })
+pub fn closings(bounds: [Bound]) -> List<Surd> {
+  claim every x in result { x.number().is_in(0) }
+
+  var places = List<Surd>()
+  for bound in bounds {
+    if bound.room.zeros() is :roots([x]) { places.push(Rational(x)) }
+  }
+
+  places
+}
+
+// Whether no place from `low` to `high` passes a beam from the whole object that's wider than this.
+pub spec fn is_unbeaten(
+  radius: Number,
+  layout: Layout,
+  field: NonNegative,
+  low: Number,
+  high: Number,
+) -> Bool {
+  opaque
+
+  every moved: Layout {
+    every width: Positive {
+      if is_slid(moved, layout)
+          and low.at_most(moved.gaps[1].number())
+          and moved.gaps[1].number().at_most(high)
+          and Beam { field, width }.clears_every_rim(moved) {
+        width.number().half().at_most(radius)
+      }
+    }
+  }
 }
 
 // Whether one bound stops every wider beam before the pivot, one does at it, and one does after it.
@@ -68,7 +132,33 @@ pub fn stop_wider_beams(
   low: Rational,
   high: Rational,
 ) -> Bool {
-  for side in low.minus(pivot).sign()..=high.minus(pivot).sign() {
+  claim every layout: Layout {
+    every field: NonNegative {
+      if result
+          and radius.number().sign() >= 0
+          and radius.number().can_combine(pivot.number())
+          and every bound in bounds { bound.is_true(layout, field) } {
+        is_unbeaten(radius.number(), layout, field, low.number(), high.number())
+      }
+    }
+  } by {
+    every_side_is_stopped(
+      bounds,
+      radius.number(),
+      pivot.number(),
+      layout,
+      field,
+      low.number(),
+      high.number(),
+    )
+  }
+
+  first = low.minus(pivot).sign()
+  for side in first..(high.minus(pivot).sign() + 1) {
+    invariant every done in first..side {
+      is_stopped(bounds, radius.number(), pivot.number(), done)
+    }
+
     if not bounds.any(bound => bound.stops_wider_beams(radius, pivot, side)) { return false }
   }
 
@@ -77,6 +167,8 @@ pub fn stop_wider_beams(
 
 // The side is -1 for every place before the pivot, 0 for the pivot, and 1 for every place after it.
 fn Bound.stops_wider_beams(self, radius: Surd, pivot: Surd, side: Int) -> Bool {
+  claim if result { @stops(radius.number(), pivot.number(), side) }
+
   (room, rate) = (Trend.of(@room, pivot), Trend.of(@rate, pivot))
   for aim in [radius, radius.negated()] {
     excess = Trend {
@@ -86,7 +178,10 @@ fn Bound.stops_wider_beams(self, radius: Surd, pivot: Surd, side: Int) -> Bool {
 
     // A ray that only grazes the rim stops a wider beam, unless the lens is at a focus.
     sign = excess.sign_on(side)
-    if sign == 1 or (sign == 0 and rate.sign_on(side) is some(-1 | 1)) { return true }
+    if sign == 1 or (sign == 0 and rate.sign_on(side) is some(-1 | 1)) {
+      proof ray_stops(self, room, rate, excess, aim.number(), radius.number(), pivot.number(), side)
+      return true
+    }
   }
 
   false
@@ -96,11 +191,18 @@ fn Bound.stops_wider_beams(self, radius: Surd, pivot: Surd, side: Int) -> Bool {
 data Trend { value: Surd, slope: Surd }
 
 fn Trend.of(line: Polynomial, pivot: Surd) -> Trend {
+  claim result.follows(line, pivot.number())
+
   Trend { value: line.at(pivot), slope: line.slope() }
 }
 
 // Returns none if the sign changes on that side.
 fn Trend.sign_on(self, side: Int) -> Int? {
+  claim if result is some(sign) { @has_sign(sign, side) }
+
   (here, change) = (@value.sign(), @slope.sign() * side)
-  if here * change < 0 { none } else { (here + change).sign() }
+  if here * change < 0 { return none }
+
+  proof keeps_its_sign(self, side)
+  (here + change).sign()
 }

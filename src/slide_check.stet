@@ -11,7 +11,8 @@ import ./arrangement { Arrangement, does_job, forms_image, has_length, has_room,
 import ./light { Beam, Light, is_as_full, is_fullest, limits_light, reach }
 import ./number { Number }
 import ./optics {
-  Layout, ModelRay, Ray, Target, mix_rays, mixed_after_gap, mixed_after_lens, stays_mixed, total,
+  Layout, ModelRay, Ray, Target, is_slid, mix_rays, mixed_after_gap, mixed_after_lens, stays_mixed,
+  total,
 }
 import ./order {
   add_sides, at_most_itself, chain, compare, scale_sides, sign_of_negation, sign_of_product, within,
@@ -20,17 +21,6 @@ import ./rim_bounds
 import ./sliding { Span, Travel }
 import ./surd { NonNegative, Positive, Surd }
 import ./whole_object { passes_no_beam }
-
-// Whether `moved` is these three lenses with the last two slid together, by any fraction, and with
-// the object, the first lens and the image left where they are.
-pub spec fn is_slid(moved: Layout, layout: Layout) -> Bool {
-  layout.lenses.size == 3
-    and moved.lenses == layout.lenses
-    and moved.radicand() == 0
-    and moved.gaps[0].number() == layout.gaps[0].number()
-    and moved.gaps[2].number() == layout.gaps[2].number()
-    and total(moved.gaps) == total(layout.gaps)
-}
 
 spec fn is_slid_within(moved: Layout, layout: Layout, span: Span) -> Bool {
   is_slid(moved, layout) and span.includes(moved.gaps[1].number())
@@ -175,10 +165,29 @@ fn is_in_best_place(span: Span, field: NonNegative, layout: Layout) -> Bool {
   // at a focus, it takes a place where that lens's room runs out.
   bounds = rim_bounds.bounds_for(layout, field)
   radius = limit.width().half()
-  rim_bounds.stop_wider_beams(bounds, radius, layout.gaps[1], span.low, span.high)
-    or rim_bounds.closings(bounds).any(pivot => {
-      rim_bounds.stop_wider_beams(bounds, radius, pivot, span.low, span.high)
-    })
+  prove every width: Positive {
+    if width.number().at_most(limit.width().number()) {
+      Beam { field, width }.clears_every_rim(layout)
+    }
+  } by {
+    at_most_itself(width.number())
+  }
+
+  var pivots: List<Surd> = [layout.gaps[1]]
+  pivots.append(rim_bounds.closings(bounds))
+  for pivot in pivots {
+    if rim_bounds.stop_wider_beams(bounds, radius, pivot, span.low, span.high) {
+      proof {
+        order.sign_of_zero()
+        order.sign_of_half(limit.width().number())
+        widest_of_all(span, field, layout, limit.width().number())
+      }
+
+      return true
+    }
+  }
+
+  false
 }
 
 fn is_dimmer_at_ends(span: Span, layout: Layout) -> Bool {

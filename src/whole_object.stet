@@ -94,6 +94,8 @@ spec fn Limit.describes(self, layout: Layout, field: Number) -> Bool {
 
 pub fn limit_of(layout: Layout, field: NonNegative) -> Limit {
   claim result.describes(layout, field.number())
+  claim (result is :no_beam(_)) == passes_no_beam(layout, field.number())
+  claim if result is :widest_beam(width, _) { is_width(layout, width.number()) }
 
   // It agrees with the verdict that any --beam would get at these gaps.
   claim every beam: Beam {

@@ -69,7 +69,7 @@ proof fn furthest_decides(layout: Layout, field: Number, width: Number, at: Int,
   }
 }
 
-proof fn room_left(used: Number, more: Number, limit: Number) {
+pub proof fn room_left(used: Number, more: Number, limit: Number) {
   require algebra.can_combine(used, more, limit)
   claim used.plus(more).at_most(limit) == more.at_most(limit.minus(used))
   claim limit.at_most(used.plus(more)) == limit.minus(used).at_most(more)

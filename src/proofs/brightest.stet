@@ -151,3 +151,27 @@ proof fn passes_the_emptier(
 
   order.cancel_sides(diameter, slope.times(other_height), other_diameter.half())
 }
+
+proof fn widest_of_all(span: Span, field: NonNegative, layout: Layout, widest: Number) {
+  require rim_bounds.is_unbeaten(
+    widest.half(),
+    layout,
+    field,
+    span.low.number(),
+    span.high.number(),
+  )
+  require every width: Positive {
+    if width.number().at_most(widest) { Beam { field, width }.clears_every_rim(layout) }
+  }
+
+  claim passes_the_widest(span, field, layout)
+
+  prove every width: Positive {
+    if width.number().half().at_most(widest.half()) { width.number().at_most(widest) }
+  } by {
+    spec (radius, most) = (width.number().half(), widest.half())
+    add_sides(radius, most, radius, most, widest.radicand())
+    algebra.halves(width.number())
+    algebra.halves(widest)
+  }
+}

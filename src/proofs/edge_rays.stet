@@ -179,7 +179,7 @@ proof fn mix_is_within(
   chain(mix(h, a, t, b).abs(), largest, radius)
 }
 
-proof fn product_is_within(h: Number, top: Number, a: Number) {
+pub proof fn product_is_within(h: Number, top: Number, a: Number) {
   require algebra.can_combine(h, top, a), h.abs().at_most(top)
   claim h.times(a).at_most(top.times(a.abs())) and h.times(a).negated().at_most(top.times(a.abs()))
 

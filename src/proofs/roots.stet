@@ -189,3 +189,26 @@ pub proof fn through_two_points(line: Polynomial, x: Number, limit: Number) {
   regroup_sum(slope.times(x), constant, limit.negated())
   algebra.move_term(slope, first)
 }
+
+proof fn slope_of_line(line: Polynomial) {
+  spec (constant, slope) = (term_at(line.coefficients, 0), term_at(line.coefficients, 1))
+
+  require line.size() <= 2
+
+  claim line.has_slope(slope)
+
+  prove every x: Number {
+    every from: Number {
+      if x.can_combine(from) {
+        line.value_at(x) == line.value_at(from).plus(slope.times(x.minus(from)))
+      }
+    }
+  } by {
+    line_at(line.coefficients, x)
+    line_at(line.coefficients, from)
+    algebra.move_term(x, from)
+    distribute(slope, x.minus(from), from)
+    regroup_sum(slope.times(x.minus(from)), slope.times(from), constant)
+    commute(slope.times(x.minus(from)), line.value_at(from))
+  }
+}
