@@ -344,6 +344,30 @@ test "an image that's behind the last lens, but in its mount, isn't called virtu
   })
 }
 
+test "a pair in parallel light that's too short is judged with its mounts touching" with scenarios {
+  (second, expected) = each(
+    (
+      "100:25",
+      """
+          L1 L2: it fits, but at a length of 155.000 mm (exactly 155)
+          L2 L1: L2 to L1 would be 0.000 mm, and the mounts need 5
+        """,
+    ),
+    (
+      "100:25:220",
+      """
+          L1 L2: L2 to image would be 100.000 mm, and the mounts need 110
+          L2 L1: object to L2 would be 50.000 mm, and the mounts need 110
+        """,
+    ),
+  )
+
+  with_tool(() => {
+    ran = run_command("50:25 {second} -o 50 -m -2 -l 140 --rejected")
+    expect ran.exit_code == 1 and ran.stdout.ends_with("2 candidates were rejected:\n{expected}\n")
+  })
+}
+
 test "the length that a pair needs can be typed back in" with scenarios {
   with_tool(() => {
     expect run_command("50:25 50:25 -o 100 -m 3 -l 1400/3").exit_code == 0
