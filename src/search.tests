@@ -67,6 +67,32 @@ test "spare lenses change nothing, however many there are" (pattern: [Kind; 5]) 
 type Millimeters = Int where 1 <= it <= 30
 data Glass { diameter: Millimeters, mount: Millimeters }
 
+// Small steps make parallel light common.
+type Steps = Int where 1 <= it <= 4
+
+test "a rejected pair is told a length just when it fits at some length, and it's the nearest" (
+  focal_steps: [Steps; 2],
+  object_steps: Steps,
+  mounts: [Millimeters; 2],
+  extra_length: u8,
+  slack: Millimeters,
+) {
+  lenses = List.filled_by(2, at => {
+    Lens("L{at + 1}", Surd.of(25 * focal_steps[at]), Surd.of(25), Surd.of(2 * mounts[at]))
+  })
+
+  // The last of these is the one magnification that L1 L2 has in parallel light.
+  magnification = each("2", "-1/2", "-{focal_steps[1]}/{focal_steps[0]}")
+  exact = target_of(25 * object_steps, magnification, 25 * object_steps + extra_length + 1)
+  target = Target { ..exact, pair_slack: Surd.of(slack - 1) }
+  at_any_length = search(lenses, Target { ..exact, pair_slack: Surd.of(1_000_000) }, from_center())
+  for rejection in search(lenses, target, from_center()).rejections {
+    nearest = at_any_length.offers.first_where(offer => offer.names() == rejection.names.join(" "))
+    told: Surd? = if rejection.reason is :wrong_length(length) { length.reduced() } else { none }
+    expect told == nearest?.arrangement.layout.length().reduced()
+  }
+}
+
 // To the micrometer, as the report gives it.
 fn printed(beam: Surd) -> F64 {
   numerals.rounded(beam, 3).to_float() else panic("it's a number")
