@@ -38,8 +38,8 @@ None.
 - The overall length runs from the object to the image.
 - Once the object distance and the magnification are given, a pair's length is nearly always fixed.
   A pair is offered only if that's the required length, or misses it by no more than `--pair-slack`.
-- A pair in parallel light meets the length exactly if it can. It uses `--pair-slack` only to make
-  room for its mounts, and never to clear the rims.
+- A pair in parallel light meets the length exactly if it can. If that's too short, it's judged with
+  its two mounts touching. It uses `--pair-slack` only for that, and never to clear the rims.
 - The light that has to clear the rims comes from the object's center and fills the first lens,
   unless `--field` or `--beam` says otherwise.
 - A clipped arrangement is offered, marked as clipped, after those that clear.

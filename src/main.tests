@@ -279,7 +279,10 @@ test "a spacing error that puts the image inside the last mount says so" with sc
 test "each kind of rejection is explained" with scenarios {
   (job, line) = each(
     ("50:25 100:25 -o 50 -m 2 -l 200", "L1 L2: no spacing forms this image"),
-    ("50:25 100:25 -o 50 -m -2 -l 153", "L1 L2: L1 to L2 would be 3.000 mm, and the mounts need 5"),
+    (
+      "50:25 100:25 -o 100 -m -100/197 -l 153",
+      "L1 L2: L1 to L2 would be 3.000 mm, and the mounts need 5",
+    ),
     (
       "50:25 -50:25 -o 50 -m 1 -l 99",
       "L1 L2: the image would be virtual, 50.000 mm before the last lens",
@@ -395,6 +398,10 @@ test "verdicts use the unrounded numbers" with scenarios {
   with_tool(() => {
     expect run_command("{relay} --beam 25.0001").stdout.contains("L1    25.000        25  CLIPS\n")
     expect run_command("50:25 100:25 -o 50 -m -2 -l 154.9999 --rejected").stdout
+      .contains("L1 L2: it fits, but at a length of 155.000 mm (exactly 155)\n")
+
+    // This magnification needs a gap of 4.9999 mm.
+    expect run_command("50:25 100:25 -o 100 -m -1000000/1950001 -l 155 --rejected").stdout
       .contains("L1 L2: L1 to L2 would be 5.000 mm, and the mounts need 5\n")
   })
 }

@@ -113,7 +113,8 @@ fn solve_pair(target: Target, lenses: [Lens], through_second: Matrix) -> List<La
   }
 }
 
-// With the object at the first lens's focus, the gap changes nothing but the length.
+// With the object at the first lens's focus, the gap changes nothing but the length. So it's the
+// one that comes nearest to the length, of those that leave room for the mounts.
 fn gap_in_parallel_light(target: Target, pair: Family) -> Surd {
   proved require pair.lenses.size == 2
   claim result.number() == nearest_gap(target, pair)
@@ -122,11 +123,7 @@ fn gap_in_parallel_light(target: Target, pair: Family) -> Surd {
   proof total_of_three(closed.gaps)
   gap = target.length.minus(closed.length())
   smallest = room_needed(pair.lenses, 1)
-  if gap.at_most(smallest) and smallest.minus(gap).at_most(target.pair_slack) {
-    smallest
-  } else {
-    gap
-  }
+  if gap.at_most(smallest) { smallest } else { gap }
 }
 
 fn solve_triple(target: Target, lenses: [Lens], through_second: Matrix) -> Solutions {

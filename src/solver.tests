@@ -18,12 +18,10 @@ test "in parallel light, a pair has one magnification and any length" {
   expect solved(target_of(50, "2", 333), [50, 100]).is_empty()
 }
 
-test "a pair in parallel light uses its slack only to make room for its mounts" {
-  short = target_of(50, "-2", 152)
-  expect solved(Target { ..short, pair_slack: Surd.of(2) }, [50, 100]) == ["50, 2, 100"]
-  expect solved(Target { ..short, pair_slack: Surd.of(3) }, [50, 100]) == ["50, 5, 100"]
-  expect solved(Target { ..short, length: Surd.of(156), pair_slack: Surd.of(3) }, [50, 100])
-    == ["50, 6, 100"]
+test "a pair in parallel light is lengthened only to make room for its mounts" {
+  short = Target { ..target_of(50, "-2", 152), pair_slack: Surd.of(each(2, 3)) }
+  expect solved(short, [50, 100]) == ["50, 5, 100"]
+  expect solved(Target { ..short, length: Surd.of(156) }, [50, 100]) == ["50, 6, 100"]
 }
 
 test "a telescope of equal lenses slides, but only at its own length" {

@@ -313,11 +313,7 @@ spec fn nearest_gap(target: Target, pair: Family) -> Number {
     pair.gaps[0].value_at(zero).plus(pair.gaps[1].value_at(zero)).plus(pair.gaps[2].value_at(zero))
   gap = target.length.number().minus(closed)
   smallest = room_at(pair.lenses, 1)
-  if gap.at_most(smallest) and smallest.minus(gap).at_most(target.pair_slack.number()) {
-    smallest
-  } else {
-    gap
-  }
+  if gap.at_most(smallest) { smallest } else { gap }
 }
 
 // If the second lens bends the ray by the same amount at every gap, it meets it at the same height.
@@ -380,8 +376,7 @@ proof fn nearest_fits(found: Layout, layout: Layout, target: Target) {
   spec (smallest, slack) = (room_at(layout.lenses, 1), target.pair_slack.number())
 
   require u.is_in(0), v.is_in(0), found.gaps[0].number() == u, found.gaps[2].number() == v
-  require found.gaps[1].number()
-    == if gap.at_most(smallest) and smallest.minus(gap).at_most(slack) { smallest } else { gap }
+  require found.gaps[1].number() == if gap.at_most(smallest) { smallest } else { gap }
 
   claim fits(target, found)
 
