@@ -29,3 +29,11 @@ expect_text err 'L2 has to be FOCAL:DIAMETER'
 
 expect_exit 0 "$PROGRAM" --help
 expect_text out usage
+
+# Whatever was to be printed, a full disk or a closed output exits with 3.
+for arguments in --help -h '50:25 50:25 -o 100 -m 1 -l 400' '50:25 50:25 -o 100 -m 1 -l 401'; do
+  for redirection in '> /dev/full' '>&-'; do
+    expect_exit 3 sh -c "\"\$PROGRAM\" $arguments $redirection"
+    expect_text err 'the output is incomplete'
+  done
+done
