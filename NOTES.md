@@ -64,3 +64,5 @@ None.
 - `--top` goes by its number's value, so `2.0` and `4/2` are whole numbers, and none is too large.
 - An error closes a gap when the lenses meet, or the object and the first lens do, and not when their
   mounts do. So a spacer that's shorter than `--error`, even one of 0, doesn't lose the image.
+- Help that can't be written ends as a report does: with 3 on a full disk or a closed output, and
+  quietly with 141 if a pipe's reader has gone, as after `| head`.

@@ -14,6 +14,17 @@ fn report_error(exit_code: u8, message: Str) -> u8 {
   io.report(exit_code, "spacing: {system.unquoted_line(message)}")
 }
 
+fn report_lost_output(e: io.Error) -> u8 { report_error(3, "the output is incomplete: {e.text()}") }
+
+// std/cli can print the help itself, but then it exits with 101 if that's lost.
+fn print_help(lines: [LogLine]) -> u8 {
+  io.with_stdout(add => for line in lines { add("{line}\n") }) catch e {
+    return report_lost_output(e)
+  }
+
+  0
+}
+
 fn main() -> u8 {
   // The report is about the numbers that were typed.
   claim before report.write(shown, _, _) {
@@ -27,12 +38,13 @@ fn main() -> u8 {
     }
   }
 
-  options = cli.read<Options>("spacing") catch e { return cli.report(e) }
+  options = cli.read<Options>("spacing", prints_help: false) catch e {
+    return if e.reason is :help { print_help(e.help) } else { cli.report(e) }
+  }
+
   job = Request.of(options) catch mistake { return report_error(2, mistake.message) }
   findings = search.search(job.stock, job.target, job.beam)
-  io.with_stdout(add => report.write(job, findings, add)) catch e {
-    return report_error(3, "the output is incomplete: {e.text()}")
-  }
+  io.with_stdout(add => report.write(job, findings, add)) catch e { return report_lost_output(e) }
 
   if findings.offers.is_empty() { 1 } else { 0 }
 }

@@ -388,7 +388,7 @@ test "a mistake in the command line exits with 2" with scenarios {
 
 test "a reader that goes away ends the tool with 141" with scenarios {
   with_tool(() => {
-    process = start_command(relay)
+    process = start_command(each(relay, "--help"))
     process.close_output()
     expect process.wait_for_exit(1m) == 141
   })
