@@ -197,6 +197,7 @@ fn best_of(
 
   var best: Cut? = none
   for at, spacers in choices {
+    // A cut that's within tolerance is never given up for one that isn't.
     invariant if best?.is_within != true {
       every tried in choices[..at] { misses_tolerance(tried, planned, beam, error, cutting) }
     }

@@ -51,8 +51,6 @@ proof fn bound_from_rays(
     furthest_clears(moved, field, width, inverse, at)
     sign_of_half(field.number())
     room_at_edge(edge, top, alpha, width.number().half().times(beta.abs()), rim)
-    prove for_field.value_at(moved.gaps[1].number()) == alpha
-    prove bound.rate.value_at(moved.gaps[1].number()) == beta
   }
 }
 
@@ -72,7 +70,6 @@ proof fn furthest_clears(
   claim mix(field.number().half(), alpha, width.number().half(), beta).at_most(rim)
 
   has_furthest_ray(layout, field.number(), width.number(), inverse, at)
-  prove Beam { field, width }.stays_within(layout, at, rim)
   prove every ray: ModelRay {
     if is_in_light(layout, ray, field.number(), width.number()) {
       reach(layout, ray, at).at_most(rim)
@@ -88,7 +85,6 @@ proof fn room_at_edge(edge: Number, top: Number, alpha: Number, taken: Number, r
   claim taken.at_most(rim.minus(alpha.times(edge)))
 
   either_way(edge, top, alpha)
-  commute(alpha, edge)
   at_most_itself(taken)
   add_sides(edge.times(alpha), top.times(alpha.abs()), taken, taken, 0)
   chain(edge.times(alpha).plus(taken), top.times(alpha.abs()).plus(taken), rim)
@@ -102,7 +98,6 @@ proof fn either_way(signed: Number, size: Number, factor: Number) {
   sign_of_negation(size)
   negate(size, size)
   at_most_itself(size)
-  at_most_itself(size.negated())
   if size.sign() == 0 { chain(size.negated(), Number.of(0), size) }
   product_is_within(signed, size, factor)
 }
@@ -251,6 +246,7 @@ proof fn no_wider(other: Number, radius: Number, aim: Number, rate: Number, room
     zero_and_one(aim)
     zero_and_one(other)
   } else {
+    // The other beam fits in the room, and this one takes up all of it.
     chain(room, aim.times(rate), radius.times(rate.abs()))
     chain(other.times(rate.abs()), room, radius.times(rate.abs()))
     cancel_sides(rate.abs(), other, radius)
@@ -290,16 +286,11 @@ proof fn every_side_is_stopped(
   } by {
     x = moved.gaps[1].number()
     side = x.minus(pivot).sign()
+
+    // The place is between the ends, so its side is one of those that were checked.
     sides_keep_order(low, x, pivot)
     sides_keep_order(x, high, pivot)
     prove is_stopped(bounds, radius, pivot, side)
-    prove every bound in bounds {
-      bound.is_straight() and bound.allows(width.number().half(), x)
-    }
-
-    prove every bound in bounds {
-      if bound.stops(radius, pivot, side) { width.number().half().at_most(radius) }
-    }
   }
 }
 
