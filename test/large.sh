@@ -28,6 +28,9 @@ clear=$(sed -n 's/^Within tolerance: \([0-9]*\) .*/\1/p' best)
 [ "$(grep -c 'clipped wherever' out)" = $((20 * 19 * 18)) ]
 [ "$(grep -cE "the whole object|the object's edge" out)" = "$(grep -c '^Arrangement ' out)" ]
 
+# They're ranked by that line's beam.
+sed -n "s/.*the whole object to \([0-9.]*\) .*/\1/p; s/.*the object's edge.*/0/p" out | sort -cnrs
+
 # A change in the 500th decimal place decides whether the mounts fit.
 zeros=$(printf '%0499d' 0)
 "$PROGRAM" 50:25 "100:25:5.${zeros}2" -o 50 -m -2 -l "155.${zeros}1" > out
@@ -36,6 +39,9 @@ grep -q 'No arrangement fits' out
 
 "$PROGRAM" "50.${zeros}1:25" "75.${zeros}3:25" 100:25 -o "80.${zeros}7" -m 2 -l 600 > out
 grep -q 'L2 to L3  *222.651 .*√' out
+
+"$PROGRAM" 50:25 "50:12.${zeros}1" "50:20.${zeros}3" -o 100 -m 1 -l 400 --field "10.${zeros}7" > out
+grep -q 'L1 to L2  *106.515 .*√' out
 
 # A step that's finer than a float holds gives spacers that are still written in full.
 "$PROGRAM" 50:25 75:25 -100:20 -o 80 -m -2 -l 300 --step "0.${zeros}1" --length-within "0.${zeros}9" > out
