@@ -18,6 +18,7 @@ import ./polynomial { Polynomial }
 import ./surd { NonNegative, Positive, Rational, Surd }
 import ./whole_object { room_left }
 
+// A beam clears the rim only if its radius, times the size of the rate, is within the room.
 pub data Bound { room: Polynomial, rate: Polynomial }
 
 spec fn Bound.allows(self, radius: Number, x: Number) -> Bool {
@@ -124,7 +125,7 @@ pub spec fn is_unbeaten(
 }
 
 // Whether one bound stops every wider beam before the pivot, one does at it, and one does after it.
-// Then no place from `low` to `high` passes one, though from another pivot that may be so too.
+// If so, no place from `low` to `high` passes one. If not, another pivot may still show that.
 pub fn stop_wider_beams(
   bounds: [Bound],
   radius: Surd,
