@@ -54,5 +54,6 @@ setting as it's written.
 - "No arrangement fits." isn't followed by the counts of those within tolerance.
 - Rounding is to the nearest, with ties away from zero. A change that rounds to nothing keeps its
   sign, as in `+0.0000`, and a bare `0` means no change at all.
+- A square root in the "exactly" column isn't always in its simplest form, though its value is right.
 - Output counts as lost on a full disk or a closed output. If a pipe's reader has gone, as after
   `| head`, a report or the help ends quietly with 141.
