@@ -61,6 +61,14 @@ test "a mistake in the command line exits with 2" with scenarios {
   })
 }
 
+test "a length that doesn't get past the first lens exits with 2" with scenarios {
+  message = "spacing: --length runs from the object, so it has to be more than --object\n"
+  with_tool(() => {
+    expect run_command("50:25 50:25 -o 100 -m 1 -l 100")
+      == CommandResult { exit_code: 2, stderr: message }
+  })
+}
+
 test "a limit without --step exits with 2" with scenarios {
   with_tool(() => {
     expect run_command("50:25 75:25 -100:20 -o 80 -m -2 -l 300 --size-within 1")

@@ -89,6 +89,103 @@ test "a cut that errors could ruin says that its image is lost" with scenarios {
   })
 }
 
+test "an error as large as the object's distance loses the image" with scenarios {
+  expected = """
+    Object: 100 mm before the first lens
+    Image:  426 mm from the object, magnification 2 (upright)
+    Light:  from the object's center, filling the first lens
+
+      lens  focal length  diameter  mount
+      L1              50        25      8
+      L2              50        25      3
+
+    Found 2 arrangements: 2 clear of every rim, 0 clipped.
+    Showing the first 1 of 2.
+
+    Arrangement 1: L1 L2, the light clears every rim
+
+      gap                mm  exactly
+      object to L1  100.000  100
+      L1 to L2      175.000  175
+      L2 to image   150.000  150
+      overall       425.000  425
+      That's 1 mm shorter than was asked for, within the slack.
+
+      lens   light  diameter  rim
+      L1    25.000        25  clear
+      L2    18.750        25  clear
+      L1 limits the light from the object's center to 25.000 mm at L1.
+
+      spacing error    mm  focus moves, mm  size changes, %
+      object to L1   +100         -57.1429         -85.7143
+      object to L1   -100   the gap closes
+      L1 to L2       +100         -80.0000         -80.0000
+      L1 to L2       -100        -133.3333         -66.6667  turns upside down
+
+      Spacers: 509/3 mm after L1.
+      As cut: magnification 1.9868, image 149.338 mm behind L2, overall 424.504 mm, clear of every rim.
+      At worst: the image is lost.
+
+    """
+
+  job = "50:25:8 50:25:3 -o 100 -m 2 -l 426 --pair-slack 25 --error 100 --step 1/3 --top 1"
+  with_tool(() => {
+    expect run_command(job) == CommandResult { stdout: expected }
+  })
+}
+
+test "a limit on the length alone allows any size" with scenarios {
+  expected = """
+    Object: 200 mm before the first lens
+    Image:  350 mm from the object, magnification -1 (upside down)
+    Light:  from the object's center, 1 mm wide at the first lens
+
+      lens  focal length  diameter  mount
+      L1              50      12.5      5
+      L2            -100        25      1
+      L3             -25      12.5      5
+
+    Found 1 arrangement: 1 clear of every rim, 0 clipped.
+    Within tolerance: 1 clear of every rim, 0 clipped.
+
+    Arrangement 1: L1 L2 L3, the light clears every rim
+
+      gap                mm  exactly
+      object to L1  200.000  200
+      L1 to L2        8.241  (1300 - 100√127)/21
+      L2 to L3      135.579  (125 + 25√127)/3
+      L3 to image     6.181  (325 - 25√127)/7
+      overall       350.000  350
+
+      lens  light  diameter  rim
+      L1    1.000      12.5  clear
+      L2    0.876        25  clear
+      L3    0.031      12.5  clear
+      L1 limits the light from the object's center to 12.500 mm at L1.
+
+      spacing error    mm  focus moves, mm  size changes, %
+      object to L1   +0.1          -0.0996          -0.4124
+      object to L1   -0.1          +0.1004          +0.4158
+      L1 to L2       +0.1          -0.8727          -3.0321
+      L1 to L2       -0.1          +0.9291          +3.2279
+      L2 to L3       +0.1          -0.1548          -0.4964
+      L2 to L3       -0.1          +0.1563          +0.5014
+
+      Spacers: 0 mm after L1, 160 mm after L2.
+      As cut: magnification -1.7960, image 23.940 mm behind L3, overall 389.940 mm, clear of every rim.
+      At worst: size +66.6749% to +94.6631%, image 20.588 to 27.848 mm behind L3.
+      It's within tolerance.
+
+    13 candidates were rejected. Add --rejected to see why.
+
+    """
+
+  job = "50:12.5 -100:25:1 -25:12.5 -o 200 -m -1 -l 350 --beam 1 --step 20 --length-within 50"
+  with_tool(() => {
+    expect run_command(job) == CommandResult { stdout: expected }
+  })
+}
+
 test "a limit on the length chooses another cut, and goes by a pair's own length" with scenarios {
   expected = each(
     """

@@ -1,5 +1,5 @@
 // A sliding telescope's range, and the place that it's given.
-import server/scenarios { run_command }
+import server/scenarios { CommandResult, run_command }
 import ./helpers { clears_at, expect_iris, no_setting, outline, placings }
 import ../main { relay, with_tool }
 
@@ -108,6 +108,84 @@ test "with --field, a clipped telescope goes where the whole object's beam is wi
   })
 
   expect_iris(job, "1", ["20", "12", "12", "20", "15"].map(setting => clears_at(setting)))
+}
+
+test "a telescope may be best with a lens at a focus that the image just fills" with scenarios {
+  expected = """
+    Object: 100 mm before the first lens
+    Image:  400 mm from the object, magnification 1 (upright)
+    Light:  from an object 10 mm wide, 30 mm wide at the first lens
+
+      lens  focal length  diameter  mount
+      L1              50        25      5
+      L2              50        10      5
+      L3              50        25      5
+
+    Found 6 arrangements: 0 clear of every rim, 6 clipped.
+    Showing the first 2 of 6.
+
+    Arrangement 1: L1 L2 L3, the light is CLIPPED
+
+      gap                mm  exactly
+      object to L1  100.000  100
+      L1 to L2      100.000  100
+      L2 to L3      100.000  100
+      L3 to image   100.000  100
+      overall       400.000  400
+      L2 and L3 can slide together: L1 to L2 may be 5 to 197.5 mm.
+      The light is clipped wherever they are.
+
+      lens   light  diameter  rim
+      L1    30.000        25  CLIPS
+      L2    10.000        10  clear
+      L3    30.000        25  CLIPS
+      L1 and L3 limit the light from the object's center to 25.000 mm at L1.
+      L1 and L2 and L3 limit the light from the whole object to 25.000 mm at L1.
+
+      spacing error    mm  focus moves, mm  size changes, %
+      object to L1   +0.1          -0.0998          -0.1996
+      object to L1   -0.1          +0.1002          +0.2004
+      L1 to L2       +0.1          -0.1000                0
+      L1 to L2       -0.1          +0.1000                0
+      L2 to L3       +0.1          -0.0998          -0.1996
+      L2 to L3       -0.1          +0.1002          +0.2004
+
+      Iris: at 25 mm, the light clears every rim.
+
+    Arrangement 2: L1 L3 L2, the light is CLIPPED
+
+      gap                mm  exactly
+      object to L1  100.000  100
+      L1 to L3      137.500  137.5
+      L3 to L2      100.000  100
+      L2 to image    62.500  62.5
+      overall       400.000  400
+      L3 and L2 can slide together: L1 to L3 may be 5 to 197.5 mm.
+      The light is clipped wherever they are.
+
+      lens   light  diameter  rim
+      L1    30.000        25  CLIPS
+      L3    25.000        25  clear
+      L2    22.500        10  CLIPS
+      L2 limits the light from the object's center to 16.000 mm at L1.
+      L2 limits the light from the whole object to 10.000 mm at L1.
+
+      spacing error    mm  focus moves, mm  size changes, %
+      object to L1   +0.1          -0.0998          -0.1996
+      object to L1   -0.1          +0.1002          +0.2004
+      L1 to L3       +0.1          -0.1000                0
+      L1 to L3       -0.1          +0.1000                0
+      L3 to L2       +0.1          -0.0062          -0.0500
+      L3 to L2       -0.1          +0.0063          +0.0500
+
+      Iris: at 10 mm, the light clears every rim.
+
+    """
+
+  job = "50:25 50:10 50:25 -o 100 -m 1 -l 400 --field 10 --beam 30 --iris 1 --top 4/2"
+  with_tool(() => {
+    expect run_command(job) == CommandResult { stdout: expected }
+  })
 }
 
 test "a telescope that passes no beam from the whole object goes by its center" with scenarios {
