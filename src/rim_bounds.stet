@@ -124,9 +124,9 @@ pub spec fn is_unbeaten(
   }
 }
 
-// Whether one bound stops every wider beam before the pivot, one does at it, and one does after it.
-// If so, no place from `low` to `high` passes one. If not, another pivot may still show that.
-pub fn stop_wider_beams(
+// Whether one bound caps the beam at this radius before the pivot, one at it, and one after it.
+// If so, no place from `low` to `high` passes a wider one. If not, another pivot may show that.
+pub fn rule_out_wider_beams(
   bounds: [Bound],
   radius: Surd,
   pivot: Surd,
@@ -143,7 +143,7 @@ pub fn stop_wider_beams(
       }
     }
   } by {
-    every_side_is_stopped(
+    every_side_is_capped(
       bounds,
       radius.number(),
       pivot.number(),
@@ -156,19 +156,17 @@ pub fn stop_wider_beams(
 
   first = low.minus(pivot).sign()
   for side in first..(high.minus(pivot).sign() + 1) {
-    invariant every done in first..side {
-      is_stopped(bounds, radius.number(), pivot.number(), done)
-    }
+    invariant every done in first..side { is_capped(bounds, radius.number(), pivot.number(), done) }
 
-    if not bounds.any(bound => bound.stops_wider_beams(radius, pivot, side)) { return false }
+    if not bounds.any(bound => bound.caps_one_side(radius, pivot, side)) { return false }
   }
 
   true
 }
 
 // The side is -1 for every place before the pivot, 0 for the pivot, and 1 for every place after it.
-fn Bound.stops_wider_beams(self, radius: Surd, pivot: Surd, side: Int) -> Bool {
-  claim if result { @stops(radius.number(), pivot.number(), side) }
+fn Bound.caps_one_side(self, radius: Surd, pivot: Surd, side: Int) -> Bool {
+  claim if result { @caps(radius.number(), pivot.number(), side) }
 
   (room, rate) = (Trend.of(@room, pivot), Trend.of(@rate, pivot))
   for aim in [radius, radius.negated()] {
@@ -180,7 +178,7 @@ fn Bound.stops_wider_beams(self, radius: Surd, pivot: Surd, side: Int) -> Bool {
     // A ray that only grazes the rim stops a wider beam, unless the lens is at a focus.
     sign = excess.sign_on(side)
     if sign == 1 or (sign == 0 and rate.sign_on(side) is some(-1 | 1)) {
-      proof ray_stops(self, room, rate, excess, aim.number(), radius.number(), pivot.number(), side)
+      proof ray_caps(self, room, rate, excess, aim.number(), radius.number(), pivot.number(), side)
       return true
     }
   }

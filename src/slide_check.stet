@@ -1,7 +1,7 @@
 // Checks the ranges that a sliding telescope is offered with. Like `judge`, it doesn't trust the
 // code that found them. It only tries a few places in a range, and it's proved that the rest
 // follows.
-part proofs/between_ends, proofs/brightest
+part proofs/between_ends, proofs/best_place
 
 import ./algebra {
   commute, distribute, divide, negate, regroup_product, mix, mix_of_multiples, mix_of_negations,
@@ -45,24 +45,24 @@ pub spec fn clears_throughout(span: Span, beam: Beam, layout: Layout) -> Bool {
 
 // A ray from the object's center that passes every rim anywhere in the span does so here too. So no
 // place in the span passes a wider beam.
-pub spec fn is_brightest(span: Span, layout: Layout) -> Bool {
+pub spec fn is_best_for_center(span: Span, layout: Layout) -> Bool {
   opaque
 
   every moved: Layout {
-    if is_slid_within(moved, layout, span) { is_as_bright(layout, moved) }
+    if is_slid_within(moved, layout, span) { is_as_good_for_center(layout, moved) }
   }
 }
 
-spec fn is_as_bright(layout: Layout, other: Layout) -> Bool {
+spec fn is_as_good_for_center(layout: Layout, other: Layout) -> Bool {
   opaque
 
   every slope: Number {
-    if slope.is_in(0) and lets_through(other, slope) { lets_through(layout, slope) }
+    if slope.is_in(0) and passes_center_ray(other, slope) { passes_center_ray(layout, slope) }
   }
 }
 
 // Whether the ray that leaves the object's center with this slope passes every rim.
-spec fn lets_through(layout: Layout, slope: Number) -> Bool {
+spec fn passes_center_ray(layout: Layout, slope: Number) -> Bool {
   every at, lens in layout.lenses {
     reach(layout, ModelRay { height: Number.of(0), slope }, at)
       .at_most(lens.diameter.number().half())
@@ -70,7 +70,7 @@ spec fn lets_through(layout: Layout, slope: Number) -> Bool {
 }
 
 // A beam from the whole object that clears every rim anywhere in the span does so here too.
-pub spec fn passes_the_widest(span: Span, field: NonNegative, layout: Layout) -> Bool {
+pub spec fn is_best_for_whole_object(span: Span, field: NonNegative, layout: Layout) -> Bool {
   opaque
 
   every moved: Layout {
@@ -85,9 +85,9 @@ pub spec fn passes_the_widest(span: Span, field: NonNegative, layout: Layout) ->
 
 // The object's center decides only if there's no field, or no beam from all of it gets through.
 spec fn is_best_placed(span: Span, field: NonNegative, layout: Layout) -> Bool {
-  if field.number() == Number.of(0) { return is_brightest(span, layout) }
-  passes_the_widest(span, field, layout)
-    and (not passes_no_beam(layout, field.number()) or is_brightest(span, layout))
+  if field.number() == Number.of(0) { return is_best_for_center(span, layout) }
+  is_best_for_whole_object(span, field, layout)
+    and (not passes_no_beam(layout, field.number()) or is_best_for_center(span, layout))
 }
 
 pub spec fn is_safe(offered: Travel?, target: Target, beam: Beam, layout: Layout) -> Bool {
@@ -156,10 +156,10 @@ fn is_in_best_place(span: Span, field: NonNegative, layout: Layout) -> Bool {
   require layout.lenses.size == 3
   claim if result { is_best_placed(span, field, layout) }
 
-  if field.is_zero() { return is_dimmer_at_ends(span, layout) }
+  if field.is_zero() { return center_dims_toward_ends(span, layout) }
 
   limit = whole_object.limit_of(layout, field)
-  if limit is :no_beam(_) and not is_dimmer_at_ends(span, layout) { return false }
+  if limit is :no_beam(_) and not center_dims_toward_ends(span, layout) { return false }
 
   // The telescope's own place usually shows it. If no beam passes, or the image just fills a lens
   // at a focus, it takes a place where that lens's room runs out.
@@ -176,11 +176,11 @@ fn is_in_best_place(span: Span, field: NonNegative, layout: Layout) -> Bool {
   var pivots: List<Surd> = [layout.gaps[1]]
   pivots.append(rim_bounds.closings(bounds))
   for pivot in pivots {
-    if rim_bounds.stop_wider_beams(bounds, radius, pivot, span.low, span.high) {
+    if rim_bounds.rule_out_wider_beams(bounds, radius, pivot, span.low, span.high) {
       proof {
         order.sign_of_zero()
         order.sign_of_half(limit.width().number())
-        widest_of_all(span, field, layout, limit.width().number())
+        best_for_whole_object_if_unbeaten(span, field, layout, limit.width().number())
       }
 
       return true
@@ -190,16 +190,16 @@ fn is_in_best_place(span: Span, field: NonNegative, layout: Layout) -> Bool {
   false
 }
 
-fn is_dimmer_at_ends(span: Span, layout: Layout) -> Bool {
+fn center_dims_toward_ends(span: Span, layout: Layout) -> Bool {
   require layout.lenses.size == 3
-  claim if result { is_brightest(span, layout) }
+  claim if result { is_best_for_center(span, layout) }
 
   if not layout.is_rational() { return false }
   first = slid_to(span.low, layout) else return false
   last = slid_to(span.high, layout) else return false
   before = stop_that_fills(layout, first) else return false
   after = stop_that_fills(layout, last) else return false
-  proof brightest_between(span, layout, first, before, last, after)
+  proof best_for_center_between(span, layout, first, before, last, after)
   true
 }
 

@@ -103,7 +103,7 @@ spec fn margin_at(x: Number, at_zero: Number, at_one: Number) -> Number {
 
 pub fn Travel.best_position(self, family: Family, field: NonNegative) -> Surd {
   if @clears is some(span) { return span.middle() }
-  best_for_whole_object(@fits, family, field) else brightest_part(@fits, family).middle()
+  best_for_whole_object(@fits, family, field) else best_part_for_center(@fits, family).middle()
 }
 
 // The middle leaves the most room for error.
@@ -120,7 +120,9 @@ fn best_for_whole_object(fits: Span, family: Family, field: NonNegative) -> Surd
   places.append(rim_bounds.ties(bounds).filter(x => fits.low.at_most(x) and x.at_most(fits.high)))
   for x in places {
     :widest_beam(widest, _) = whole_object.limit_of(family.at(x), field) else continue
-    if not rim_bounds.stop_wider_beams(bounds, widest.half(), x, fits.low, fits.high) { continue }
+    if not rim_bounds.rule_out_wider_beams(bounds, widest.half(), x, fits.low, fits.high) {
+      continue
+    }
 
     // A beam that stays the same along a stretch has no square root.
     width = Positive.of(widest.reduced()) else return x
@@ -133,7 +135,7 @@ fn best_for_whole_object(fits: Span, family: Family, field: NonNegative) -> Surd
 
 // The part of the span that passes the widest beam from the object's center. That's where the
 // fullest lens is least full, so it begins and ends where two lenses tie, or where the span does.
-fn brightest_part(fits: Span, family: Family) -> Span {
+fn best_part_for_center(fits: Span, family: Family) -> Span {
   shares = axial_shares(family)
   var places: List<Surd> = [fits.low, fits.high]
   for at, share in shares {

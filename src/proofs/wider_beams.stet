@@ -141,7 +141,7 @@ proof fn keeps_its_sign(trend: Trend, side: Int) {
 }
 
 // Whether it allows no larger radius at any fraction on that side of the pivot.
-spec fn Bound.stops(self, radius: Number, pivot: Number, side: Int) -> Bool {
+spec fn Bound.caps(self, radius: Number, pivot: Number, side: Int) -> Bool {
   opaque
 
   not (@is_straight() and radius.sign() >= 0 and radius.can_combine(pivot)) or every x: Number {
@@ -153,7 +153,7 @@ spec fn Bound.stops(self, radius: Number, pivot: Number, side: Int) -> Bool {
   }
 }
 
-proof fn ray_stops(
+proof fn ray_caps(
   bound: Bound,
   room: Trend,
   rate: Trend,
@@ -172,7 +172,7 @@ proof fn ray_stops(
 
   require excess.has_sign(1, side) or (excess.has_sign(0, side) and is_off_focus)
 
-  claim bound.stops(radius, pivot, side)
+  claim bound.caps(radius, pivot, side)
 
   if not (bound.is_straight() and radius.sign() >= 0 and radius.can_combine(pivot)) { return }
 
@@ -253,11 +253,11 @@ proof fn no_wider(other: Number, radius: Number, aim: Number, rate: Number, room
   }
 }
 
-spec fn is_stopped(bounds: [Bound], radius: Number, pivot: Number, side: Int) -> Bool {
-  any bound in bounds { bound.stops(radius, pivot, side) }
+spec fn is_capped(bounds: [Bound], radius: Number, pivot: Number, side: Int) -> Bool {
+  any bound in bounds { bound.caps(radius, pivot, side) }
 }
 
-proof fn every_side_is_stopped(
+proof fn every_side_is_capped(
   bounds: [Bound],
   radius: Number,
   pivot: Number,
@@ -269,7 +269,7 @@ proof fn every_side_is_stopped(
   require radius.sign() >= 0, radius.can_combine(pivot), low.is_in(0), high.is_in(0)
   require every bound in bounds { bound.is_true(layout, field) }
   require every side in low.minus(pivot).sign()..(high.minus(pivot).sign() + 1) {
-    is_stopped(bounds, radius, pivot, side)
+    is_capped(bounds, radius, pivot, side)
   }
 
   claim is_unbeaten(radius, layout, field, low, high)
@@ -290,7 +290,7 @@ proof fn every_side_is_stopped(
     // The place is between the ends, so its side is one of those that were checked.
     sides_keep_order(low, x, pivot)
     sides_keep_order(x, high, pivot)
-    prove is_stopped(bounds, radius, pivot, side)
+    prove is_capped(bounds, radius, pivot, side)
   }
 }
 

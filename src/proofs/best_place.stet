@@ -17,7 +17,7 @@ spec fn fills_toward(layout: Layout, end: Layout, stop: Int) -> Bool {
     and is_further_out(axial_height(layout, stop), axial_height(end, stop))
 }
 
-proof fn brightest_between(
+proof fn best_for_center_between(
   span: Span,
   layout: Layout,
   first: Layout,
@@ -27,10 +27,10 @@ proof fn brightest_between(
 ) {
   require layout.radicand() == 0, is_end(first, layout, span.low), is_end(last, layout, span.high)
   require fills_toward(layout, first, before), fills_toward(layout, last, after)
-  claim is_brightest(span, layout)
+  claim is_best_for_center(span, layout)
 
   prove every moved: Layout {
-    if is_slid_within(moved, layout, span) { is_as_bright(layout, moved) }
+    if is_slid_within(moved, layout, span) { is_as_good_for_center(layout, moved) }
   } by {
     spec (x, here) = (moved.gaps[1].number(), layout.gaps[1].number())
     compare(x, here)
@@ -75,10 +75,10 @@ proof fn fuller_is_dimmer(layout: Layout, moved: Layout, stop: Int) {
   require layout.radicand() == 0, moved.radicand() == 0, moved.lenses == layout.lenses
   require 0 <= stop < layout.lenses.size, is_fullest(layout, stop)
   require axial_height(layout, stop).abs().at_most(axial_height(moved, stop).abs())
-  claim is_as_bright(layout, moved)
+  claim is_as_good_for_center(layout, moved)
 
   prove every slope: Number {
-    if slope.is_in(0) and lets_through(moved, slope) { lets_through(layout, slope) }
+    if slope.is_in(0) and passes_center_ray(moved, slope) { passes_center_ray(layout, slope) }
   } by {
     spec (near, far) = (axial_height(layout, stop).abs(), axial_height(moved, stop).abs())
     reach_from_center(moved, slope, stop)
@@ -152,7 +152,12 @@ proof fn passes_the_emptier(
   order.cancel_sides(diameter, slope.times(other_height), other_diameter.half())
 }
 
-proof fn widest_of_all(span: Span, field: NonNegative, layout: Layout, widest: Number) {
+proof fn best_for_whole_object_if_unbeaten(
+  span: Span,
+  field: NonNegative,
+  layout: Layout,
+  widest: Number,
+) {
   require rim_bounds.is_unbeaten(
     widest.half(),
     layout,
@@ -164,7 +169,7 @@ proof fn widest_of_all(span: Span, field: NonNegative, layout: Layout, widest: N
     if width.number().at_most(widest) { Beam { field, width }.clears_every_rim(layout) }
   }
 
-  claim passes_the_widest(span, field, layout)
+  claim is_best_for_whole_object(span, field, layout)
 
   prove every width: Positive {
     if width.number().half().at_most(widest.half()) { width.number().at_most(widest) }
