@@ -72,6 +72,21 @@ pub spec fn Beam.are_edges(self, layout: Layout, upper: ModelRay, lower: ModelRa
   }
 }
 
+// Any ray of the light is a mix of these two. So at each lens, one says how far out the object's
+// size takes the light, and the other how far the beam's width does.
+pub data UnitRays {
+  for_field: Ray,  // 1 mm off the axis at the object, and on it at the first lens.
+  for_beam: Ray,   // On the axis at the object, and 1 mm off it at the first lens.
+}
+
+pub fn UnitRays.of(layout: Layout) -> UnitRays {
+  per_millimeter = layout.gaps[0].reciprocal()
+  UnitRays {
+    for_field: Ray { height: Surd.of(1), slope: per_millimeter.negated() },
+    for_beam: Ray { height: Surd.of(0), slope: per_millimeter },
+  }
+}
+
 pub data Passage {
   width: Surd,   // The diameter of the light at this lens, if no earlier rim had clipped it.
   clears: Bool,  // A ray that just grazes the rim counts as clear.

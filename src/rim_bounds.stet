@@ -6,7 +6,7 @@ part proofs/wider_beams
 
 import ./algebra { commute, distribute, mix, negate, swap_middle_terms, zero_and_one }
 import ./light {
-  Beam, from_object, has_furthest_ray, is_in_light, product_is_within, reach, to_lens,
+  Beam, UnitRays, from_object, has_furthest_ray, is_in_light, product_is_within, reach, to_lens,
 }
 import ./number { Number }
 import ./optics { Layout, ModelRay, Ray, is_slid }
@@ -45,10 +45,9 @@ pub fn bounds_for(layout: Layout, field: NonNegative) -> List<Bound> {
   require layout.lenses.size == 3
   claim every bound in result { bound.is_true(layout, field) }
 
-  per_millimeter = layout.gaps[0].reciprocal()
-  spec inverse = per_millimeter.number()
-  for_field = heights(layout, Ray { height: Surd.of(1), slope: per_millimeter.negated() })
-  for_beam = heights(layout, Ray { height: Surd.of(0), slope: per_millimeter })
+  rays = UnitRays.of(layout)
+  spec inverse = rays.for_beam.slope.number()
+  (for_field, for_beam) = (heights(layout, rays.for_field), heights(layout, rays.for_beam))
   edges = [field.half(), field.half().negated()]
   var bounds = List<Bound>()
   for at, lens in layout.lenses {

@@ -5,9 +5,9 @@
 part proofs/allowances
 
 import ./algebra { commute, half_of_product, mix, negate, regroup_sum }
-import ./light { Beam, from_object, has_furthest_ray, is_in_light, reach, to_lens }
+import ./light { Beam, UnitRays, from_object, has_furthest_ray, is_in_light, reach, to_lens }
 import ./number { Number }
-import ./optics { Layout, ModelRay, Ray }
+import ./optics { Layout, ModelRay }
 import ./order {
   at_most_itself, cancel_sides, chain, compare, sign_of_half, sign_of_negation, sign_of_product,
 }
@@ -144,12 +144,9 @@ fn allowances(layout: Layout, field: NonNegative) -> List<Allowance> {
   claim result.size == layout.lenses.size
   claim every at, allowance in result { allowance.describes(layout, field.number(), at) }
 
-  // One ray is 1 mm off the axis at the object, and on it at the first lens. The other is the
-  // reverse.
-  per_millimeter = layout.gaps[0].reciprocal()
-  spec inverse = per_millimeter.number()
-  for_field = layout.follow(Ray { height: Surd.of(1), slope: per_millimeter.negated() })
-  for_beam = layout.follow(Ray { height: Surd.of(0), slope: per_millimeter })
+  rays = UnitRays.of(layout)
+  spec inverse = rays.for_beam.slope.number()
+  (for_field, for_beam) = (layout.follow(rays.for_field), layout.follow(rays.for_beam))
   var found = List<Allowance>()
   for at, lens in layout.lenses {
     room = lens.diameter.half().minus(field.half().times(for_field[at].height.abs()))
