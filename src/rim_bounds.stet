@@ -41,6 +41,7 @@ pub spec fn Bound.is_true(self, layout: Layout, field: NonNegative) -> Bool {
 }
 
 // Each lens has a bound for the top of the object and one for its bottom, unless they're the same.
+// The layout may have the telescope at any place.
 pub fn bounds_for(layout: Layout, field: NonNegative) -> List<Bound> {
   require layout.lenses.size == 3
   claim every bound in result { bound.is_true(layout, field) }
@@ -51,8 +52,9 @@ pub fn bounds_for(layout: Layout, field: NonNegative) -> List<Bound> {
   edges = [field.half(), field.half().negated()]
   var bounds = List<Bound>()
   for at, lens in layout.lenses {
+    rim = Polynomial.constant(lens.diameter.half())
     for edge in edges {
-      room = Polynomial.constant(lens.diameter.half()).minus(for_field[at].scaled(edge))
+      room = rim.minus(for_field[at].scaled(edge))
       bound = Bound { room, rate: for_beam[at] }
       proof bound_from_rays(bound, for_field[at], edge.number(), layout, field, inverse, at)
       bounds.push_unique(bound)

@@ -41,41 +41,48 @@ proof fn at_most_total(gaps: [Surd], at: Int, k: Int) {
   if 0 <= at < gaps.size - 1 { chain(gaps[at].number(), ahead, total(gaps)) }
 }
 
-proof fn margin_of_gap(target: Target, family: Family, at_zero: Layout, at_one: Layout, gap: Int) {
-  require family.has_at(at_zero, Number.of(0)), family.has_at(at_one, Number.of(1))
+proof fn margin_of_gap(target: Target, family: Family, margin: Polynomial, gap: Int) {
   require 0 <= gap < family.gaps.size
 
   spec room = room_at(family.lenses, gap)
-  spec (first, second) =
-    (at_zero.gaps[gap].number().minus(room), at_one.gaps[gap].number().minus(room))
+
+  require every x: Number {
+    margin.value_at(x) == family.gaps[gap].value_at(x).minus(room)
+  }
+
   claim every layout: Layout {
     if family.has(layout) and does_job(target, layout) {
-      margin_at(layout.gaps[1].number(), first, second).sign() >= 0
+      margin.value_at(layout.gaps[1].number()).sign() >= 0
     }
   } by {
     compare(room, layout.gaps[gap].number())
-    polynomial.through_two_points(family.gaps[gap], layout.gaps[1].number(), room)
   }
 }
 
-proof fn level_margin(at_zero: Number, at_one: Number) {
-  require at_one.minus(at_zero) == Number.of(0)
-  claim every x: Number { margin_at(x, at_zero, at_one) == at_zero } by {
-    zero_and_one(x)
+proof fn level_margin(margin: Polynomial) {
+  spec at_zero = margin.value_at(Number.of(0))
+
+  claim every x: Number {
+    if margin.has_slope(Number.of(0)) { margin.value_at(x) == at_zero }
+  } by {
+    zero_and_one(x.minus(Number.of(0)))
     zero_and_one(at_zero)
   }
 }
 
-proof fn sloping_margin(at_zero: Number, at_one: Number, quotient: Number) {
-  spec (slope, edge) = (at_one.minus(at_zero), quotient.negated())
+proof fn sloping_margin(margin: Polynomial, slope: Number, quotient: Number) {
+  spec (at_zero, edge) = (margin.value_at(Number.of(0)), quotient.negated())
 
-  require at_zero.is_in(0), at_one.is_in(0), quotient.is_in(0), quotient.times(slope) == at_zero
+  require slope.is_in(0), quotient.is_in(0), quotient.times(slope) == at_zero
 
   claim every x: Number {
-    if margin_at(x, at_zero, at_one).sign() >= 0 {
+    if margin.has_slope(slope) and margin.value_at(x).sign() >= 0 {
       (slope.sign() <= 0 or edge.at_most(x)) and (slope.sign() >= 0 or x.at_most(edge))
     }
   } by {
+    zero_and_one(x)
+    prove margin.value_at(x) == at_zero.plus(slope.times(x.minus(Number.of(0))))
+    commute(at_zero, slope.times(x))
     commute(slope, quotient)
     distribute(slope, x, quotient)
     negate(quotient, x)

@@ -170,26 +170,6 @@ pub proof fn same_side(line: Polynomial, x: Number, y: Number, limit: Number) {
   regroup_sum(slope.times(y), constant, limit.negated())
 }
 
-// A straight line is settled by its values at 0 and at 1.
-pub proof fn through_two_points(line: Polynomial, x: Number, limit: Number) {
-  spec (first, second) =
-    (line.value_at(Number.of(0)).minus(limit), line.value_at(Number.of(1)).minus(limit))
-
-  require line.size() <= 2, limit.is_in(0)
-
-  claim line.value_at(x).minus(limit) == second.minus(first).times(x).plus(first)
-
-  spec (constant, slope) = (term_at(line.coefficients, 0), term_at(line.coefficients, 1))
-  line_at(line.coefficients, x)
-  line_at(line.coefficients, Number.of(0))
-  line_at(line.coefficients, Number.of(1))
-  zero_and_one(slope)
-  zero_and_one(constant)
-  regroup_sum(slope, constant, limit.negated())
-  regroup_sum(slope.times(x), constant, limit.negated())
-  algebra.move_term(slope, first)
-}
-
 proof fn slope_of_line(line: Polynomial) {
   spec (constant, slope) = (term_at(line.coefficients, 0), term_at(line.coefficients, 1))
 
