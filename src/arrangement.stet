@@ -1,8 +1,8 @@
 // Decides whether a layout may be offered. The solver only proposes: nothing here trusts it, or
 // shares its matrices.
+import ./inequalities
 import ./number { Number }
 import ./optics { Layout, Lens, ModelRay, Ray, Target, room_needed, total }
-import ./order
 import ./surd { Surd }
 
 // A layout that does the job and can be built. Only `judge` makes one.
@@ -110,9 +110,9 @@ pub proof fn room_is_positive(layout: Layout, gap: Int) {
   after = mount_at(layout.lenses, gap)
   room = before.plus(after).half()
   distance = layout.gaps[gap].number()
-  order.sign_of_zero()
-  order.sign_of_sum(before, after)
-  order.sign_of_half(before.plus(after))
-  order.at_most_itself(room)
-  if distance.sign() <= 0 { order.chain(room, distance, Number.of(0)) }
+  inequalities.sign_of_zero()
+  inequalities.sign_of_sum(before, after)
+  inequalities.sign_of_half(before.plus(after))
+  inequalities.at_most_itself(room)
+  if distance.sign() <= 0 { inequalities.chain(room, distance, Number.of(0)) }
 }

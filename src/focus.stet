@@ -3,11 +3,11 @@ part proofs/one_image
 
 import ./algebra { commute, divide, move_term, negate, regroup_product, zero_and_one, zero_sum }
 import ./arrangement { room_at }
+import ./inequalities { inverse_of_positive, sign_of_negation, sign_of_one, sign_of_product }
 import ./number { Number }
 import ./optics { Layout, Lens, ModelRay, Ray }
-import ./order { inverse_of_positive, sign_of_negation, sign_of_one, sign_of_product }
+import ./spacing_errors { determinant, kept_by_gap, kept_by_lens }
 import ./surd { NonZero, Surd }
-import ./tolerance { determinant, kept_by_gap, kept_by_lens }
 
 pub data Image {
   behind: Surd,  // From the last lens.

@@ -1,9 +1,9 @@
 // Chooses a click stop for an iris at the first lens.
 import big { Integer }
+import ./inequalities
 import ./light { Beam }
 import ./number { Number }
 import ./optics { Layout }
-import ./order
 import ./spacers { is_multiple, multiple, multiples_keep_order, steps_in }
 import ./surd { NonNegative, Positive, Surd }
 import ./whole_object
@@ -32,9 +32,11 @@ pub fn setting_for(layout: Layout, field: NonNegative, click: Positive) -> Posit
   prove every width: Positive {
     if width.number().at_most(below.number()) { below.number().sign() > 0 }
   } by {
-    order.at_most_itself(width.number())
-    order.at_most_itself(below.number())
-    if below.number().sign() <= 0 { order.chain(width.number(), below.number(), Number.of(0)) }
+    inequalities.at_most_itself(width.number())
+    inequalities.at_most_itself(below.number())
+    if below.number().sign() <= 0 {
+      inequalities.chain(width.number(), below.number(), Number.of(0))
+    }
   }
 
   Positive.of(below)
@@ -60,7 +62,7 @@ fn multiple_below(limit: Surd, click: Positive) -> NonNegative {
     multiples_keep_order(other.value(), count.value(), click.number())
     multiples_keep_order(count.value() + 1, other.value(), click.number())
     if other.value() > count.value() {
-      order.chain(above, Number.of(other.value()).times(click.number()), limit.number())
+      inequalities.chain(above, Number.of(other.value()).times(click.number()), limit.number())
     }
   }
 

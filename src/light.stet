@@ -2,11 +2,11 @@
 part proofs/edge_rays
 
 import ./algebra { commute, distribute, divide, halves, mix, move_term, negate, zero_and_one }
-import ./number { Number }
-import ./optics { Layout, ModelRay, Ray, mix_rays, stays_mixed }
-import ./order {
+import ./inequalities {
   add_sides, at_most_itself, chain, compare, scale_sides, sign_of_half, sign_of_negation, within,
 }
+import ./number { Number }
+import ./optics { Layout, ModelRay, Ray, mix_rays, stays_mixed }
 import ./surd { NonNegative, Positive, Surd }
 
 // The light is every ray from a disk on the object to a disk on the first lens. Both are given by

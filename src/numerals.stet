@@ -4,12 +4,12 @@ part proofs/reading_back
 import big { Integer, Nat }
 import system
 import ./algebra
+import ./inequalities
 import ./notation {
   decimal_meaning, decimal_terms, meaning, printed_meaning, root_byte, root_terms, sum_terms,
   unsigned_meaning,
 }
 import ./number { Number }
-import ./order
 import ./surd { Rational, Surd, exact_quotient, floor }
 import ./value { Value }
 
@@ -24,7 +24,7 @@ pub fn parse(text: Str) -> Rational? {
 
   if text.strip_prefix("-") is some(rest) {
     size = try parse_unsigned(rest)
-    proof order.sign_of_negation(size.number())
+    proof inequalities.sign_of_negation(size.number())
     return size.negated()
   }
 
@@ -45,10 +45,10 @@ fn parse_unsigned(text: Str) -> Rational? {
   quotient = numerator.over(denominator)
   proof {
     divisor = denominator.number()
-    if divisor.sign() == 0 { order.fraction_with_no_sign(divisor) }
-    order.inverse_of_positive(divisor)
+    if divisor.sign() == 0 { inequalities.fraction_with_no_sign(divisor) }
+    inequalities.inverse_of_positive(divisor)
     algebra.divide(quotient.number(), divisor, divisor.inverse())
-    order.sign_of_product(numerator.number(), divisor.inverse())
+    inequalities.sign_of_product(numerator.number(), divisor.inverse())
   }
 
   quotient.reduced()

@@ -5,8 +5,8 @@ import big { Integer }
 import ./algebra {
   commute, distribute, negate, regroup_product, regroup_sum, swap_middle_terms, zero_and_one,
 }
+import ./inequalities { is_same_real }
 import ./number as numbers { Number }
-import ./order { is_same_real }
 import ./surd { Rational, Surd }
 import ./value { Value }
 
@@ -227,7 +227,7 @@ fn Polynomial.quadratic_roots(self) -> List<Surd> {
   var roots: List<Surd> = [middle.minus(spread).reduced()]
   if not spread_squared.is_zero() { roots.push(middle.plus(spread).reduced()) }
   proof {
-    order.sign_of_zero()
+    inequalities.sign_of_zero()
     zero_and_one(Number.of(0))
     either_side(self, middle.number(), spread.number(), roots)
   }

@@ -12,8 +12,8 @@ import ./search { Findings, Offer, Rejection }
 import ./shortlist { rank, shown_count }
 import ./sliding { Travel }
 import ./spacers { Cut, Cutting, Standing, best_cut, has_no_cut_within }
+import ./spacing_errors { MovedImage, leaves_room_for_screen }
 import ./surd { NonNegative, Positive, Rational, Surd }
-import ./tolerance { MovedImage, leaves_room_for_screen }
 import ./whole_object
 import ./worst_case { Spread }
 
@@ -255,7 +255,7 @@ fn effect_cells(built: Arrangement, gap: Size, change: Rational) -> List<Text> {
   // If a row has just its two numbers, and no warning, then a screen can go where the image is.
   claim if result.size == 2 { leaves_room_for_screen(built.layout, gap, change.number()) }
 
-  match tolerance.effect_of(built, gap, change) {
+  match spacing_errors.effect_of(built, gap, change) {
     :moves(image) => moved_cells(image, built.target)
     :gap_closes => ["the gap closes"]
     :no_focus => ["to infinity"]

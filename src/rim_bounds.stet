@@ -5,15 +5,15 @@
 part proofs/wider_beams
 
 import ./algebra { commute, distribute, mix, negate, swap_middle_terms, zero_and_one }
+import ./inequalities {
+  add_sides, at_most_itself, cancel_sides, chain, compare, sign_of_half, sign_of_negation,
+  sign_of_product,
+}
 import ./light {
   Beam, UnitRays, from_object, has_furthest_ray, is_in_light, product_is_within, reach, to_lens,
 }
 import ./number { Number }
 import ./optics { Layout, ModelRay, Ray, is_slid }
-import ./order {
-  add_sides, at_most_itself, cancel_sides, chain, compare, sign_of_half, sign_of_negation,
-  sign_of_product,
-}
 import ./polynomial { Polynomial }
 import ./surd { NonNegative, Positive, Rational, Surd }
 import ./whole_object { room_left }

@@ -4,13 +4,13 @@ part proofs/like_lenses
 import big { Integer }
 import ./algebra
 import ./arrangement { Arrangement, does_job, fits, has_room, judge }
-import ./light { Beam, Light }
-import ./numerals
-import ./optics { Layout, Lens, ModelRay, Target, room_needed }
-import ./orders {
+import ./lens_orders {
   a_like_order_is_kept, are_alike, distinct_orders, is_from_stock, is_order, is_picked, repeats,
   stands_for,
 }
+import ./light { Beam, Light }
+import ./numerals
+import ./optics { Layout, Lens, ModelRay, Target, room_needed }
 import ./slide_check
 import ./sliding { Travel }
 import ./solver { can_do }

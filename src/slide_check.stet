@@ -8,14 +8,14 @@ import ./algebra {
   mix_of_sums, move_term, regroup_sum, zero_and_one,
 }
 import ./arrangement { Arrangement, does_job, forms_image, has_length, has_room, judge }
+import ./inequalities {
+  add_sides, at_most_itself, chain, compare, scale_sides, sign_of_negation, sign_of_product, within,
+}
 import ./light { Beam, Light, is_as_full, is_fullest, limits_light, reach }
 import ./number { Number }
 import ./optics {
   Layout, ModelRay, Ray, Target, is_slid, mix_rays, mixed_after_gap, mixed_after_lens, stays_mixed,
   total,
-}
-import ./order {
-  add_sides, at_most_itself, chain, compare, scale_sides, sign_of_negation, sign_of_product, within,
 }
 import ./rim_bounds
 import ./sliding { Span, Travel }
@@ -178,8 +178,8 @@ fn is_in_best_place(span: Span, field: NonNegative, layout: Layout) -> Bool {
   for pivot in pivots {
     if rim_bounds.rule_out_wider_beams(bounds, radius, pivot, span.low, span.high) {
       proof {
-        order.sign_of_zero()
-        order.sign_of_half(limit.width().number())
+        inequalities.sign_of_zero()
+        inequalities.sign_of_half(limit.width().number())
         best_for_whole_object_if_unbeaten(span, field, layout, limit.width().number())
       }
 

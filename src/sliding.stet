@@ -7,10 +7,10 @@ part proofs/margins
 
 import ./algebra { commute, distribute, move_term, negate, zero_and_one }
 import ./arrangement { does_job, has_room, room_at }
+import ./inequalities { at_most_itself, chain, compare }
 import ./light { Beam }
 import ./number { Number }
 import ./optics { Layout, Target, room_needed, total }
-import ./order { at_most_itself, chain, compare }
 import ./polynomial { Polynomial }
 import ./rim_bounds { Bound, bounds_for, rule_out_wider_beams }
 import ./solver { Family }

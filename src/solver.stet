@@ -11,10 +11,10 @@ import ./algebra {
   zero_sum,
 }
 import ./arrangement { does_job, fits, forms_image, has_room, room_at }
+import ./inequalities { at_most_itself, compare, is_same_real }
 import ./matrix { Matrix }
 import ./number { Number }
 import ./optics { Layout, Lens, ModelRay, Target, room_needed, total }
-import ./order { at_most_itself, compare, is_same_real }
 import ./polynomial { Polynomial, same_side }
 import ./surd { Surd }
 

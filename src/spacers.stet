@@ -1,13 +1,14 @@
-// Chooses spacers that can be cut, and works out what an arrangement does with them.
+// Chooses spacers that can be cut, works out what an arrangement does with them, and judges whether
+// that's within tolerance.
 part proofs/reach
 
 import big { Integer }
 import ./arrangement { Arrangement, has_room, imaged, room_at }
 import ./focus { ModelImage, agrees_with_layout, are_fractions, has_usable_image, image_behind }
+import ./inequalities { cancel_sides, chain, compare, within }
 import ./light { Beam, Light }
 import ./number { Number }
 import ./optics { Layout, ModelRay, room_needed, total }
-import ./order { cancel_sides, chain, compare, within }
 import ./surd { NonNegative, Positive, Surd, floor }
 import ./value { Value }
 import ./worst_case { Build, Spread, growth_of, is_worst, spread_of }

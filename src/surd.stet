@@ -5,8 +5,8 @@
 // `equals`, and not with `==`.
 import big { Integer }
 import ./algebra
+import ./inequalities
 import ./number { Number }
-import ./order
 import ./value { Value, conjugate_inverts, sign_by_terms }
 
 pub type Surd {
@@ -313,11 +313,11 @@ proof fn least_of_one_more(found: Surd, numbers: [Surd], at: Int) {
   spec (before, next) = (found.number(), numbers[at].number())
   claim is_least(if next.at_most(before) { next } else { before }, numbers[..at + 1])
 
-  order.compare(next, before)
-  order.at_most_itself(next)
+  inequalities.compare(next, before)
+  inequalities.at_most_itself(next)
   if next.at_most(before) {
     prove every each in numbers[..at] { next.at_most(each.number()) } by {
-      order.chain(next, before, each.number())
+      inequalities.chain(next, before, each.number())
     }
   }
 }
@@ -337,7 +337,7 @@ pub fn greatest(numbers: [Surd]) -> Surd {
   proof if can_be_ordered(numbers) {
     prove can_be_ordered(negations)
     prove every at, each in numbers { each.number().at_most(lowest.number().negated()) } by {
-      order.compare(lowest.number(), negations[at].number())
+      inequalities.compare(lowest.number(), negations[at].number())
     }
   }
 

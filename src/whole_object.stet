@@ -5,12 +5,12 @@
 part proofs/allowances
 
 import ./algebra { commute, half_of_product, mix, negate, regroup_sum }
+import ./inequalities {
+  at_most_itself, cancel_sides, chain, compare, sign_of_half, sign_of_negation, sign_of_product,
+}
 import ./light { Beam, UnitRays, from_object, has_furthest_ray, is_in_light, reach, to_lens }
 import ./number { Number }
 import ./optics { Layout, ModelRay }
-import ./order {
-  at_most_itself, cancel_sides, chain, compare, sign_of_half, sign_of_negation, sign_of_product,
-}
 import ./surd { NonNegative, Surd, can_be_ordered, is_least, least }
 
 // Each list has an entry for each lens.

@@ -13,14 +13,14 @@ import ./focus {
   Image, ModelImage, are_fractions, axial_ray_shows_image, has_usable_image, image_of, leaving,
   meets_the_axis, only_one_image, reciprocal, reciprocal_inverts, usable_image,
 }
-import ./number { Number }
-import ./optics { Layout, Lens, ModelRay, Ray }
-import ./order {
+import ./inequalities {
   add_sides, at_most_itself, cancel_sides, chain, compare, fraction_with_no_sign, sign_of_negation,
   sign_of_one, sign_of_product, sign_of_sum,
 }
+import ./number { Number }
+import ./optics { Layout, Lens, ModelRay, Ray }
+import ./spacing_errors { common_term }
 import ./surd { NonZero, Positive, Surd, greatest, least }
-import ./tolerance { common_term }
 
 pub type Range { pub readonly least: Surd, pub readonly greatest: Surd }
   claim @least.number().is_in(0) and @greatest.number().is_in(0)

@@ -142,9 +142,9 @@ proof fn allowance_from_room(
       cancel_sides(rate, limit.number(), width)
     } else if room.sign() <= 0 {
       sign_of_negation(room)
-      order.sign_of_sum(taken, room.negated())
+      inequalities.sign_of_sum(taken, room.negated())
     } else {
-      order.sign_of_sum(room, taken.negated())
+      inequalities.sign_of_sum(room, taken.negated())
     }
   }
 }
@@ -154,7 +154,7 @@ proof fn allows_some_beam(allowance: Allowance, layout: Layout, field: Number, a
   claim clips_every_beam(layout, field, at) == (allowance is :nothing)
 
   spec width = if allowance is :up_to(limit) { limit.number() } else { Number.of(1) }
-  order.sign_of_one()
+  inequalities.sign_of_one()
   at_most_itself(width)
 }
 

@@ -118,9 +118,9 @@ proof fn reach_from_center(layout: Layout, slope: Number, at: Int) {
   zero_and_one(Number.of(0))
   zero_and_one(height)
   zero_and_one(slope.times(height))
-  if slope.sign() == 0 { order.fraction_with_no_sign(slope) }
-  if height.sign() == 0 { order.fraction_with_no_sign(height) }
-  order.size_of_product(slope, height)
+  if slope.sign() == 0 { inequalities.fraction_with_no_sign(slope) }
+  if height.sign() == 0 { inequalities.fraction_with_no_sign(height) }
+  inequalities.size_of_product(slope, height)
 }
 
 // A ray that passes one lens passes any other that it fills no more.
@@ -140,7 +140,7 @@ proof fn passes_the_emptier(
   scale_sides(slope, other_height.times(diameter), height.times(other_diameter))
   regroup_product(slope, other_height, diameter)
   regroup_product(slope, height, other_diameter)
-  order.cancel_sides(other_diameter, slope.times(height), diameter.half())
+  inequalities.cancel_sides(other_diameter, slope.times(height), diameter.half())
   algebra.half_of_product(diameter, other_diameter)
   commute(diameter, other_diameter.half())
   chain(
@@ -149,7 +149,7 @@ proof fn passes_the_emptier(
     other_diameter.half().times(diameter),
   )
 
-  order.cancel_sides(diameter, slope.times(other_height), other_diameter.half())
+  inequalities.cancel_sides(diameter, slope.times(other_height), other_diameter.half())
 }
 
 proof fn best_for_whole_object_if_unbeaten(

@@ -42,14 +42,14 @@ proof fn shares_make(x: Number, low: Number, high: Number) {
   compare(x, high)
   regroup_sum(high.minus(x), x, low.negated())
   move_term(high, x)
-  order.sign_of_sum(high.minus(x), x.minus(low))
-  order.sign_of_one()
+  inequalities.sign_of_sum(high.minus(x), x.minus(low))
+  inequalities.sign_of_one()
   if size.sign() == 0 {
-    order.fraction_with_no_sign(x.minus(low))
+    inequalities.fraction_with_no_sign(x.minus(low))
     zero_and_one(Number.of(1))
     zero_and_one(size)
   } else {
-    order.inverse_of_positive(size)
+    inequalities.inverse_of_positive(size)
     sign_of_product(high.minus(x), size.inverse())
     sign_of_product(x.minus(low), size.inverse())
     distribute(size.inverse(), high.minus(x), x.minus(low))

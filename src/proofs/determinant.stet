@@ -1,5 +1,5 @@
 // Every ray matrix has determinant 1, so the axial ray alone gives an image's magnification.
-part of tolerance
+part of spacing_errors
 
 pub spec fn determinant(a: ModelRay, b: ModelRay) -> Number {
   a.height.times(b.slope).minus(b.height.times(a.slope))

@@ -228,7 +228,7 @@ pub proof fn has_furthest_ray(
   adds_its_size(edge, beta)
   meets_its_aim(layout, from, to, inverse)
   height_is_a_mix(layout, outermost, inverse, at)
-  order.sign_of_sum(top.times(alpha.abs()), edge.times(beta.abs()))
+  inequalities.sign_of_sum(top.times(alpha.abs()), edge.times(beta.abs()))
   prove is_in_light(layout, outermost, field, width) and reach(layout, outermost, at) == furthest
 }
 
@@ -244,7 +244,7 @@ proof fn adds_its_size(distance: Number, side: Number) {
 
   negate(distance, side)
   sign_of_negation(distance)
-  order.sign_of_product(distance, side.abs())
+  inequalities.sign_of_product(distance, side.abs())
   at_most_itself(distance)
   if distance.sign() == 0 { chain(distance.negated(), Number.of(0), distance) }
 }

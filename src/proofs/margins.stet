@@ -34,7 +34,7 @@ proof fn at_most_total(gaps: [Surd], at: Int, k: Int) {
   if gaps.is_empty() { return }
   spec (ahead, last) = (total(gaps[..gaps.size - 1]), gaps[gaps.size - 1].number())
   at_most_total(gaps[..gaps.size - 1], at, k)
-  order.sign_of_sum(ahead, last)
+  inequalities.sign_of_sum(ahead, last)
   move_term(ahead, last)
   compare(last, total(gaps))
   compare(ahead, total(gaps))
@@ -87,6 +87,6 @@ proof fn sloping_margin(margin: Polynomial, slope: Number, quotient: Number) {
     distribute(slope, x, quotient)
     negate(quotient, x)
     compare(edge, x)
-    order.sign_of_product(slope, x.plus(quotient))
+    inequalities.sign_of_product(slope, x.plus(quotient))
   }
 }

@@ -68,7 +68,7 @@ proof fn counts_cover_reach(
   } by {
     spec n = count.value()
     spec (short, long) = (Number.of(n - reach).times(step), Number.of(n + reach).times(step))
-    order.sign_of_product(Number.of(n), step)
+    inequalities.sign_of_product(Number.of(n), step)
     number.sign_of_value(Value.of(n))
     multiples_keep_order(n + reach, below, step)
     multiples_keep_order(below + 1, n - reach, step)

@@ -73,7 +73,7 @@ proof fn fraction_reads_back(numerator: Int, denominator: Int) {
   number.product_of_values(fraction, Value.of(denominator))
   number.equal_values(fraction.times(Value.of(denominator)), Value.of(numerator))
   number.sign_of_value(Value.of(denominator))
-  order.inverse_of_positive(divisor)
+  inequalities.inverse_of_positive(divisor)
   algebra.divide(quotient, divisor, divisor.inverse())
 }
 

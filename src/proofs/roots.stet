@@ -102,7 +102,7 @@ proof fn square_of_shift(x: Number, sum: Number) {
 proof fn no_roots(p: Polynomial, middle: Number, square: Number) {
   require is_square_about(p, middle, square), square.sign() < 0
   claim every x: Number { p.value_at(x) != Number.of(0) } by {
-    order.sign_of_product(x.minus(middle), x.minus(middle))
+    inequalities.sign_of_product(x.minus(middle), x.minus(middle))
   }
 }
 
@@ -118,8 +118,8 @@ proof fn either_side(p: Polynomial, middle: Number, spread: Number, roots: [Surd
 
   claim p.has_roots(roots)
 
-  order.sign_of_negation(spread)
-  order.sign_of_product(spread, spread)
+  inequalities.sign_of_negation(spread)
+  inequalities.sign_of_product(spread, spread)
   negate(spread, spread.negated())
   algebra.move_term(middle, spread)
   algebra.move_term(middle, spread.negated())
@@ -130,9 +130,9 @@ proof fn either_side(p: Polynomial, middle: Number, spread: Number, roots: [Surd
   } by {
     offset = x.minus(middle)
     side = if offset.sign() > 0 { 1 } else { 0 }
-    order.sign_of_product(offset, offset)
+    inequalities.sign_of_product(offset, offset)
     algebra.move_term(x, middle)
-    order.same_square_root(offset, if side == 1 { spread } else { spread.negated() }, middle)
+    inequalities.same_square_root(offset, if side == 1 { spread } else { spread.negated() }, middle)
   }
 }
 
@@ -146,9 +146,9 @@ proof fn root_of_quotient(root: Number, bottom: Number, x: Value, scale: Int) {
   claim is_square_root(root, Number.of_value(x))
 
   numbers.sign_of_value(below)
-  order.sign_of_zero()
-  order.sign_of_product(bottom, bottom)
-  order.sign_of_product(root, bottom)
+  inequalities.sign_of_zero()
+  inequalities.sign_of_product(bottom, bottom)
+  inequalities.sign_of_product(root, bottom)
   algebra.square_of_product(root, bottom)
   commute(root.times(root), Number.of_value(below))
   numbers.product_of_values(below, x)
@@ -164,8 +164,8 @@ pub proof fn same_side(line: Polynomial, x: Number, y: Number, limit: Number) {
   spec (constant, slope) = (term_at(line.coefficients, 0), term_at(line.coefficients, 1))
   line_at(line.coefficients, x)
   line_at(line.coefficients, y)
-  order.compare(limit, line.value_at(x))
-  order.compare(limit, line.value_at(y))
+  inequalities.compare(limit, line.value_at(x))
+  inequalities.compare(limit, line.value_at(y))
   regroup_sum(slope.times(x), constant, limit.negated())
   regroup_sum(slope.times(y), constant, limit.negated())
 }

@@ -1,6 +1,6 @@
 // Sums and products of values that aren't negative aren't negative either. With no real numbers to
 // appeal to, that comes down to comparing the squares of integers.
-part of order
+part of inequalities
 
 // Whether a + b√k isn't negative, because its larger term isn't.
 spec fn leans_up(a: Int, b: Int, k: Int) -> Bool {

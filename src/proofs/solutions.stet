@@ -32,9 +32,9 @@ proof fn is_final_slope(target: Target, slope: Number) {
   claim final_slope(target).times(m) == Number.of(1)
   claim if slope.times(m) == Number.of(1) { slope == final_slope(target) }
 
-  if m.sign() == 0 { order.fraction_with_no_sign(m) }
-  order.sign_of_negation(m)
-  order.inverse_of_positive(m.abs())
+  if m.sign() == 0 { inequalities.fraction_with_no_sign(m) }
+  inequalities.sign_of_negation(m)
+  inequalities.inverse_of_positive(m.abs())
   negate(m.abs().inverse(), m)
   commute(m, final_slope(target))
   algebra.cancel(m, slope, final_slope(target))
@@ -389,9 +389,9 @@ proof fn nearest_fits(found: Layout, layout: Layout, target: Target) {
   prove smallest.minus(gap).at_most(slack) by {
     at_most_itself(slack)
     at_most_itself(gap.negated())
-    order.within(x.minus(gap), slack)
-    order.add_sides(smallest, x, gap.negated(), gap.negated(), x.radicand())
-    order.chain(smallest.minus(gap), x.minus(gap), slack)
+    inequalities.within(x.minus(gap), slack)
+    inequalities.add_sides(smallest, x, gap.negated(), gap.negated(), x.radicand())
+    inequalities.chain(smallest.minus(gap), x.minus(gap), slack)
   }
 
   prove has_room(found, 0) and has_room(found, 1) and has_room(found, 2)

@@ -136,7 +136,7 @@ proof fn keeps_its_sign(trend: Trend, side: Int) {
     }
   } by {
     sign_of_product(slope, distance)
-    order.terms_agree(value, slope.times(distance))
+    inequalities.terms_agree(value, slope.times(distance))
   }
 }
 
@@ -242,7 +242,7 @@ proof fn no_wider(other: Number, radius: Number, aim: Number, rate: Number, room
   compare(aim.times(rate), room)
   sign_of_negation(rate)
   if rate.sign() == 0 {
-    order.fraction_with_no_sign(rate)
+    inequalities.fraction_with_no_sign(rate)
     zero_and_one(aim)
     zero_and_one(other)
   } else {

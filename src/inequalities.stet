@@ -1,4 +1,4 @@
-// The laws of order, for Numbers. Only proofs use this module.
+// The laws of signs and inequalities, for Numbers. Only proofs use this module.
 part proofs/signs
 
 import ./algebra {
