@@ -16,7 +16,7 @@ pub data Beam { field: NonNegative, width: Positive? }
 pub fn Beam.width_in(self, layout: Layout) -> Positive { @width else layout.lenses[0].diameter }
 
 // How far from the axis a ray meets a lens.
-pub spec fn reach(layout: Layout, ray: ModelRay, at: Int) -> Number {
+pub spec fn distance_from_axis(layout: Layout, ray: ModelRay, at: Int) -> Number {
   layout.model_ray(ray, at).height.abs()
 }
 
@@ -25,7 +25,7 @@ pub spec fn reach(layout: Layout, ray: ModelRay, at: Int) -> Number {
 pub spec fn is_in_light(layout: Layout, ray: ModelRay, field: Number, width: Number) -> Bool {
   ray.is_in(layout.radicand())
     and ray.height.abs().at_most(field.half())
-    and reach(layout, ray, 0).at_most(width.half())
+    and distance_from_axis(layout, ray, 0).at_most(width.half())
 }
 
 pub spec fn Beam.has_ray(self, layout: Layout, ray: ModelRay) -> Bool {
@@ -37,7 +37,7 @@ pub spec fn Beam.stays_within(self, layout: Layout, at: Int, radius: Number) -> 
   opaque
 
   every ray: ModelRay {
-    if @has_ray(layout, ray) { reach(layout, ray, at).at_most(radius) }
+    if @has_ray(layout, ray) { distance_from_axis(layout, ray, at).at_most(radius) }
   }
 }
 
@@ -66,7 +66,8 @@ pub spec fn Beam.are_edges(self, layout: Layout, upper: ModelRay, lower: ModelRa
     every radius: Number {
       if radius.is_in(layout.radicand()) {
         @stays_within(layout, at, radius)
-          == (reach(layout, upper, at).at_most(radius) and reach(layout, lower, at).at_most(radius))
+          == (distance_from_axis(layout, upper, at).at_most(radius)
+            and distance_from_axis(layout, lower, at).at_most(radius))
       }
     }
   }
@@ -100,7 +101,7 @@ spec fn Passage.describes(self, layout: Layout, beam: Beam, at: Int) -> Bool {
     and @clears == beam.stays_within(layout, at, layout.lenses[at].diameter.number().half())
     and beam.stays_within(layout, at, radius)
     and any ray: ModelRay {
-      beam.has_ray(layout, ray) and reach(layout, ray, at) == radius
+      beam.has_ray(layout, ray) and distance_from_axis(layout, ray, at) == radius
     }
 }
 
@@ -139,9 +140,12 @@ pub spec fn is_as_full(layout: Layout, at: Int, other: Int) -> Bool {
 
   0 <= at < layout.lenses.size
     and 0 <= other < layout.lenses.size
-    and reach(layout, ModelRay.axial(), other)
+    and distance_from_axis(layout, ModelRay.axial(), other)
       .times(layout.lenses[at].diameter.number())
-      .at_most(reach(layout, ModelRay.axial(), at).times(layout.lenses[other].diameter.number()))
+      .at_most(
+        distance_from_axis(layout, ModelRay.axial(), at)
+          .times(layout.lenses[other].diameter.number())
+      )
 }
 
 // Whether this lens is the aperture stop. More than one is if they tie.
@@ -179,7 +183,7 @@ pub spec fn Light.describes(self, layout: Layout, beam: Beam) -> Bool {
     and any at, lens in layout.lenses {
       // The axial ray meets the first lens at the height `gaps[0]`.
       @is_stop[at]
-        and @widest_beam.number().times(reach(layout, ModelRay.axial(), at))
+        and @widest_beam.number().times(distance_from_axis(layout, ModelRay.axial(), at))
           == lens.diameter.number().times(layout.gaps[0].number())
     }
 }

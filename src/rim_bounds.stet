@@ -10,7 +10,8 @@ import ./inequalities {
   sign_of_product,
 }
 import ./light {
-  Beam, UnitRays, from_object, has_furthest_ray, is_in_light, product_is_within, reach, to_lens,
+  Beam, UnitRays, distance_from_axis, from_object, has_furthest_ray, is_in_light, product_is_within,
+  to_lens,
 }
 import ./number { Number }
 import ./optics { Layout, ModelRay, Ray, is_slid }

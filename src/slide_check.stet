@@ -11,7 +11,7 @@ import ./arrangement { Arrangement, does_job, forms_image, has_length, has_room,
 import ./inequalities {
   add_sides, at_most_itself, chain, compare, scale_sides, sign_of_negation, sign_of_product, within,
 }
-import ./light { Beam, Light, is_as_full, is_fullest, limits_light, reach }
+import ./light { Beam, Light, distance_from_axis, is_as_full, is_fullest, limits_light }
 import ./number { Number }
 import ./optics {
   Layout, ModelRay, Ray, Target, is_slid, mix_rays, mixed_after_gap, mixed_after_lens, stays_mixed,
@@ -64,7 +64,7 @@ spec fn is_as_good_for_center(layout: Layout, other: Layout) -> Bool {
 // Whether the ray that leaves the object's center with this slope passes every rim.
 spec fn passes_center_ray(layout: Layout, slope: Number) -> Bool {
   every at, lens in layout.lenses {
-    reach(layout, ModelRay { height: Number.of(0), slope }, at)
+    distance_from_axis(layout, ModelRay { height: Number.of(0), slope }, at)
       .at_most(lens.diameter.number().half())
   }
 }

@@ -98,8 +98,11 @@ spec fn is_unusable(planned: Arrangement, spacers: [NonNegative]) -> Bool {
   not has_usable_image(planned.layout.lenses, gaps_with(planned, spacers), wanted)
 }
 
-// A number of steps. One reaches the multiples on each side of a length, and two the next ones out.
-type Reach = Int where 1 <= it <= 2
+// How far from a spacer's exact length to look. Those that are tried are less than `steps` from it.
+table Reach   | steps: Int {
+  nearest     | 1
+  one_further | 2
+}
 
 // Whether a spacer is a whole multiple of the step, and less than so many steps from this length.
 spec fn is_in_reach(spacer: Number, length: Number, step: Number, steps: Int) -> Bool {
@@ -158,18 +161,20 @@ pub spec fn has_no_cut_within(
 pub fn best_cut(planned: Arrangement, beam: Beam, error: Positive, cutting: Cutting) -> Cut? {
   claim if result is some(cut) { cut.is_true(planned, beam, error, cutting) }
   claim if result is none {
-    every spacers in combinations(planned.layout, cutting.step, 1) { is_unusable(planned, spacers) }
+    every spacers in combinations(planned.layout, cutting.step, :nearest) {
+      is_unusable(planned, spacers)
+    }
   }
 
   claim if cutting.has_limit() and result?.is_within != true {
     has_no_cut_within(planned, beam, error, cutting)
   }
 
-  nearest = combinations(planned.layout, cutting.step, 1)
+  nearest = combinations(planned.layout, cutting.step, :nearest)
   best = best_of(nearest, planned, beam, error, cutting)
   if not cutting.has_limit() or best?.is_within == true { return best }
 
-  in_reach = combinations(planned.layout, cutting.step, 2)
+  in_reach = combinations(planned.layout, cutting.step, :one_further)
   untried = in_reach.filter(spacers => not nearest.has(spacers))
   further = best_of(untried, planned, beam, error, cutting)
   if further?.is_within == true { return further }
@@ -217,40 +222,41 @@ fn best_of(
 // Every choice of spacers in reach, in order of the first one's length, and then the second's.
 fn combinations(layout: Layout, step: Positive, reach: Reach) -> List<List<NonNegative>> {
   claim every spacers in result { are_multiples(spacers, step) }
-  claim has_every_choice(result, layout, step, reach, layout.lenses.size - 1)
+  claim has_every_choice(result, layout, step, reach.steps, layout.lenses.size - 1)
 
   var found: List<List<NonNegative>> = [[]]
   for gap in 1..layout.lenses.size {
-    invariant has_every_choice(found, layout, step, reach, gap - 1)
+    invariant has_every_choice(found, layout, step, reach.steps, gap - 1)
 
     choices = multiples_near(layout.gaps[gap].minus(room_needed(layout.lenses, gap)), step, reach)
     spec before = found
     found = found.flat_map(earlier => choices.map(spacer => earlier + [spacer]))
-    proof one_more_spacer(found, before, choices, layout, step, reach, gap)
+    proof one_more_spacer(found, before, choices, layout, step, reach.steps, gap)
   }
 
   found
 }
 
-// The multiples from 0 up that are less than `reach` steps from a length.
+// The multiples from 0 up that are in reach of a length.
 fn multiples_near(length: Surd, step: Positive, reach: Reach) -> List<NonNegative> {
   claim are_multiples(result, step)
-  claim has_every_multiple(result, length.number(), step.number(), reach)
+  claim has_every_multiple(result, length.number(), step.number(), reach.steps)
 
   below = steps_in(length, step)
-  last = if multiple(below, step).equals(length) { reach - 1 } else { reach }
+  first = 1 - reach.steps
+  last = if multiple(below, step).equals(length) { reach.steps - 1 } else { reach.steps }
   var found = List<NonNegative>()
-  for offset in (1 - reach)..(last + 1) {
-    invariant has_counts(found, step.number(), below.value() + 1 - reach, below.value() + offset)
+  for offset in first..(last + 1) {
+    invariant has_counts(found, step.number(), below.value() + first, below.value() + offset)
 
     count = below.add_int(offset)
     spec before = found
     prove (count.sign() >= 0) == (count.value() >= 0)
     if count.sign() >= 0 { found.push(multiple(count, step)) }
-    proof one_more_count(found, before, step.number(), below.value() + 1 - reach, count.value())
+    proof one_more_count(found, before, step.number(), below.value() + first, count.value())
   }
 
-  proof counts_cover_reach(found, length.number(), step.number(), reach, below.value(), last)
+  proof counts_cover_reach(found, length.number(), step.number(), reach.steps, below.value(), last)
   found
 }
 

@@ -14,25 +14,26 @@ fn chosen(built: Arrangement, step: Str) -> Text {
 }
 
 test "a spacer is rounded down and up, unless it's a multiple already" {
-  expect written(multiples_near(number("56.3"), number("0.5"), 1)) == "56, 56.5"
-  expect written(multiples_near(number("56.5"), number("0.5"), 1)) == "56.5"
-  expect written(multiples_near(number("0.5"), number("1/3"), 1)) == "1/3, 2/3"
-  expect written(multiples_near(number("3"), number("10"), 1)) == "0, 10"
-  expect written(multiples_near(number("0"), number("10"), 1)) == "0"
+  expect written(multiples_near(number("56.3"), number("0.5"), :nearest)) == "56, 56.5"
+  expect written(multiples_near(number("56.5"), number("0.5"), :nearest)) == "56.5"
+  expect written(multiples_near(number("0.5"), number("1/3"), :nearest)) == "1/3, 2/3"
+  expect written(multiples_near(number("3"), number("10"), :nearest)) == "0, 10"
+  expect written(multiples_near(number("0"), number("10"), :nearest)) == "0"
 
   root = Surd.square_root(Integer.from_int(2))
-  expect written(multiples_near(Surd.of(2).minus(root), number("0.1"), 1)) == "0.5, 0.6"
+  expect written(multiples_near(Surd.of(2).minus(root), number("0.1"), :nearest)) == "0.5, 0.6"
 }
 
 test "a longer reach adds a multiple on each side, but none below 0" {
-  expect written(multiples_near(number("56.3"), number("0.5"), 2)) == "55.5, 56, 56.5, 57"
-  expect written(multiples_near(number("56.5"), number("0.5"), 2)) == "56, 56.5, 57"
-  expect written(multiples_near(number("3"), number("10"), 2)) == "0, 10, 20"
-  expect written(multiples_near(number("0"), number("10"), 2)) == "0, 10"
+  expect written(multiples_near(number("56.3"), number("0.5"), :one_further))
+    == "55.5, 56, 56.5, 57"
+  expect written(multiples_near(number("56.5"), number("0.5"), :one_further)) == "56, 56.5, 57"
+  expect written(multiples_near(number("3"), number("10"), :one_further)) == "0, 10, 20"
+  expect written(multiples_near(number("0"), number("10"), :one_further)) == "0, 10"
 }
 
 test "every combination is tried, with the shorter spacers first" {
-  found = combinations(layout_of([50, 50, 50], [100, 20, 30, 40]), number("10"), 1)
+  found = combinations(layout_of([50, 50, 50], [100, 20, 30, 40]), number("10"), :nearest)
   expect found.map(spacers => written(spacers)) == ["10, 20", "10, 30", "20, 20", "20, 30"]
 }
 

@@ -8,7 +8,9 @@ import ./algebra { commute, half_of_product, mix, negate, regroup_sum }
 import ./inequalities {
   at_most_itself, cancel_sides, chain, compare, sign_of_half, sign_of_negation, sign_of_product,
 }
-import ./light { Beam, UnitRays, from_object, has_furthest_ray, is_in_light, reach, to_lens }
+import ./light {
+  Beam, UnitRays, distance_from_axis, from_object, has_furthest_ray, is_in_light, to_lens,
+}
 import ./number { Number }
 import ./optics { Layout, ModelRay }
 import ./surd { NonNegative, Surd, can_be_ordered, is_least, least }
@@ -43,7 +45,9 @@ spec fn clears(layout: Layout, field: Number, width: Number, at: Int) -> Bool {
   opaque
 
   every ray: ModelRay {
-    if is_in_light(layout, ray, field, width) { reach(layout, ray, at).at_most(rim(layout, at)) }
+    if is_in_light(layout, ray, field, width) {
+      distance_from_axis(layout, ray, at).at_most(rim(layout, at))
+    }
   }
 }
 
@@ -51,7 +55,8 @@ spec fn reaches_rim(layout: Layout, field: Number, width: Number, at: Int) -> Bo
   opaque
 
   any ray: ModelRay {
-    is_in_light(layout, ray, field, width) and rim(layout, at).at_most(reach(layout, ray, at))
+    is_in_light(layout, ray, field, width)
+      and rim(layout, at).at_most(distance_from_axis(layout, ray, at))
   }
 }
 

@@ -20,8 +20,8 @@ spec fn has_room_and_rate(
 }
 
 proof fn room_from_rays(layout: Layout, field: Number, inverse: Number, at: Int) {
-  spec alpha = reach(layout, from_object(inverse), at)
-  spec beta = reach(layout, to_lens(inverse), at)
+  spec alpha = distance_from_axis(layout, from_object(inverse), at)
+  spec beta = distance_from_axis(layout, to_lens(inverse), at)
   spec (room, rate) = (rim(layout, at).minus(field.half().times(alpha)), beta.half())
 
   require field.is_in(0), field.sign() >= 0, inverse.is_in(layout.radicand())
@@ -47,11 +47,13 @@ proof fn room_from_rays(layout: Layout, field: Number, inverse: Number, at: Int)
 proof fn furthest_decides(layout: Layout, field: Number, width: Number, at: Int, furthest: Number) {
   require furthest.is_in(layout.radicand())
   require every ray: ModelRay {
-    if is_in_light(layout, ray, field, width) { reach(layout, ray, at).at_most(furthest) }
+    if is_in_light(layout, ray, field, width) {
+      distance_from_axis(layout, ray, at).at_most(furthest)
+    }
   }
 
   require any ray: ModelRay {
-    is_in_light(layout, ray, field, width) and reach(layout, ray, at) == furthest
+    is_in_light(layout, ray, field, width) and distance_from_axis(layout, ray, at) == furthest
   }
 
   spec limit = rim(layout, at)
@@ -60,12 +62,14 @@ proof fn furthest_decides(layout: Layout, field: Number, width: Number, at: Int,
 
   prove every ray: ModelRay {
     if is_in_light(layout, ray, field, width) {
-      (not furthest.at_most(limit) or reach(layout, ray, at).at_most(limit))
-        and (limit.at_most(furthest) or not limit.at_most(reach(layout, ray, at)))
+      (not furthest.at_most(limit) or distance_from_axis(layout, ray, at).at_most(limit))
+        and (limit.at_most(furthest) or not limit.at_most(distance_from_axis(layout, ray, at)))
     }
   } by {
-    if furthest.at_most(limit) { chain(reach(layout, ray, at), furthest, limit) }
-    if limit.at_most(reach(layout, ray, at)) { chain(limit, reach(layout, ray, at), furthest) }
+    if furthest.at_most(limit) { chain(distance_from_axis(layout, ray, at), furthest, limit) }
+    if limit.at_most(distance_from_axis(layout, ray, at)) {
+      chain(limit, distance_from_axis(layout, ray, at), furthest)
+    }
   }
 }
 

@@ -81,7 +81,7 @@ proof fn fuller_is_dimmer(layout: Layout, moved: Layout, stop: Int) {
     if slope.is_in(0) and passes_center_ray(moved, slope) { passes_center_ray(layout, slope) }
   } by {
     spec (near, far) = (axial_height(layout, stop).abs(), axial_height(moved, stop).abs())
-    reach_from_center(moved, slope, stop)
+    center_ray_is_scaled(moved, slope, stop)
     sign_of_negation(slope)
     scale_sides(slope.abs(), near, far)
     chain(
@@ -91,10 +91,10 @@ proof fn fuller_is_dimmer(layout: Layout, moved: Layout, stop: Int) {
     )
 
     prove every at, lens in layout.lenses {
-      reach(layout, ModelRay { height: Number.of(0), slope }, at)
+      distance_from_axis(layout, ModelRay { height: Number.of(0), slope }, at)
         .at_most(lens.diameter.number().half())
     } by {
-      reach_from_center(layout, slope, at)
+      center_ray_is_scaled(layout, slope, at)
       unfold is_as_full(layout, stop, at)
       passes_the_emptier(
         slope.abs(),
@@ -107,9 +107,9 @@ proof fn fuller_is_dimmer(layout: Layout, moved: Layout, stop: Int) {
   }
 }
 
-proof fn reach_from_center(layout: Layout, slope: Number, at: Int) {
+proof fn center_ray_is_scaled(layout: Layout, slope: Number, at: Int) {
   require layout.radicand() == 0, slope.is_in(0), 0 <= at < layout.lenses.size
-  claim reach(layout, ModelRay { height: Number.of(0), slope }, at)
+  claim distance_from_axis(layout, ModelRay { height: Number.of(0), slope }, at)
     == slope.abs().times(axial_height(layout, at).abs())
 
   height = axial_height(layout, at)

@@ -249,7 +249,7 @@ proof fn light_between(
   claim beam.stays_within(moved, at, rim)
 
   prove every ray: ModelRay {
-    if beam.has_ray(moved, ray) { reach(moved, ray, at).at_most(rim) }
+    if beam.has_ray(moved, ray) { distance_from_axis(moved, ray, at).at_most(rim) }
   } by {
     prove beam.has_ray(first, ray) and beam.has_ray(last, ray)
     rays_between(moved, p, first, q, last, ray, at)

@@ -33,13 +33,15 @@ proof fn edges_are_outermost(
     every radius: Number {
       if radius.is_in(k) {
         beam.stays_within(layout, at, radius)
-          == (reach(layout, upper, at).at_most(radius) and reach(layout, lower, at).at_most(radius))
+          == (distance_from_axis(layout, upper, at).at_most(radius)
+            and distance_from_axis(layout, lower, at).at_most(radius))
       }
     }
   } by {
-    if reach(layout, upper, at).at_most(radius) and reach(layout, lower, at).at_most(radius) {
+    if distance_from_axis(layout, upper, at).at_most(radius)
+        and distance_from_axis(layout, lower, at).at_most(radius) {
       prove every ray: ModelRay {
-        if beam.has_ray(layout, ray) { reach(layout, ray, at).at_most(radius) }
+        if beam.has_ray(layout, ray) { distance_from_axis(layout, ray, at).at_most(radius) }
       } by {
         between_the_edges(layout, ray, top, edge, inverse, at, radius)
       }
@@ -116,10 +118,11 @@ proof fn between_the_edges(
 
   require ray.is_in(k), top.is_in(k), edge.is_in(k), inverse.is_in(k), radius.is_in(k)
   require 0 <= at < layout.lenses.size, inverse.times(layout.gaps[0].number()) == Number.of(1)
-  require ray.height.abs().at_most(top), reach(layout, ray, 0).at_most(edge)
-  require reach(layout, upper, at).at_most(radius), reach(layout, lower, at).at_most(radius)
+  require ray.height.abs().at_most(top), distance_from_axis(layout, ray, 0).at_most(edge)
+  require distance_from_axis(layout, upper, at).at_most(radius),
+    distance_from_axis(layout, lower, at).at_most(radius)
 
-  claim reach(layout, ray, at).at_most(radius)
+  claim distance_from_axis(layout, ray, at).at_most(radius)
 
   meets_its_aim(layout, top, edge, inverse)
   meets_its_aim(layout, top, edge.negated(), inverse)
@@ -210,7 +213,9 @@ pub proof fn has_furthest_ray(
   require 0 <= at < layout.lenses.size, inverse.times(layout.gaps[0].number()) == Number.of(1)
 
   claim every ray: ModelRay {
-    if is_in_light(layout, ray, field, width) { reach(layout, ray, at).at_most(furthest) }
+    if is_in_light(layout, ray, field, width) {
+      distance_from_axis(layout, ray, at).at_most(furthest)
+    }
   } by {
     height_is_a_mix(layout, ray, inverse, at)
     at_most_itself(furthest)
@@ -218,7 +223,7 @@ pub proof fn has_furthest_ray(
   }
 
   claim any ray: ModelRay {
-    is_in_light(layout, ray, field, width) and reach(layout, ray, at) == furthest
+    is_in_light(layout, ray, field, width) and distance_from_axis(layout, ray, at) == furthest
   }
 
   spec (from, to) = (toward(top, alpha), toward(edge, beta))
@@ -229,7 +234,8 @@ pub proof fn has_furthest_ray(
   meets_its_aim(layout, from, to, inverse)
   height_is_a_mix(layout, outermost, inverse, at)
   inequalities.sign_of_sum(top.times(alpha.abs()), edge.times(beta.abs()))
-  prove is_in_light(layout, outermost, field, width) and reach(layout, outermost, at) == furthest
+  prove is_in_light(layout, outermost, field, width)
+    and distance_from_axis(layout, outermost, at) == furthest
 }
 
 // A distance from the axis, taken on the same side as `side`.
@@ -259,7 +265,7 @@ proof fn passage_from_edges(
 ) {
   require 0 <= at < layout.lenses.size, beam.are_edges(layout, upper, lower)
 
-  spec (high, low) = (reach(layout, upper, at), reach(layout, lower, at))
+  spec (high, low) = (distance_from_axis(layout, upper, at), distance_from_axis(layout, lower, at))
   spec rim = layout.lenses[at].diameter.number().half()
 
   require passage.width.number().half() == if high.at_most(low) { low } else { high }

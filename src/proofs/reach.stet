@@ -36,9 +36,9 @@ proof fn one_more_count(
   claim has_counts(found, step, first, count + 1)
 }
 
-spec fn has_every_multiple(found: [NonNegative], length: Number, step: Number, reach: Int) -> Bool {
+spec fn has_every_multiple(found: [NonNegative], length: Number, step: Number, steps: Int) -> Bool {
   every wanted: NonNegative {
-    if is_in_reach(wanted.number(), length, step, reach) { has_length(found, wanted.number()) }
+    if is_in_reach(wanted.number(), length, step, steps) { has_length(found, wanted.number()) }
   }
 }
 
@@ -46,36 +46,36 @@ proof fn counts_cover_reach(
   found: [NonNegative],
   length: Number,
   step: Number,
-  reach: Int,
+  steps: Int,
   below: Int,
   last: Int,
 ) {
   spec (lower, upper) = (Number.of(below).times(step), Number.of(below + 1).times(step))
 
   require step.is_in(0), step.sign() > 0, lower.at_most(length), not upper.at_most(length)
-  require last == if lower == length { reach - 1 } else { reach }
-  require has_counts(found, step, below + 1 - reach, below + last + 1)
+  require last == if lower == length { steps - 1 } else { steps }
+  require has_counts(found, step, below + 1 - steps, below + last + 1)
 
-  claim has_every_multiple(found, length, step, reach)
+  claim has_every_multiple(found, length, step, steps)
 
   prove every count: Integer {
     spec n = count.value()
     if Number.of(n).times(step).sign() >= 0
-        and not length.at_most(Number.of(n - reach).times(step))
-        and not Number.of(n + reach).times(step).at_most(length) {
-      max(below + 1 - reach, 0) <= n <= below + last
+        and not length.at_most(Number.of(n - steps).times(step))
+        and not Number.of(n + steps).times(step).at_most(length) {
+      max(below + 1 - steps, 0) <= n <= below + last
     }
   } by {
     spec n = count.value()
-    spec (short, long) = (Number.of(n - reach).times(step), Number.of(n + reach).times(step))
+    spec (short, long) = (Number.of(n - steps).times(step), Number.of(n + steps).times(step))
     inequalities.sign_of_product(Number.of(n), step)
     number.sign_of_value(Value.of(n))
-    multiples_keep_order(n + reach, below, step)
-    multiples_keep_order(below + 1, n - reach, step)
-    multiples_keep_order(below, n - reach, step)
+    multiples_keep_order(n + steps, below, step)
+    multiples_keep_order(below + 1, n - steps, step)
+    multiples_keep_order(below, n - steps, step)
     compare(upper, length)
-    if n + reach <= below { chain(long, lower, length) }
-    if below + 1 <= n - reach { chain(length, upper, short) }
+    if n + steps <= below { chain(long, lower, length) }
+    if below + 1 <= n - steps { chain(length, upper, short) }
   }
 }
 
@@ -88,13 +88,13 @@ spec fn has_every_choice(
   found: [List<NonNegative>],
   layout: Layout,
   step: Positive,
-  reach: Int,
+  steps: Int,
   count: Int,
 ) -> Bool {
   opaque
 
   every wanted: List<NonNegative> {
-    if wanted.size == count and are_in_reach(wanted, layout, step, reach) {
+    if wanted.size == count and are_in_reach(wanted, layout, step, steps) {
       any spacers in found { are_same_lengths(spacers, wanted) }
     }
   }
@@ -106,26 +106,26 @@ proof fn one_more_spacer(
   choices: [NonNegative],
   layout: Layout,
   step: Positive,
-  reach: Int,
+  steps: Int,
   gap: Int,
 ) {
-  require 1 <= gap < layout.lenses.size, has_every_choice(before, layout, step, reach, gap - 1)
+  require 1 <= gap < layout.lenses.size, has_every_choice(before, layout, step, steps, gap - 1)
 
   spec length = layout.gaps[gap].number().minus(room_at(layout.lenses, gap))
 
-  require has_every_multiple(choices, length, step.number(), reach)
+  require has_every_multiple(choices, length, step.number(), steps)
   require every earlier in before {
     every spacer in choices { found.has(earlier + [spacer]) }
   }
 
-  claim has_every_choice(found, layout, step, reach, gap)
+  claim has_every_choice(found, layout, step, steps, gap)
 
   prove every wanted: List<NonNegative> {
-    if wanted.size == gap and are_in_reach(wanted, layout, step, reach) {
+    if wanted.size == gap and are_in_reach(wanted, layout, step, steps) {
       any spacers in found { are_same_lengths(spacers, wanted) }
     }
   } by {
-    prove are_in_reach(wanted[..gap - 1], layout, step, reach)
+    prove are_in_reach(wanted[..gap - 1], layout, step, steps)
     prove any earlier in before { are_same_lengths(earlier, wanted[..gap - 1]) }
     prove has_length(choices, wanted[gap - 1].number())
   }

@@ -65,14 +65,16 @@ proof fn furthest_clears(
   require inverse.is_in(0), inverse.times(layout.gaps[0].number()) == Number.of(1)
 
   spec rim = layout.lenses[at].diameter.number().half()
-  spec (alpha, beta) =
-    (reach(layout, from_object(inverse), at), reach(layout, to_lens(inverse), at))
+  spec (alpha, beta) = (
+    distance_from_axis(layout, from_object(inverse), at),
+    distance_from_axis(layout, to_lens(inverse), at),
+  )
   claim mix(field.number().half(), alpha, width.number().half(), beta).at_most(rim)
 
   has_furthest_ray(layout, field.number(), width.number(), inverse, at)
   prove every ray: ModelRay {
     if is_in_light(layout, ray, field.number(), width.number()) {
-      reach(layout, ray, at).at_most(rim)
+      distance_from_axis(layout, ray, at).at_most(rim)
     }
   }
 }
