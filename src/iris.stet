@@ -2,9 +2,9 @@
 import big { Integer }
 import ./inequalities
 import ./light { Beam }
+import ./multiples { is_multiple, multiple, multiples_keep_order, steps_in }
 import ./number { Number }
 import ./optics { Layout }
-import ./spacers { is_multiple, multiple, multiples_keep_order, steps_in }
 import ./surd { NonNegative, Positive, Surd }
 import ./whole_object
 

@@ -7,9 +7,10 @@ import ./arrangement { Arrangement, has_room, imaged, room_at }
 import ./focus { ModelImage, agrees_with_layout, are_fractions, has_usable_image, image_behind }
 import ./inequalities { cancel_sides, chain, compare, within }
 import ./light { Beam, Light }
+import ./multiples { is_multiple, multiple, multiples_keep_order, steps_in }
 import ./number { Number }
 import ./optics { Layout, ModelRay, room_needed, total }
-import ./surd { NonNegative, Positive, Surd, floor }
+import ./surd { NonNegative, Positive, Surd }
 import ./value { Value }
 import ./worst_case { Build, Spread, growth_of, is_worst, spread_of }
 
@@ -45,12 +46,6 @@ spec fn gaps_with(planned: Arrangement, spacers: [NonNegative]) -> [Number] {
 
 spec fn are_multiples(spacers: [NonNegative], step: Positive) -> Bool {
   every spacer in spacers { is_multiple(spacer.number(), step.number()) }
-}
-
-pub spec fn is_multiple(length: Number, step: Number) -> Bool {
-  opaque
-
-  any count: Integer { length == Number.of(count.value()).times(step) }
 }
 
 // Whether all that this says is true of the planned lenses, when they're built with its spacers.
@@ -258,28 +253,6 @@ fn multiples_near(length: Surd, step: Positive, reach: Reach) -> List<NonNegativ
 
   proof counts_cover_reach(found, length.number(), step.number(), reach.steps, below.value(), last)
   found
-}
-
-// How many whole steps fit in a length.
-pub fn steps_in(length: Surd, step: Positive) -> Integer {
-  claim Number.of(result.value()).times(step.number()).at_most(length.number())
-  claim not Number.of(result.value() + 1).times(step.number()).at_most(length.number())
-
-  count = floor(length.over(step))
-
-  // `floor` isn't proved, since the whole-number square root that it uses isn't.
-  if not multiple(count, step).at_most(length) or multiple(count.add_int(1), step).at_most(length) {
-    panic("the length is between two multiples")
-  }
-
-  count
-}
-
-pub fn multiple(count: Integer, step: Positive) -> NonNegative {
-  claim result.number() == Number.of(count.value()).times(step.number())
-  claim is_multiple(result.number(), step.number())
-
-  Surd.fraction(count, Integer.from_int(1)).times(step)
 }
 
 // Returns none if these spacers don't form a usable image.

@@ -2,15 +2,7 @@
 // in other terms.
 part of spacers
 
-pub proof fn multiples_keep_order(a: Int, b: Int, step: Number) {
-  require step.is_in(0), step.sign() > 0
-  claim Number.of(a).times(step).at_most(Number.of(b).times(step)) == (a <= b)
-
-  cancel_sides(step, Number.of(a), Number.of(b))
-  number.negation_of_value(Value.of(b))
-  number.sum_of_values(Value.of(a), Value.of(b).negated())
-  number.sign_of_value(Value.of(a).minus(Value.of(b)))
-}
+import ../multiples
 
 // Whether the list has each multiple from `first` steps up to just short of `end`, unless it's
 // negative.
