@@ -2,7 +2,7 @@
 // shares its matrices.
 import ./inequalities
 import ./number { Number }
-import ./optics { Layout, Lens, ModelRay, Ray, Target, room_needed, total }
+import ./optics { Layout, Lens, ModelRay, Ray, Target, mount_at, room_at, room_needed, total }
 import ./surd { Surd }
 
 // A layout that does the job and can be built. Only `judge` makes one.
@@ -37,17 +37,6 @@ pub spec fn has_length(target: Target, layout: Layout) -> Bool {
 
 pub spec fn has_room(layout: Layout, gap: Int) -> Bool {
   0 <= gap < layout.gaps.size and room_at(layout.lenses, gap).at_most(layout.gaps[gap].number())
-}
-
-pub spec fn room_at(lenses: [Lens], gap: Int) -> Number {
-  claim result.is_in(0)
-
-  mount_at(lenses, gap - 1).plus(mount_at(lenses, gap)).half()
-}
-
-// The object and the image have no mount.
-spec fn mount_at(lenses: [Lens], at: Int) -> Number {
-  if 0 <= at < lenses.size { lenses[at].mount.number() } else { Number.of(0) }
 }
 
 spec fn has_room_before(layout: Layout, end: Int) -> Bool {

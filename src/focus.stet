@@ -2,10 +2,9 @@
 part proofs/one_image
 
 import ./algebra { commute, divide, move_term, negate, regroup_product, zero_and_one, zero_sum }
-import ./arrangement { room_at }
 import ./inequalities { inverse_of_positive, sign_of_negation, sign_of_one, sign_of_product }
 import ./number { Number }
-import ./optics { Layout, Lens, ModelRay, Ray }
+import ./optics { Layout, Lens, ModelRay, Ray, room_at, room_needed }
 import ./spacing_errors { determinant, kept_by_gap, kept_by_lens }
 import ./surd { NonZero, Surd }
 
@@ -112,8 +111,7 @@ pub fn usable_image(axial: Ray, lenses: [Lens], wanted: NonZero) -> Image? {
   proof {
     meets_the_axis(image.model(), axial.model())
     only_one_image(image.model(), axial.model())
-    zero_and_one(lenses[lenses.size - 1].mount.number())
   }
 
-  if lenses[lenses.size - 1].mount.half().at_most(image.behind) { image } else { none }
+  if room_needed(lenses, lenses.size).at_most(image.behind) { image } else { none }
 }

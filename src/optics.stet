@@ -1,5 +1,5 @@
 // Thin lenses, and the rays that pass through them. Lengths are in millimeters.
-import ./algebra { mix, mix_of_multiples, mix_of_negations, mix_of_sums }
+import ./algebra { mix, mix_of_multiples, mix_of_negations, mix_of_sums, zero_and_one }
 import ./number { Number }
 import ./surd { NonNegative, NonZero, Positive, Surd }
 
@@ -201,11 +201,26 @@ pub spec fn is_slid(moved: Layout, layout: Layout) -> Bool {
     and total(moved.gaps) == total(layout.gaps)
 }
 
+pub spec fn room_at(lenses: [Lens], gap: Int) -> Number {
+  claim result.is_in(0)
+
+  mount_at(lenses, gap - 1).plus(mount_at(lenses, gap)).half()
+}
+
+// The object and the image have no mount.
+pub spec fn mount_at(lenses: [Lens], at: Int) -> Number {
+  if 0 <= at < lenses.size { lenses[at].mount.number() } else { Number.of(0) }
+}
+
 // The smallest that a gap can be, which is half of the mount at each of its ends.
 pub fn room_needed(lenses: [Lens], gap: Size) -> Surd {
-  require gap <= lenses.size
+  require lenses.size > 0, gap <= lenses.size
+  claim result.number() == room_at(lenses, gap)
 
-  before = if gap > 0 { lenses[gap - 1].mount } else { Surd.of(0) }
-  after = if gap < lenses.size { lenses[gap].mount } else { Surd.of(0) }
-  before.plus(after).half()
+  if 0 < gap < lenses.size { return lenses[gap - 1].mount.plus(lenses[gap].mount).half() }
+
+  // Every cut asks for the last gap's many times, so it's worth not adding a mount of 0.
+  mount = if gap == 0 { lenses[0].mount } else { lenses[gap - 1].mount }
+  proof zero_and_one(mount.number())
+  mount.half()
 }

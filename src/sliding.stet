@@ -6,11 +6,11 @@
 part proofs/margins
 
 import ./algebra { commute, distribute, move_term, negate, zero_and_one }
-import ./arrangement { does_job, has_room, room_at }
+import ./arrangement { does_job, has_room }
 import ./inequalities { at_most_itself, chain, compare }
 import ./light { Beam }
 import ./number { Number }
-import ./optics { Layout, Target, room_needed, total }
+import ./optics { Layout, Target, room_at, room_needed, total }
 import ./polynomial { Polynomial }
 import ./rim_bounds { Bound, bounds_for, rule_out_wider_beams }
 import ./solver { Family }

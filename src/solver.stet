@@ -10,11 +10,11 @@ import ./algebra {
   commute, distribute, divide, move_term, negate, regroup_product, regroup_sum, zero_and_one,
   zero_sum,
 }
-import ./arrangement { does_job, fits, forms_image, has_room, room_at }
+import ./arrangement { does_job, fits, forms_image, has_room }
 import ./inequalities { at_most_itself, compare, is_same_real }
 import ./matrix { Matrix }
 import ./number { Number }
-import ./optics { Layout, Lens, ModelRay, Target, room_needed, total }
+import ./optics { Layout, Lens, ModelRay, Target, room_at, room_needed, total }
 import ./polynomial { Polynomial, same_side }
 import ./surd { Surd }
 

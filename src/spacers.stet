@@ -3,13 +3,13 @@
 part proofs/reach
 
 import big { Integer }
-import ./arrangement { Arrangement, has_room, imaged, room_at }
+import ./arrangement { Arrangement, has_room, imaged }
 import ./focus { ModelImage, agrees_with_layout, are_fractions, has_usable_image, image_behind }
 import ./inequalities { cancel_sides, chain, compare, within }
 import ./light { Beam, Light }
 import ./multiples { is_multiple, multiple, multiples_keep_order, steps_in }
 import ./number { Number }
-import ./optics { Layout, ModelRay, room_needed, total }
+import ./optics { Layout, ModelRay, room_at, room_needed, total }
 import ./surd { NonNegative, Positive, Surd }
 import ./value { Value }
 import ./worst_case { Build, Spread, growth_of, is_worst, spread_of }

@@ -5,10 +5,10 @@ part proofs/determinant
 import ./algebra {
   commute, distribute, divide, move_term, negate, regroup_product, swap_middle_terms, zero_and_one,
 }
-import ./arrangement { Arrangement, room_at }
+import ./arrangement { Arrangement }
 import ./inequalities { fraction_with_no_sign, sign_of_negation, sign_of_product }
 import ./number { Number }
-import ./optics { Layout, Lens, ModelRay, Ray, room_needed }
+import ./optics { Layout, Lens, ModelRay, Ray, room_at, room_needed }
 import ./surd { NonZero, Rational, Surd }
 
 pub data MovedImage {

@@ -8,7 +8,6 @@ import ./algebra {
   commute, distribute, divide, mix, mix_of_negations, move_term, negate, regroup_product,
   regroup_sum, zero_and_one, zero_sum,
 }
-import ./arrangement { room_at }
 import ./focus {
   Image, ModelImage, are_fractions, axial_ray_shows_image, has_usable_image, image_of, leaving,
   meets_the_axis, only_one_image, reciprocal, reciprocal_inverts, usable_image,
@@ -18,7 +17,7 @@ import ./inequalities {
   sign_of_one, sign_of_product, sign_of_sum,
 }
 import ./number { Number }
-import ./optics { Layout, Lens, ModelRay, Ray }
+import ./optics { Layout, Lens, ModelRay, Ray, room_at }
 import ./spacing_errors { common_term }
 import ./surd { NonZero, Positive, Surd, greatest, least }
 

@@ -211,7 +211,7 @@ proof fn room_between(moved: Layout, p: Number, first: Layout, q: Number, last: 
   require is_between(moved, p, first, q, last), has_room(first, gap), has_room(last, gap)
   claim has_room(moved, gap)
 
-  room = arrangement.room_at(moved.lenses, gap)
+  room = optics.room_at(moved.lenses, gap)
   mix_of_one(p, q, room)
   mix_keeps_order(p, room, first.gaps[gap].number(), q, room, last.gaps[gap].number())
 }
