@@ -1,6 +1,5 @@
 import ./light { Beam, Light }
-import ./optics { Lens }
-import ./samples { layout_of, number, written }
+import ./samples { RoundStage, layout_of, number, round_layout, written }
 import ./surd { Surd }
 
 // This passes 25 mm from the object's center, less twice the object's diameter.
@@ -30,23 +29,16 @@ test "there's no setting if no beam clears, or the first click is too wide" {
   expect chosen("0", each("50", "60")) == "none"
 }
 
-// Few and round values, so that limits fall on a click, and lenses stand at a focus.
-type Step = Int where 1 <= it <= 4
+// Few and round values, so that limits fall on a click.
 type Field = Int where 0 <= it <= 6
 type Thirds = Int where 1 <= it <= 60
-data Stage { gap: Step, focal_length: Step, diameter: Step }
 
 test "the setting clears, and one click more doesn't" (
-  stages: [Stage; 3],
+  stages: [RoundStage; 3],
   size: Field,
   thirds: Thirds,
 ) {
-  lenses = stages.map(stage => {
-    focal_length = [50, 25, 100, -50][stage.focal_length - 1]
-    Lens("L", Surd.of(focal_length), Surd.of(10 * stage.diameter), Surd.of(1))
-  })
-
-  layout = Layout { lenses, gaps: stages.map(stage => Surd.of(50 * stage.gap)) + [Surd.of(1)] }
+  layout = round_layout(stages)
   (field, click) = (Surd.of(size), number("{thirds}/3"))
   setting = setting_for(layout, field, click)
   if setting is some(width) { expect Light.through(layout, Beam { field, width }).clears() }

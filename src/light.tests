@@ -1,17 +1,16 @@
 import ./optics { Lens }
-import ./samples { layout_of, number, written }
+import ./samples { from_center, layout_of, number, written }
 
-fn from_center() -> Beam { Beam { field: Surd.of(0), width: none } }
 fn Light.widths(self) -> Text { written(@passages.map(passage => passage.width)) }
 
 test "light that grazes two rims clears, and both lenses limit it" {
-  light = Light.through(layout_of([50, 50], [50, 100, 50]), from_center())
+  light = Light.through(layout_of([50, 50], [50, 100, 50]), from_center)
   expect light.widths() == "25, 25" and light.clears()
   expect light.is_stop == [true, true]
 }
 
 test "light that spreads past a focus is limited by the next lens" {
-  light = Light.through(layout_of([50, 50], [100, 300, 75]), from_center())
+  light = Light.through(layout_of([50, 50], [100, 300, 75]), from_center)
   expect light.widths() == "25, 50" and not light.clears()
   expect light.is_stop == [false, true]
   expect light.widest_beam.equals(number("12.5"))
@@ -19,13 +18,13 @@ test "light that spreads past a focus is limited by the next lens" {
 
 test "a field lens at a focus sees only the object's image" {
   relay = layout_of([50, 50, 50], [100, 100, 100, 100])
-  expect Light.through(relay, from_center()).widths() == "25, 0, 25"
+  expect Light.through(relay, from_center).widths() == "25, 0, 25"
   expect Light.through(relay, Beam { field: Surd.of(10), width: none }).widths() == "25, 10, 25"
   expect not Light.through(relay, Beam { field: Surd.of(26), width: none }).clears()
 }
 
 test "a beam that's wider than the first lens is clipped there" {
-  beam = Beam { field: Surd.of(0), width: Surd.of(26) }
+  beam = Beam { ..from_center, width: Surd.of(26) }
   light = Light.through(layout_of([50, 50], [100, 50, 25]), beam)
   expect light.passages.map(passage => passage.clears) == [false, true]
 }
@@ -69,7 +68,7 @@ test "the light's width is that of the widest ray in a fan" (
 
 test "the widest beam touches the limiting rims, and no other" (stages: [Stage; 3]) {
   layout = layout_from(stages)
-  light = Light.through(layout, from_center())
+  light = Light.through(layout, from_center)
   for at, height in shoot(layout, Surd.of(0), light.widest_beam.half()) {
     expect height.at_most(layout.lenses[at].diameter.half())
     expect height.equals(layout.lenses[at].diameter.half()) == light.is_stop[at]

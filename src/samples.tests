@@ -1,4 +1,6 @@
-// Short ways for tests to write numbers and lenses.
+// Short ways for tests to write or draw numbers, lenses and light.
+import ./arrangement { Arrangement, judge }
+import ./light { Beam }
 import ./numerals
 import ./optics { Layout, Lens, Target }
 import ./surd { Surd }
@@ -26,3 +28,34 @@ pub fn target_of(object_distance: Int, magnification: Str, length: Int) -> Targe
 }
 
 pub fn written(numbers: [Surd]) -> Text { numbers.map(n => numerals.exact(n)).join(", ") }
+
+// These gaps have to do the job, at their own length.
+pub fn arrangement_of(magnification: Str, focal_lengths: [Int], gaps: [Int]) -> Arrangement {
+  target = target_of(gaps[0], magnification, gaps.sum())
+  :accepted(built) = judge(target, layout_of(focal_lengths, gaps)) else panic("it fits")
+  built
+}
+
+// The light from the object's center, filling the first lens.
+pub const from_center = Beam { field: Surd.of(0), width: none }
+
+pub type Millimeters = Int where 1 <= it <= 30
+pub data Glass { diameter: Millimeters, mount: Millimeters }
+
+// The lens is 10 mm wider than was drawn, so that the light often clears.
+pub fn Glass.lens(self, focal_length: Int) -> Lens {
+  Lens("L", Surd.of(focal_length), Surd.of(@diameter + 10), Surd.of(@mount))
+}
+
+// A gap and the lens after it. Few and round values make lenses tie, and stand at a focus.
+pub data RoundStage { gap: Step, focal_length: Step, diameter: Step }
+pub type Step = Int where 1 <= it <= 4
+
+pub fn round_layout(stages: [RoundStage]) -> Layout {
+  lenses = stages.map(stage => {
+    focal_length = [50, 25, 100, -50][stage.focal_length - 1]
+    Lens("L", Surd.of(focal_length), Surd.of(10 * stage.diameter), Surd.of(1))
+  })
+
+  Layout { lenses, gaps: stages.map(stage => Surd.of(50 * stage.gap)) + [Surd.of(1)] }
+}

@@ -1,24 +1,22 @@
+import ./samples { Glass, Millimeters, Step, from_center, number, stock, target_of, written }
 import ./sliding { Span }
-import ./samples { number, stock, target_of, written }
 import ./whole_object
 
-fn from_center() -> Beam { Beam { field: Surd.of(0), width: none } }
-
 test "a pair and a sliding triple are both offered" {
-  findings = search(stock([50, 50, 50]), target_of(100, "1", 400), from_center())
+  findings = search(stock([50, 50, 50]), target_of(100, "1", 400), from_center)
   expect findings.offers.map(offer => written(offer.arrangement.layout.gaps))
     == ["100, 200, 100", "100, 148.75, 100, 51.25"]
   expect findings.rejections.is_empty()
 }
 
 test "a pair of the wrong length is rejected with the length that it needs" {
-  findings = search(stock([50, 50]), target_of(100, "2", 400), from_center())
+  findings = search(stock([50, 50]), target_of(100, "2", 400), from_center)
   expect findings.offers.is_empty()
   expect findings.rejections[0].reason is :wrong_length(length) and length.equals(number("425"))
 }
 
 test "offers that clear come first, and then the brighter ones" {
-  offers = search(stock([40, 50, 75, 100, -50]), target_of(80, "-2", 400), from_center()).offers
+  offers = search(stock([40, 50, 75, 100, -50]), target_of(80, "-2", 400), from_center).offers
   expect offers[0].light.clears() and not offers[offers.size - 1].light.clears()
   expect offers
     .map(offer => {
@@ -35,7 +33,7 @@ test "among equal beams, pairs come first, in the stock's order" {
     Lens(name, Surd.of(50), Surd.of(diameter), Surd.of(mount))
   })
 
-  offers = search(lenses, target_of(100, "1", 400), from_center()).offers
+  offers = search(lenses, target_of(100, "1", 400), from_center).offers
   clear_and_wider = "B A C, B C A"
   clear = "A B, A C, C A, C B, A B C, A C B, C A B, C B A"
   clipped = "B A, B C"
@@ -44,7 +42,7 @@ test "among equal beams, pairs come first, in the stock's order" {
 
 // The claim on `search` only promises one offer for each order.
 test "both roots of a quadratic are offered, once each, if both fit" {
-  offers = search(stock([30, 40, 60]), target_of(100, "1", 500), from_center()).offers
+  offers = search(stock([30, 40, 60]), target_of(100, "1", 500), from_center).offers
   gaps = offers
     .filter(offer => offer.names() == "L1 L2 L3")
     .map(offer => offer.arrangement.layout.gaps[1])
@@ -59,20 +57,15 @@ test "spare lenses change nothing, however many there are" (pattern: [Kind; 5]) 
   needed = List.filled_by(9, at => kinds[at % 3])
   spares = List.filled_by(350, at => kinds[pattern[at % 5]])
   target = target_of(80, "-2", 400)
-  expected = search(stock(needed), target, from_center())
+  expected = search(stock(needed), target, from_center)
   expect not expected.offers.is_empty()
-  expect search(stock(needed + spares), target, from_center()) == expected
+  expect search(stock(needed + spares), target, from_center) == expected
 }
 
-type Millimeters = Int where 1 <= it <= 30
-data Glass { diameter: Millimeters, mount: Millimeters }
-
 // Small steps make parallel light common.
-type Steps = Int where 1 <= it <= 4
-
 test "a rejected pair is told a length just when it fits at some length, and it's the nearest" (
-  focal_steps: [Steps; 2],
-  object_steps: Steps,
+  focal_steps: [Step; 2],
+  object_steps: Step,
   mounts: [Millimeters; 2],
   extra_length: u8,
   slack: Millimeters,
@@ -85,8 +78,8 @@ test "a rejected pair is told a length just when it fits at some length, and it'
   magnification = each("2", "-1/2", "-{focal_steps[1]}/{focal_steps[0]}")
   exact = target_of(25 * object_steps, magnification, 25 * object_steps + extra_length + 1)
   target = Target { ..exact, pair_slack: Surd.of(slack - 1) }
-  at_any_length = search(lenses, Target { ..exact, pair_slack: Surd.of(1_000_000) }, from_center())
-  for rejection in search(lenses, target, from_center()).rejections {
+  at_any_length = search(lenses, Target { ..exact, pair_slack: Surd.of(1_000_000) }, from_center)
+  for rejection in search(lenses, target, from_center).rejections {
     nearest = at_any_length.offers.first_where(offer => offer.names() == rejection.names.join(" "))
     told: Surd? = if rejection.reason is :wrong_length(length) { length.reduced() } else { none }
     expect told == nearest?.arrangement.layout.length().reduced()
@@ -105,11 +98,7 @@ test "no offer comes before one that gets more of the user's light through" (
 ) {
   (focal_lengths, target) =
     each(([40, 40, 60, -50], target_of(80, "3", 500)), ([50, 50, 50, 75], target_of(100, "1", 400)))
-  lenses = List.filled_by(4, at => {
-    (diameter, mount) = (Surd.of(glass[at].diameter + 10), Surd.of(glass[at].mount))
-    Lens("L{at + 1}", Surd.of(focal_lengths[at]), diameter, mount)
-  })
-
+  lenses = List.filled_by(4, at => glass[at].lens(focal_lengths[at]))
   beam = Beam { field: Surd.of(field - 1).half(), width: Surd.of(width) }
   merits = search(lenses, target, beam).offers.map(offer => {
     limit = whole_object.limit_of(offer.arrangement.layout, beam.field)

@@ -1,7 +1,6 @@
 import ./arrangement
 import ./light { Light }
-import ./optics { Lens }
-import ./samples { number, stock, target_of, written }
+import ./samples { Glass, Millimeters, from_center, number, stock, target_of, written }
 import ./slide_check
 import ./solver
 
@@ -14,23 +13,19 @@ fn Span.ends(self) -> Text { written([@low, @high]) }
 
 test "a relay slides between its mounts, and clears in part of that" {
   target = target_of(100, "1", 400)
-  beam = Beam { field: Surd.of(0), width: none }
   family = family_of(target, [50, 50, 50])
-  travel = Travel.of(target, beam, family) else panic("it fits")
+  travel = Travel.of(target, from_center, family) else panic("it fits")
   expect travel.fits.ends() == "5, 197.5"
   expect travel.clears?.ends() == "100, 197.5"
-  expect written([travel.best_position(family, beam.field)]) == "148.75"
+  expect written([travel.best_position(family, from_center.field)]) == "148.75"
 }
 
 test "a telescope of diverging lenses never fits" {
   target = target_of(60, "5", 160)
-  beam = Beam { field: Surd.of(0), width: none }
-  expect Travel.of(target, beam, family_of(target, [50, -50, -50])) is none
+  expect Travel.of(target, from_center, family_of(target, [50, -50, -50])) is none
 }
 
 fn Span.has(self, x: Surd) -> Bool { @low.at_most(x) and x.at_most(@high) }
-
-type Millimeters = Int where 1 <= it <= 30
 
 test "the spans agree with checking each position by itself" (
   position: u8,
@@ -45,12 +40,6 @@ test "the spans agree with checking each position by itself" (
   fits = arrangement.judge(target, family.at(x)) is :accepted(_)
   expect travel.fits.has(x) == fits
   expect (travel.clears?.has(x) else false) == (fits and Light.through(family.at(x), beam).clears())
-}
-
-data Glass { diameter: Millimeters, mount: Millimeters }
-
-fn Glass.lens(self, focal_length: Int) -> Lens {
-  Lens("L", Surd.of(focal_length), Surd.of(@diameter + 10), Surd.of(@mount))
 }
 
 // The light clears at a range's ends, or `slide_check` would refuse it. Nothing proves that it's
