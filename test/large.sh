@@ -2,20 +2,23 @@
 # Runs the built program on a large stock, and on numbers far longer than a float holds.
 set -eu
 
-"$PROGRAM" $(seq -f '%g.3:25.4' 20 7 293) --object 80.5 --magnification 2.5 --length 900 > out
+# Runs a job with forty different lenses, and any further options.
+large_job() {
+  "$PROGRAM" $(seq -f '%g.3:25.4' 20 7 293) --object 80.5 --magnification 2.5 --length 900 "$@"
+}
+
+large_job > out
 found=$(sed -n 's/^Found \([0-9,]*\) .*/\1/p' out | tr -d ,)
 [ "$found" -gt 10000 ]
 [ "$found" = "$(grep -c '^Arrangement ' out)" ]
 
 # Each of them gets a line on the iris, and nothing else changes.
-"$PROGRAM" $(seq -f '%g.3:25.4' 20 7 293) --object 80.5 --magnification 2.5 --length 900 \
-  --iris 0.5 > iris
+large_job --iris 0.5 > iris
 [ "$found" = "$(grep -c '^  Iris: ' iris)" ]
 tac iris | sed '/^  Iris: /,+1d' | tac | cmp - out
 
 # Every one of those is cut and judged, though only the best are shown.
-"$PROGRAM" $(seq -f '%g.3:25.4' 20 7 293) --object 80.5 --magnification 2.5 --length 900 \
-  --step 0.5 --size-within 1 --top 1000 > best
+large_job --step 0.5 --size-within 1 --top 1000 > best
 [ "$(grep '^Found' out)" = "$(grep '^Found' best)" ]
 grep -q '^Showing the first 1,000 of 23,812\.$' best
 [ "$(grep -c "^  It's within tolerance" best)" = 1000 ]
