@@ -14,7 +14,7 @@ pub spec fn will_do(width: Positive, layout: Layout, field: NonNegative, click: 
 }
 
 // The widest multiple of `click` at which the light from the whole object clears every rim, if
-// there is one. The next multiple up may be nearer to the limit, but it's clipped.
+// there is one.
 pub fn setting_for(layout: Layout, field: NonNegative, click: Positive) -> Positive? {
   claim if result is some(setting) {
     setting.number().sign() > 0 and will_do(setting, layout, field, click)

@@ -9,7 +9,7 @@ fn chosen(field: Str, click: Str) -> Text {
   written([setting_for(pair, number(field), number(click)) else return "none"])
 }
 
-test "the setting is the nearest multiple if that clears, and the smaller on a tie" {
+test "the setting is the widest multiple that clears" {
   expect chosen("0", "5") == "25"
   expect chosen("0", "25") == "25"
   expect chosen("0", "6") == "24"
@@ -17,7 +17,7 @@ test "the setting is the nearest multiple if that clears, and the smaller on a t
   expect chosen("5", "7/3") == "14"
 }
 
-test "a nearer multiple that would be clipped is passed over, however near it is" {
+test "a multiple that's clipped is never given, however little it's clipped by" {
   expect chosen("0", "9") == "18"
   expect chosen("5", "4") == "12"
   expect chosen("0.000000001", "1") == "24"

@@ -10,8 +10,26 @@ import re
 from collections import Counter
 from fractions import Fraction
 
-from spacer_model import clipping, command_lines, exact, exact_value, random_job, rng, run
+from spacer_model import (
+    clipping, command_lines, exact, exact_value, expect_every_kind, random_job, rng, run
+)
 
+# The random jobs have to meet each of these. The limit is the widest beam that clears.
+KINDS = {
+    "no beam clears",
+    "the limit is less than half of the first click",
+    "the limit is more than half of the first click, but short of it",
+    "the limit is on a click",
+    "the limit is less than halfway to the next click",
+    "the limit is halfway to the next click",
+    "the limit is more than halfway to the next click",
+}
+PHRASES = {
+    "no usable cut": "No spacers",
+    "a cut": "As cut",
+    "a cut whose image is lost at worst": "is lost",
+    "a telescope": "can slide",
+}
 seen = Counter()
 
 
@@ -26,26 +44,33 @@ def built_gaps(job, lenses, text):
     return [exact_value(re.split(r"\s\s+", row)[-1]) for row in rows]
 
 
+def kind_of_case(is_clipped, setting, click):
+    """Says where the limit falls among the clicks, since a setting that's rounded would go by that."""
+    hair, halfway = Fraction(1, 10**30), setting + click / 2
+    if is_clipped(hair):
+        return "no beam clears"
+    if not is_clipped(halfway + hair):
+        if setting == 0:
+            return "the limit is more than half of the first click, but short of it"
+        return "the limit is more than halfway to the next click"
+    if not is_clipped(halfway):
+        return "the limit is halfway to the next click"
+    if setting == 0:
+        return "the limit is less than half of the first click"
+    if is_clipped(setting + hair):
+        return "the limit is on a click"
+    return "the limit is less than halfway to the next click"
+
+
 def iris_line(job, click, lenses, gaps):
+    """The setting is the widest multiple of the click at which the light clears."""
+
     def is_clipped(width):
         return bool(clipping(job._replace(beam=width), lenses, gaps))
 
     clicks = range(1, lenses[0].diameter // click + 2)
     setting = click * bisect.bisect_left(clicks, True, key=lambda count: is_clipped(count * click))
-
-    # The ticket's nearest multiple is this one, unless it's the next, which is clipped (rule 5).
-    hair, halfway = Fraction(1, 10**30), setting + click / 2
-    if is_clipped(hair):
-        seen["no beam"] += 1
-    elif not is_clipped(halfway + hair):
-        seen["the nearest is clipped" if setting else "only the nearest is above 0"] += 1
-    elif not is_clipped(halfway):
-        seen["a tie"] += 1
-    elif setting == 0:
-        seen["the nearest is 0"] += 1
-    else:
-        seen["a click just grazes" if is_clipped(setting + hair) else "the nearest clears"] += 1
-
+    seen[kind_of_case(is_clipped, setting, click)] += 1
     if setting == 0:
         return "  Iris: no setting will do.\n"
     return f"  Iris: at {exact(setting)} mm, the light clears every rim.\n"
@@ -56,7 +81,7 @@ def expected_report(job, click, report):
         text = arrangement[0]
         lenses = [job.stock[int(at) - 1] for at in re.findall(r"L(\d+)", text.splitlines()[0])]
         gaps = built_gaps(job, lenses, text)
-        seen.update(set(re.findall(r"No spacers|As cut|is lost|can slide", text)))
+        seen.update(kind for kind, phrase in PHRASES.items() if phrase in text)
         return f"{text}\n{iris_line(job, click, lenses, gaps)}" if gaps else text
 
     return re.sub(r"^Arrangement .*\n(?:\n?  .*\n)+", with_iris, report, flags=re.MULTILINE)
@@ -68,5 +93,5 @@ for _ in range(400):
         exit_code, report = run(arguments)
         arguments = [*arguments, f"--iris={click}"]
         assert run(arguments) == (exit_code, expected_report(job, click, report)), " ".join(arguments)
-assert len(seen) == 11, f"only these kinds of case were compared: {seen}"
+expect_every_kind(seen, {*KINDS, *PHRASES})
 print(f"the reports agree, and met {dict(seen)}")

@@ -20,6 +20,23 @@ Job = namedtuple(
 )
 Cut = namedtuple("Cut", "preference lines")
 CLEAR, CLIPPED, OUTSIDE = range(3)
+
+# The random jobs have to meet each of these.
+KINDS = {
+    "a limit just reached",
+    "a cut one step further",
+    "a choice by standing",
+    "a choice by magnification",
+    "a choice by length",
+    "a choice by spacers",
+    "a ranking that a limit changes",
+}
+PHRASES = {
+    "no usable cut": "No spacers",
+    "a cut whose image is lost at worst": "is lost",
+    "a cut that several lenses clip": " and L",
+    "a spacer of 0": " 0 mm after",
+}
 seen = Counter()
 rng = random.Random(1)
 
@@ -147,14 +164,14 @@ def with_spacers(job, sections):
     tried = list(cuts(job, lenses, gaps, own_length, 0))
     if has_limit(job) and not within_tolerance(tried):
         further = within_tolerance(cuts(job, lenses, gaps, own_length, 1))
-        seen["a step further"] += bool(further)
+        seen["a cut one step further"] += bool(further)
         tried = further or tried
 
     best, *others = sorted(tried) or [Cut((OUTSIDE,), "  No spacers form a usable image.\n")]
     if others:
         decider = next(at for at in range(4) if best.preference[at] != others[0].preference[at])
         seen[f"a choice by {('standing', 'magnification', 'length', 'spacers')[decider]}"] += 1
-    seen.update(re.findall(r"No spacers|is lost| and L| 0 mm after", best.lines))
+    seen.update(kind for kind, phrase in PHRASES.items() if phrase in best.lines)
 
     standing = best.preference[0]
     text = "\n\n".join(sections).partition(":")[2] + "\n\n" + best.lines
@@ -171,7 +188,7 @@ def expected_report(job, plain):
     rejections = [rest.pop() + "\n"] if len(rest) % 4 else []
     offers = [with_spacers(job, rest[at : at + 4]) for at in range(0, len(rest), 4)]
     standings = [standing for standing, _ in offers]
-    seen["a new order"] += standings != sorted(standings)
+    seen["a ranking that a limit changes"] += standings != sorted(standings)
     counts = found + "\n"
     if has_limit(job):
         clear, clipped = standings.count(CLEAR), standings.count(CLIPPED)
@@ -223,8 +240,13 @@ def random_job():
     return Job(stock, *target, *light, *cutting, *limits, rng.choice((None, None, None, 1, 3)))
 
 
+def expect_every_kind(counts, kinds):
+    met = {kind for kind, count in counts.items() if count > 0}
+    assert met == kinds, f"never compared: {kinds - met}, and not listed: {met - kinds}"
+
+
 if __name__ == "__main__":
     for _ in range(600):
         check(random_job())
-    assert len(+seen) == 11, f"only these kinds of case were compared: {+seen}"
+    expect_every_kind(seen, {*KINDS, *PHRASES})
     print(f"the reports agree, and met {dict(seen)}")

@@ -1,7 +1,7 @@
 // The line that --iris adds to each arrangement.
 import server/scenarios { run_command }
-import ./helpers { clears_at, expect_iris, no_setting }
 import ../main { with_tool }
+import ./helpers { clears_at, expect_iris, no_setting }
 
 const triple = "40:25.4 -50:25.4 100:25.4 -o 80 -m -2 -l 350"
 
@@ -14,8 +14,9 @@ test "an arrangement that clears gets a setting too, whatever --beam is" with sc
   expect_iris("{triple} --beam {each("5", "30")}", "1/3", [clears_at("76/3"), clears_at("49/3")])
 }
 
-test "the nearest setting isn't given if the light would be clipped there" with scenarios {
-  (job, click, nearest, expected) = each(
+test "the setting is the widest that clears, and the light is clipped at the next click"
+    with scenarios {
+  (job, click, next, expected) = each(
     ("{triple} --field 5 --top 1", "2", "16", clears_at("14")),
     ("50:25 75:25 -100:20 -o 80 -m -2 -l 300", "9", "27", clears_at("18")),
     ("50:25 75:25 -100:20 -o 80 -m -2 -l 300", "30", "30", no_setting),
@@ -23,7 +24,7 @@ test "the nearest setting isn't given if the light would be clipped there" with 
 
   expect_iris(job, click, [expected])
   with_tool(() => {
-    expect run_command("{job} --beam {nearest}").stdout.contains(": 0 clear of every rim")
+    expect run_command("{job} --beam {next}").stdout.contains(": 0 clear of every rim")
   })
 }
 
