@@ -7,9 +7,9 @@ import ./notation { printed_meaning }
 import ./number as numbers { Number }
 import ./numerals { exact, rounded, signed }
 import ./optics { Layout, Lens, Target, total }
+import ./ranking { Ranking, order_by_light, rank, shown_count }
 import ./request { Request }
 import ./search { Findings, Offer, Rejection }
-import ./shortlist { rank, shown_count }
 import ./sliding { Travel }
 import ./spacers { Cut, Cutting, Standing, best_cut, has_no_cut_within }
 import ./spacing_errors { MovedImage, leaves_room_for_screen }
@@ -29,7 +29,8 @@ pub fn write<E>(request: Request, findings: Findings, add: fn([u8]) fails E) {
   }
 
   claim before describe_offer(number, offer, _, _) {
-    request.cutting?.has_limit() == true or findings.offers.get(number - 1) == offer
+    by_light = order_by_light(findings.offers, request.beam.field)
+    request.cutting?.has_limit() == true or findings.offers.get(by_light[number - 1]) == offer
   }
 
   claim before describe_offer(number, offer, field, error) {
@@ -47,17 +48,15 @@ pub fn write<E>(request: Request, findings: Findings, add: fn([u8]) fails E) {
 
   add(heading(request))
   add("\n{summary(findings.offers)}\n")
-  ranking = rank(findings.offers, request)
-  if ranking.standings is some(standings) and not standings.is_empty() {
-    add("{tolerance_summary(standings)}\n")
-  }
+  Ranking { order, standings } = rank(findings.offers, request)
+  if standings is some(judged) and not judged.is_empty() { add("{tolerance_summary(judged)}\n") }
 
   shown = shown_count(findings.offers.size, request.top)
   if shown < findings.offers.size {
     add("Showing the first {shown.with_commas()} of {findings.offers.size.with_commas()}.\n")
   }
 
-  for at, position in ranking.order[..shown] {
+  for at, position in order[..shown] {
     offer = findings.offers[position]
     add("\n{describe_offer(at + 1, offer, request.beam.field, request.error)}")
     add(building_notes(offer.arrangement, request))

@@ -1,7 +1,6 @@
 // Tries every order of two or three lenses from the stock.
 part proofs/like_lenses
 
-import big { Integer }
 import ./algebra
 import ./arrangement { Arrangement, does_job, fits, has_room, judge }
 import ./lens_orders {
@@ -9,13 +8,11 @@ import ./lens_orders {
   stands_for,
 }
 import ./light { Beam, Light }
-import ./numerals
 import ./optics { Layout, Lens, ModelRay, Target, room_needed }
 import ./slide_check
 import ./sliding { Travel }
 import ./solver { can_do }
-import ./surd { NonNegative, Surd }
-import ./whole_object
+import ./surd { Surd }
 
 pub data Offer { arrangement: Arrangement, light: Light, travel: Travel? }
 
@@ -51,7 +48,7 @@ spec fn match_up(a: [Lens], b: [Lens]) -> Bool {
   a.size == b.size and every at, lens in a { are_alike(lens, b[at]) }
 }
 
-// The offers come best first.
+// The offers and the rejections are in the order that they were tried. `ranking` sorts the offers.
 pub fn search(stock: [Lens], target: Target, beam: Beam) -> Findings {
   claim every offer in result.offers { offer.answers(stock, target, beam) }
 
@@ -78,9 +75,6 @@ pub fn search(stock: [Lens], target: Target, beam: Beam) -> Findings {
     proof one_more_order(findings.offers, before, order, lenses, stock, target)
   }
 
-  spec found = findings.offers
-  findings.offers = ranked(take findings.offers, beam.field)
-  proof in_any_order(findings.offers, found, stock, target)
   findings
 }
 
@@ -145,45 +139,4 @@ fn Findings.try_layout(edit self, layout: Layout, target: Target, beam: Beam, tr
 
 fn Findings.reject(edit self, lenses: [Lens], reason: Reason) {
   @rejections.push(Rejection { names: lenses.map(lens => lens.name), reason })
-}
-
-// The widest beams from the whole object and from its center are in micrometers, since two offers
-// have different square roots.
-data Ranked { offer: Offer, clears: Bool, whole: Integer, center: Integer }
-
-// Those that clear come first. Next come those that pass a wider beam from the whole object, and
-// then from its center.
-fn ranked(take offers: List<Offer>, field: NonNegative) -> List<Offer> {
-  claim is_permutation(result, old offers)
-
-  var entries = List<Ranked>()
-  for at, offer in take offers {
-    invariant entries.map(entry => entry.offer) == (old offers)[..at]
-
-    clears = offer.light.clears()
-    center = numerals.rounded_units(offer.light.widest_beam, 3)
-    whole = if field.is_zero() {
-      center
-    } else {
-      numerals.rounded_units(whole_object.limit_of(offer.arrangement.layout, field).width(), 3)
-    }
-
-    entries.push(Ranked { offer, clears, whole, center })
-  }
-
-  entries.sort_with((a, b) => {
-    if a.clears != b.clears { return a.clears }
-    wider = a.whole.compare(b.whole)
-    if wider != 0 { wider > 0 } else { a.center.compare(b.center) > 0 }
-  })
-
-  var sorted = List<Offer>()
-  spec in_order = entries
-  for at, entry in take entries {
-    invariant sorted == in_order[..at].map(each => each.offer)
-
-    sorted.push(entry.offer)
-  }
-
-  sorted
 }

@@ -15,36 +15,15 @@ test "a pair of the wrong length is rejected with the length that it needs" {
   expect findings.rejections[0].reason is :wrong_length(length) and length.equals(number("425"))
 }
 
-test "offers that clear come first, and then the brighter ones" {
-  offers = search(stock([40, 50, 75, 100, -50]), target_of(80, "-2", 400), from_center).offers
-  expect offers[0].light.clears() and not offers[offers.size - 1].light.clears()
-  expect offers
-    .map(offer => {
-      beam = numerals.rounded(offer.light.widest_beam, 3).to_float() else panic("it's a number")
-      (not offer.light.clears(), -beam)
-    })
-    .is_sorted()
-}
-
-fn Offer.names(self) -> Text { @arrangement.layout.lenses.map(lens => lens.name).join(" ") }
-
-test "among equal beams, pairs come first, in the stock's order" {
-  lenses = [("A", 25, 5), ("B", 26, 5), ("C", 25, 6)].map(((name, diameter, mount)) => {
-    Lens(name, Surd.of(50), Surd.of(diameter), Surd.of(mount))
-  })
-
-  offers = search(lenses, target_of(100, "1", 400), from_center).offers
-  clear_and_wider = "B A C, B C A"
-  clear = "A B, A C, C A, C B, A B C, A C B, C A B, C B A"
-  clipped = "B A, B C"
-  expect offers.map(offer => offer.names()).join(", ") == "{clear_and_wider}, {clear}, {clipped}"
+pub fn lens_names(offer: Offer) -> Text {
+  offer.arrangement.layout.lenses.map(lens => lens.name).join(" ")
 }
 
 // The claim on `search` only promises one offer for each order.
 test "both roots of a quadratic are offered, once each, if both fit" {
   offers = search(stock([30, 40, 60]), target_of(100, "1", 500), from_center).offers
   gaps = offers
-    .filter(offer => offer.names() == "L1 L2 L3")
+    .filter(offer => lens_names(offer) == "L1 L2 L3")
     .map(offer => offer.arrangement.layout.gaps[1])
   expect gaps.size == 2 and not gaps[0].equals(gaps[1])
 }
@@ -80,33 +59,11 @@ test "a rejected pair is told a length just when it fits at some length, and it'
   target = Target { ..exact, pair_slack: Surd.of(slack - 1) }
   at_any_length = search(lenses, Target { ..exact, pair_slack: Surd.of(1_000_000) }, from_center)
   for rejection in search(lenses, target, from_center).rejections {
-    nearest = at_any_length.offers.first_where(offer => offer.names() == rejection.names.join(" "))
+    nearest =
+      at_any_length.offers.first_where(offer => lens_names(offer) == rejection.names.join(" "))
     told: Surd? = if rejection.reason is :wrong_length(length) { length.reduced() } else { none }
     expect told == nearest?.arrangement.layout.length().reduced()
   }
-}
-
-// To the micrometer, as the report gives it.
-fn printed(beam: Surd) -> F64 {
-  numerals.rounded(beam, 3).to_float() else panic("it's a number")
-}
-
-test "no offer comes before one that gets more of the user's light through" (
-  glass: [Glass; 4],
-  field: Millimeters,
-  width: Millimeters,
-) {
-  (focal_lengths, target) =
-    each(([40, 40, 60, -50], target_of(80, "3", 500)), ([50, 50, 50, 75], target_of(100, "1", 400)))
-  lenses = List.filled_by(4, at => glass[at].lens(focal_lengths[at]))
-  beam = Beam { field: Surd.of(field - 1).half(), width: Surd.of(width) }
-  merits = search(lenses, target, beam).offers.map(offer => {
-    limit = whole_object.limit_of(offer.arrangement.layout, beam.field)
-    whole = if limit is :widest_beam(widest, _) { printed(widest) } else { 0.0 }
-    (offer.light.clears(), whole, printed(offer.light.widest_beam))
-  })
-
-  expect merits.reversed().is_sorted()
 }
 
 // The widest beam from an object of this size, with the telescope moved this far along its range.

@@ -58,13 +58,6 @@ proof fn one_more_order(
   unfold covers(offers, order, stock, target)
 }
 
-proof fn in_any_order(offers: [Offer], before: [Offer], stock: [Lens], target: Target) {
-  require is_permutation(offers, before)
-  claim every order: List<Size> {
-    if covers(before, order, stock, target) { covers(offers, order, stock, target) }
-  }
-}
-
 proof fn is_offered(layout: Layout, offers: [Offer], stock: [Lens], target: Target) {
   require every order: List<Size> {
     if is_order(order, stock.size) { covers(offers, order, stock, target) }
