@@ -1,7 +1,7 @@
 // Words what the search found.
 import unicode
 import ./arrangement { Arrangement }
-import ./iris
+import ./building { Choices, IrisChoice, SpacerChoice }
 import ./light { Beam, Light }
 import ./notation { printed_meaning }
 import ./number as numbers { Number }
@@ -11,7 +11,7 @@ import ./ranking { Ranking, order_by_light, rank, shown_count }
 import ./request { Request }
 import ./search { Findings, Offer, Rejection }
 import ./sliding { Travel }
-import ./spacers { Cut, Cutting, Standing, best_cut, has_no_cut_within }
+import ./spacers { Cut, Standing }
 import ./spacing_errors { MovedImage, leaves_room_for_screen }
 import ./surd { NonNegative, Positive, Rational, Surd }
 import ./whole_object
@@ -41,9 +41,9 @@ pub fn write<E>(request: Request, findings: Findings, add: fn([u8]) fails E) {
   }
 
   // The spacers and the iris are for the offer that they follow, with the user's own request.
-  claim before building_notes(planned, asked) {
+  claim before building_notes(shown) {
     latest = rank(findings.offers, request).order[describe_offer.calls.size - 1]
-    asked == request and findings.offers.get(latest)?.arrangement == planned
+    findings.offers.get(latest) is some(offer) and shown.are_true(offer.arrangement, request)
   }
 
   add(heading(request))
@@ -59,7 +59,7 @@ pub fn write<E>(request: Request, findings: Findings, add: fn([u8]) fails E) {
   for at, position in order[..shown] {
     offer = findings.offers[position]
     add("\n{describe_offer(at + 1, offer, request.beam.field, request.error)}")
-    add(building_notes(offer.arrangement, request))
+    add(building_notes(building.choose(offer.arrangement, request)))
   }
 
   if findings.rejections.is_empty() { return }
@@ -276,45 +276,25 @@ fn moved_cells(image: MovedImage, target: Target) -> List<Text> {
 }
 
 // What ends an arrangement: its spacers and its iris, if they were asked for.
-fn building_notes(planned: Arrangement, request: Request) -> Text {
-  // The spacers are for the user's own light, error and limits.
-  claim before describe_cut(shown) {
-    request.cutting is some(cutting)
-      and if shown is some(cut) {
-        cut.is_true(planned, request.beam, request.error, cutting)
-      } else {
-        true
-      }
-  }
-
-  claim before tolerance_verdict(judged) { describe_cut(judged) returned _ }
-
-  // The user is told that it's not within tolerance only if no cut nearby is.
+fn building_notes(choices: Choices) -> Text {
+  // Each line is about what was chosen, and the iris's follows the cut that it's set for.
+  claim before describe_cut(shown) { choices.spacers is some(chosen) and shown == chosen.cut }
   claim before tolerance_verdict(judged) {
-    request.cutting is some(cutting)
-      and (judged?.is_within == true
-        or has_no_cut_within(planned, request.beam, request.error, cutting))
+    choices.spacers?.has_limit == true and describe_cut(judged) returned _
   }
 
-  // The iris is set for the cut that was just described, or for the exact gaps without --step.
-  claim before iris_note(built, asked) {
-    asked == request
-      and if request.cutting is none {
-        built == planned.layout
-      } else {
-        any describe_cut(shown) returned _ { shown?.layout == built }
-      }
+  claim before iris_note(shown) {
+    shown == choices.iris
+      and if choices.spacers is some(chosen) { describe_cut(chosen.cut) returned _ } else { true }
   }
 
-  cutting = request.cutting else return iris_note(planned.layout, request)
-  best = best_cut(planned, request.beam, request.error, cutting)
-  spacers = "\n{spacer_note(best, cutting)}"
-  if best is some(cut) { spacers + iris_note(cut.layout, request) } else { spacers }
+  spacers = if choices.spacers is some(chosen) { "\n{spacer_note(chosen)}" } else { "" }
+  spacers + iris_note(choices.iris)
 }
 
-fn spacer_note(best: Cut?, cutting: Cutting) -> Text {
-  lines = describe_cut(best)
-  if cutting.has_limit() { "{lines}  {tolerance_verdict(best)}\n" } else { lines }
+fn spacer_note(chosen: SpacerChoice) -> Text {
+  lines = describe_cut(chosen.cut)
+  if chosen.has_limit { "{lines}  {tolerance_verdict(chosen.cut)}\n" } else { lines }
 }
 
 fn describe_cut(best: Cut?) -> Text {
@@ -356,24 +336,18 @@ fn tolerance_verdict(best: Cut?) -> Str {
   if is_within { "It's within tolerance." } else { "It's NOT within tolerance." }
 }
 
-fn iris_note(layout: Layout, request: Request) -> Text {
-  // Any setting that's written will do, and the line says that none will only if that's so.
-  claim match request.iris {
-    none => result == ""
-    some(click) => if result == "\n  Iris: no setting will do.\n" {
-      every width: Positive { not iris.will_do(width, layout, request.beam.field, click) }
-    } else {
-      any setting: Positive {
-        iris.will_do(setting, layout, request.beam.field, click)
-          and result == "\n  Iris: at {exact(setting)} mm, the light clears every rim.\n"
-      }
-    }
+fn iris_note(choice: IrisChoice?) -> Text {
+  // The line gives the chosen setting in full, and says that none will do just when that was found.
+  claim (result == "") == (choice is none)
+  claim (result == "\n  Iris: no setting will do.\n") == (choice is some(:no_setting))
+  claim if choice is some(:set_to(setting)) {
+    result == "\n  Iris: at {exact(setting)} mm, the light clears every rim.\n"
   }
 
-  click = request.iris else return ""
-  match iris.setting_for(layout, request.beam.field, click) {
-    some(setting) => "\n  Iris: at {exact(setting)} mm, the light clears every rim.\n"
-    none => "\n  Iris: no setting will do.\n"
+  match choice {
+    some(:set_to(setting)) => "\n  Iris: at {exact(setting)} mm, the light clears every rim.\n"
+    some(:no_setting) => "\n  Iris: no setting will do.\n"
+    none => ""
   }
 }
 
@@ -384,9 +358,9 @@ pub proof fn iris_only_adds_its_note(request: Request, offers: [Offer], planned:
 
   claim heading(request) == heading(without)
   claim rank(offers, request) == rank(offers, without)
-  claim if building_notes(planned, without) returns plain {
-    if building_notes(planned, request) returns notes {
-      notes == plain or any built: Layout { notes == plain + iris_note(built, request) }
+  claim if building_notes(building.choose(planned, without)) returns plain {
+    if building.choose(planned, request) returns choices {
+      if building_notes(choices) returns notes { notes == plain + iris_note(choices.iris) }
     }
   }
 }
