@@ -167,6 +167,17 @@ pub spec fn Polynomial.has_slope(self, slope: Number) -> Bool {
   }
 }
 
+// The value at 0, with no arithmetic.
+pub fn Polynomial.constant_term(self) -> Rational {
+  claim result.number() == @value_at(Number.of(0)) by {
+    horner_step(@coefficients, Number.of(0), 0)
+    zero_and_one(horner(@coefficients, Number.of(0), 1))
+    zero_and_one(result.number())
+  }
+
+  if @coefficients.is_empty() { Surd.of(0) } else { @coefficients[0] }
+}
+
 // The coefficient of x, which is a straight line's slope.
 pub fn Polynomial.slope(self) -> Rational {
   claim if @size() <= 2 { @has_slope(result.number()) } by { slope_of_line(self) }

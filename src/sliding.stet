@@ -72,7 +72,7 @@ fn Span.with_margin(take self, margin: Polynomial) -> Span? {
     }
   }
 
-  (at_zero, slope) = (margin.at(Surd.of(0)), margin.slope())
+  (at_zero, slope) = (margin.constant_term(), margin.slope())
   if slope.is_zero() {
     proof level_margin(margin)
     return if at_zero.sign() >= 0 { self } else { none }
