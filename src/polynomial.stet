@@ -170,7 +170,6 @@ pub spec fn Polynomial.has_slope(self, slope: Number) -> Bool {
 // The value at 0, with no arithmetic.
 pub fn Polynomial.constant_term(self) -> Rational {
   claim result.number() == @value_at(Number.of(0)) by {
-    horner_step(@coefficients, Number.of(0), 0)
     zero_and_one(horner(@coefficients, Number.of(0), 1))
     zero_and_one(result.number())
   }
