@@ -99,6 +99,9 @@ table Reach   | steps: Int {
   one_further | 2
 }
 
+// The claims on `best_cut` rely on the nearest being the multiples on each side of a length.
+claim Reach.nearest.steps == 1
+
 // Whether a spacer is a whole multiple of the step, and less than so many steps from this length.
 spec fn is_in_reach(spacer: Number, length: Number, step: Number, steps: Int) -> Bool {
   opaque
