@@ -2,8 +2,7 @@
 // shares its matrices.
 import ./inequalities
 import ./number { Number }
-import ./optics { Layout, Lens, ModelRay, Ray, Target, mount_at, room_at, room_needed, total }
-import ./surd { Surd }
+import ./optics { Layout, ModelRay, Ray, Target, mount_at, room_at, room_needed, total }
 
 // A layout that does the job and can be built. Only `judge` makes one.
 pub type Arrangement { pub readonly target: Target, pub readonly layout: Layout }

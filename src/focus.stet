@@ -1,7 +1,7 @@
 // Finds where the image is behind lenses whose gaps aren't the exact ones, and if it can be used.
 part proofs/one_image
 
-import ./algebra { commute, divide, move_term, negate, regroup_product, zero_and_one, zero_sum }
+import ./algebra { commute, divide, move_term, negate, zero_and_one, zero_sum }
 import ./inequalities { inverse_of_positive, sign_of_negation, sign_of_one, sign_of_product }
 import ./number { Number }
 import ./optics { Layout, Lens, ModelRay, Ray, room_at, room_needed }

@@ -6,7 +6,7 @@
 part proofs/margins
 
 import ./algebra { commute, distribute, move_term, negate, zero_and_one }
-import ./arrangement { does_job, has_room }
+import ./arrangement { does_job }
 import ./inequalities { at_most_itself, chain, compare }
 import ./light { Beam }
 import ./number { Number }

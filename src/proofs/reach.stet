@@ -2,8 +2,6 @@
 // in other terms.
 part of spacers
 
-import ../multiples
-
 // Whether the list has each multiple from `first` steps up to just short of `end`, unless it's
 // negative.
 spec fn has_counts(found: [NonNegative], step: Number, first: Int, end: Int) -> Bool {
